@@ -35,6 +35,9 @@ pub type Progress =
   | live_edited  // The live file isn't what the engine found or put there.
   | slot_edited  // The swap caught an edit and moved it to the slot, or the slot is damaged.
 
+// What a look at one file of a change found.
+pub data Finding { entry: Entry, live: Content, progress: Progress }
+
 // The live file alone can't show how far a step has got, since someone may have put the outgoing
 // bytes back after the swap, or the incoming bytes there before it. The slot settles that.
 pub fn Step.progress(self, live: Content, slot: Content) -> Progress {

@@ -1,0 +1,53 @@
+// The engine's one record, and its layout on disk: a line with the SHA-256 of the rest, and then
+// JSON. It's always replaced whole, so each change of phase is atomic.
+import json { Json }
+import ./change { Entry, Finding, Step, Version, digest_of }
+
+// Changes and swap folders are both numbered from 1.
+pub type Number = Int where it >= 1
+
+// What a commit is about to do. `folder` is the swap folder that holds the steps' slots.
+pub type Intent {
+  pub readonly target: Version,
+  pub readonly folder: Number,
+  pub readonly steps: List<Step>,
+}
+  // Every file is headed for the same set.
+  claim every step in @steps { step.incoming == step.entry.content(@target) }
+
+// Plans a step for each file, from what it was found to hold to the target set.
+pub fn Intent.new(target: Version, folder: Number, found: [Finding]) -> Intent {
+  claim result.target == target and result.folder == folder and result.steps.size == found.size
+  claim every i in 0..found.size {
+    result.steps[i].entry == found[i].entry and result.steps[i].outgoing == found[i].live
+  }
+
+  steps = found.map(file => {
+    Step { entry: file.entry, outgoing: file.live, incoming: file.entry.content(target) }
+  })
+
+  Intent { target, folder, steps }
+}
+
+pub type Phase =
+  | prepared(List<Entry>)  // No live file has been touched.
+  | swapping(Intent)       // Any of the steps may have been made.
+  | finished(Intent)       // All the steps were made, checked and synced.
+
+pub data Journal { change: Number, phase: Phase }
+
+pub Intent is Json
+pub Journal is Json { is_saved = true }
+
+pub fn encode(journal: Journal) -> List<u8> {
+  body = "{json.pretty(json.encode(journal))}\n"
+  concat([digest_of(body), "\n", body])
+}
+
+// Returns none if the bytes are damaged, or come from a version that this one can't read.
+pub fn decode(saved: [u8]) -> Journal? {
+  (checksum, rest) = saved.cut('\n')
+  body = try rest
+  if checksum != digest_of(body).bytes { return none }
+  json.decode_saved<Journal>(body) catch _ { none }
+}
