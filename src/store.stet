@@ -1,0 +1,110 @@
+// A configuration folder on disk, and the engine's own files inside it:
+//
+//     .switchset/journal       the phase of the latest change (see journal.stet)
+//     .switchset/saved/old/    what each of its files held at preparation
+//     .switchset/saved/new/    its replacements
+//     .switchset/draft/        a folder that's being filled, which a crash may leave behind
+import file_details
+import io
+import ./change { Content, Entry, Version, content_of }
+import ./journal { Journal }
+
+pub const state_folder = ".switchset"
+const journal_file = ".switchset/journal"
+const saved_folder = ".switchset/saved"
+const draft_folder = ".switchset/draft"
+
+// One of the engine's own files is missing, or isn't as the engine wrote it.
+pub data Damaged { path: Text }
+
+// Something that a change needs to be a regular file is a link, a folder or a device.
+pub data NotAFile { path: Text }
+
+// Other runs wait for as long as a Store is open.
+pub type Store { folder: io.Folder, lock: io.Lock }
+
+pub fn Store.open(path: Path) -> Store {
+  folder = io.Folder.open_to_edit(path)
+  lock = folder.lock()
+  Store { folder, lock }
+}
+
+// Returns none if no change has ever been prepared.
+pub fn Store.load(self) -> Journal? {
+  saved = @read_regular(journal_file) else return none
+  loaded = journal.decode(saved) else fail @damaged(journal_file)
+
+  // The last run may have been killed before it synced this journal. If we acted on it, a power cut
+  // could then bring the previous one back.
+  @folder.sync(state_folder)
+  loaded
+}
+
+pub fn Store.save(self, record: Journal) { @folder.save(journal_file, journal.encode(record)) }
+
+// Returns what a name in the configuration folder holds now.
+pub fn Store.content(self, name: Str) -> Content {
+  bytes = @folder.read(name) catch e {
+    if e.reason is :missing { return :absent }
+    if e.reason is :link | :is_folder | :not_file | :not_folder { return :other }
+    fail e
+  }
+
+  content_of(bytes)
+}
+
+// Durably saves these files of `source`, and the live files that they'll replace, in place of the
+// last change's copies.
+pub fn Store.save_copies(self, source: io.Folder, names: [Text]) -> List<Entry> {
+  // Configurations hold passwords, and a copy isn't protected by the folder that its original is
+  // in.
+  @folder.make_folders(state_folder, mode: 0o700)
+  @start_draft()
+  entries = names.map(name => @draft_copies(source, name))
+  @folder.sync_tree(draft_folder)
+  @folder.remove_tree(saved_folder)
+  @folder.rename(draft_folder, saved_folder)
+  entries
+}
+
+fn Store.draft_copies(self, source: io.Folder, name: Str) -> Entry {
+  replacement = source.read(name)
+  new_copy = copy_name(draft_folder, :new, name)
+  if @content(name) is :other { fail NotAFile { path: @folder.name_of(name) } }
+
+  original = @read_regular(name) else {
+    mode = file_details.metadata_of(source.open(name)).mode
+    @write_draft(new_copy, replacement, like: new_copy, mode: (mode & 0o777) | 0o400)
+    return Entry { name, original: :absent, replacement: content_of(replacement) }
+  }
+
+  @write_draft(copy_name(draft_folder, :old, name), original, like: name)
+  @write_draft(new_copy, replacement, like: name)
+  Entry { name, original: content_of(original), replacement: content_of(replacement) }
+}
+
+fn Store.start_draft(self) {
+  @folder.remove_tree(draft_folder, durable: false)
+  @folder.make_folders(draft_folder, durable: false)
+}
+
+// Writes a new file with the permissions of the file `like`, or with `mode` if there's no such
+// file.
+fn Store.write_draft(self, name: Str, bytes: [u8], like: Str, mode: Int? = none) {
+  @folder.make_folders(parent_of(name), durable: false)
+  @folder.stage(like, bytes, at: name, mode: mode, durable: false)
+}
+
+fn Store.read_regular(self, name: Str) -> List<u8>? {
+  @folder.read(name) catch io.Error { reason: :missing, .. } { none }
+}
+
+fn Store.damaged(self, name: Str) -> Damaged { Damaged { path: @folder.name_of(name) } }
+
+fn copy_name(folder: Str, version: Version, name: Str) -> Text { "{folder}/{version.name}/{name}" }
+
+// Returns "" for a name at the top of the configuration folder.
+fn parent_of(name: Str) -> Str {
+  (parent, last) = name.cut_last('/')
+  if last is none { "" } else { parent }
+}

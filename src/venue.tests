@@ -1,0 +1,35 @@
+// The venue that the scenario tests share. Its live files are in net/, and their replacements are
+// in next/. The change adds one file, replaces two and keeps one.
+import server/scenarios { CommandResult, read_file, run_command }
+
+pub table File | path: Str           | before: Str? | after: Str {
+  added        | "aps/east/bar.conf" | none         | "bar 2"
+  gate         | "aps/gate.conf"     | "gate 1"     | "gate 2"
+  core         | "core.conf"         | "core 1"     | "core 2"
+  kept         | "uplink.conf"       | "uplink"     | "uplink"
+}
+
+pub const starting_files: [(Str, [u8])] = [
+  ("net/aps/gate.conf", "gate 1"),
+  ("net/core.conf", "core 1"),
+  ("net/uplink.conf", "uplink"),
+  ("net/readme", "not in the change"),
+  ("next/aps/east/bar.conf", "bar 2"),
+  ("next/aps/gate.conf", "gate 2"),
+  ("next/core.conf", "core 2"),
+  ("next/uplink.conf", "uplink"),
+]
+
+pub fn switchset(arguments: Str) -> CommandResult { run_command("net {arguments}") }
+
+pub fn prepare() { expect switchset("prepare next").exit_code == 0 }
+
+pub fn live(file: File) -> Text? { read_file("net/{file.path}") }
+
+pub fn is_old_set() -> Bool { File.all.all(file => live(file) == file.before) }
+
+pub fn is_new_set() -> Bool { File.all.all(file => live(file) == file.after) }
+
+pub fn failure(exit_code: Int, message: Str) -> CommandResult {
+  CommandResult { exit_code, stderr: "switchset: {message}\n" }
+}
