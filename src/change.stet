@@ -38,6 +38,8 @@ pub type Progress =
 // What a look at one file of a change found.
 pub data Finding { entry: Entry, live: Content, progress: Progress }
 
+pub fn Finding.is_edited(self) -> Bool { @progress is :live_edited | :slot_edited }
+
 // The live file alone can't show how far a step has got, since someone may have put the outgoing
 // bytes back after the swap, or the incoming bytes there before it. The slot settles that.
 pub fn Step.progress(self, live: Content, slot: Content) -> Progress {

@@ -1,11 +1,13 @@
 // The engine's operations. Each starts from the journal, so it can follow a crash of any other.
 import io
-import ./change { Entry }
+import ./change { Entry, Finding }
 import ./journal { Journal, Number }
 import ./store { NotAFile, Store }
+import ./survey { survey }
 
 // A request that makes no sense as things stand. Nothing has been changed.
 pub type Refusal =
+  | nothing_prepared
   | already_prepared(Number)
   | unfinished(Number)
   | no_replacements
@@ -27,7 +29,7 @@ fn next_number(latest: Journal?) -> Number {
   match record.phase {
     :prepared(_) => fail Refusal.already_prepared(record.change)
     :swapping(_) => fail Refusal.unfinished(record.change)
-    :finished(_) => record.change + 1
+    :finished(_) | :discarded => record.change + 1
   }
 }
 
@@ -48,4 +50,18 @@ fn replacement_names(source: io.Folder) -> List<Text> {
 
   if names.is_empty() { fail Refusal.no_replacements }
   names
+}
+
+// Returns the latest change and the state of its files, or none if there has never been one.
+pub fn inspect(store: Store) -> (Journal, List<Finding>)? {
+  record = try store.load()
+  (record, survey(store, record.phase))
+}
+
+// Drops the latest change, and leaves the live files as they are, with any edits.
+pub fn discard(store: Store) -> Number {
+  record = store.load() else fail Refusal.nothing_prepared
+  if record.phase is :swapping(_) { fail Refusal.unfinished(record.change) }
+  store.save(Journal { change: record.change, phase: :discarded })
+  record.change
 }

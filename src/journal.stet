@@ -33,6 +33,7 @@ pub type Phase =
   | prepared(List<Entry>)  // No live file has been touched.
   | swapping(Intent)       // Any of the steps may have been made.
   | finished(Intent)       // All the steps were made, checked and synced.
+  | discarded              // It was dropped while it was only prepared, or after it had finished.
 
 pub data Journal { change: Number, phase: Phase }
 

@@ -15,6 +15,8 @@ data Options {
 
 type Command =
   | prepare(replacements: cli.File)  // save a folder of replacements, and note the current files
+  | status                           // show the latest change and each of its files
+  | discard                          // drop the latest change, and leave the files as they are
 
 Options is cli.Cli { folder as "FOLDER", command as "COMMAND" }
 
@@ -31,6 +33,11 @@ fn run(options: Options) -> Text {
       (number, entries) = engine.prepare(live, replacements.path())
       report.prepared(number, entries)
     }
+    :status => {
+      (record, files) = engine.inspect(live) else return report.no_change
+      report.status(record, files)
+    }
+    :discard => report.discarded(engine.discard(live))
   }
 }
 

@@ -1,7 +1,9 @@
 // These tests run the real main on a simulated machine.
 import file_details
 import io
-import server/scenarios { CommandResult, main_host, read_file, run_command, write_file }
+import server/scenarios {
+  CommandResult, main_host, read_file, remove_file, run_command, write_file,
+}
 import ./venue { failure, is_old_set, prepare, starting_files, switchset }
 
 fn with_venue(scene: fn()) {
@@ -69,5 +71,54 @@ test "a missing folder is reported" with scenarios {
   with_venue(() => {
     expect switchset("prepare nowhere") == failure(3, "nowhere: no such file or folder")
     expect run_command("nowhere prepare next") == failure(3, "nowhere: no such file or folder")
+  })
+}
+
+test "status shows which files have been edited since preparation" with scenarios {
+  with_venue(() => {
+    expect switchset("status") == CommandResult { stdout: "no change has been prepared\n" }
+    prepare()
+    remove_file("net/aps/gate.conf")
+    write_file("net/core.conf", "core 2")
+    expect switchset("status") == CommandResult {
+      stdout: """
+        change 1: prepared
+          old aps/east/bar.conf
+          edited aps/gate.conf
+          edited core.conf
+          same uplink.conf
+
+        """,
+    }
+  })
+}
+
+test "discard keeps an edit, and the next change starts from it" with scenarios {
+  with_venue(() => {
+    expect switchset("discard") == failure(2, "no change is prepared")
+    prepare()
+    write_file("net/core.conf", "edit")
+    expect switchset("discard") == CommandResult { stdout: "change 1: discarded\n" }
+    expect read_file("net/core.conf") == "edit"
+
+    expect switchset("prepare next").stdout.starts_with("change 2: prepared\n")
+    expect switchset("status").stdout.contains("  old core.conf\n")
+  })
+}
+
+test "a damaged journal stops every command" with scenarios {
+  with_venue(() => {
+    prepare()
+    write_file("net/.switchset/journal", "")
+    for command in ["prepare next", "status", "discard"] {
+      expect switchset(command) == failure(3, "net/.switchset/journal: missing or damaged")
+    }
+  })
+}
+
+test "a file's name can't forge a line of the report" with scenarios {
+  with_venue(() => {
+    write_file("odd/a\nb", "")
+    expect switchset("prepare odd").stdout == "change 1: prepared\n  add a\u{fffd}b\n"
   })
 }

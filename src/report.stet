@@ -1,8 +1,10 @@
 // What the technician reads.
 import printf
-import ./change { Entry }
+import ./change { Entry, Finding }
 import ./engine { Refusal }
-import ./journal { Number }
+import ./journal { Journal, Number }
+
+pub const no_change = "no change has been prepared\n"
 
 pub fn prepared(number: Number, entries: [Entry]) -> Text {
   var text = "change {number}: prepared\n"
@@ -20,8 +22,35 @@ fn action(entry: Entry) -> Str {
   }
 }
 
+pub fn discarded(number: Number) -> Text { "change {number}: discarded\n" }
+
+pub fn status(record: Journal, files: [Finding]) -> Text {
+  var text = match record.phase {
+    :prepared(_) => "change {record.change}: prepared\n"
+    :swapping(intent) => {
+      "change {record.change}: interrupted on its way to the {intent.target.name} set\n"
+    }
+    :finished(intent) => "change {record.change}: ended with the {intent.target.name} set\n"
+    :discarded => discarded(record.change)
+  }
+
+  for file in files { text.add("  {state(file)} {shown(file.entry.name)}\n") }
+  text
+}
+
+fn state(file: Finding) -> Str {
+  if file.is_edited() { return "edited" }
+  match (file.live == file.entry.original, file.live == file.entry.replacement) {
+    (true, true) => "same"
+    (true, false) => "old"
+    (false, true) => "new"
+    (false, false) => "edited"
+  }
+}
+
 pub fn refused(refusal: Refusal) -> Text {
   match refusal {
+    :nothing_prepared => "no change is prepared"
     :already_prepared(number) => "change {number} is already prepared: commit or discard it first"
     :unfinished(number) => "change {number} was interrupted: run recover first"
     :no_replacements => "the folder of replacements has no files"

@@ -4,14 +4,16 @@
 //     .switchset/saved/old/    what each of its files held at preparation
 //     .switchset/saved/new/    its replacements
 //     .switchset/draft/        a folder that's being filled, which a crash may leave behind
+//     .switchset/swaps/N/      the slots of one commit (see change.Step)
 import file_details
 import io
 import ./change { Content, Entry, Version, content_of }
-import ./journal { Journal }
+import ./journal { Journal, Number }
 
 pub const state_folder = ".switchset"
 const journal_file = ".switchset/journal"
 const saved_folder = ".switchset/saved"
+const swaps_folder = ".switchset/swaps"
 const draft_folder = ".switchset/draft"
 
 // One of the engine's own files is missing, or isn't as the engine wrote it.
@@ -100,6 +102,10 @@ fn Store.read_regular(self, name: Str) -> List<u8>? {
 }
 
 fn Store.damaged(self, name: Str) -> Damaged { Damaged { path: @folder.name_of(name) } }
+
+pub fn swap_folder(number: Number) -> Text { "{swaps_folder}/{number}" }
+
+pub fn slot_name(folder: Number, name: Str) -> Text { "{swap_folder(folder)}/{name}" }
 
 fn copy_name(folder: Str, version: Version, name: Str) -> Text { "{folder}/{version.name}/{name}" }
 
