@@ -1,9 +1,9 @@
 // The engine's operations. Each starts from the journal, so it can follow a crash of any other.
 import io
-import ./change { Entry, Finding }
-import ./journal { Journal, Number }
+import ./change { Entry, Finding, Version }
+import ./journal { Intent, Journal, Number }
 import ./store { NotAFile, Store }
-import ./survey { survey }
+import ./survey { look_at_step, survey }
 
 // A request that makes no sense as things stand. Nothing has been changed.
 pub type Refusal =
@@ -12,6 +12,9 @@ pub type Refusal =
   | unfinished(Number)
   | no_replacements
   | reserved_name(Text)
+
+// Files that have been edited since preparation, and the journal as it stands.
+pub data Conflict { record: Journal, edited: List<Finding> }
 
 // Saves each file below `replacements` as the new version of the live file with the same name, and
 // notes what that holds now.
@@ -50,6 +53,47 @@ fn replacement_names(source: io.Folder) -> List<Text> {
 
   if names.is_empty() { fail Refusal.no_replacements }
   names
+}
+
+// Swaps in the new set, and returns the journal that says so.
+pub fn commit(store: Store) -> Journal {
+  record = store.load() else fail Refusal.nothing_prepared
+  if record.phase is :swapping(_) { fail Refusal.unfinished(record.change) }
+  if record.phase is not :prepared(_) { fail Refusal.nothing_prepared }
+
+  found = survey(store, record.phase)
+  refuse(record, found.filter(file => file.is_edited()))
+  carry_out(store, record.change, write_intent(store, record.change, :new, found))
+}
+
+fn refuse(record: Journal, edited: [Finding]) {
+  if not edited.is_empty() { fail Conflict { record, edited } }
+}
+
+// Once the journal is saved, the change is bound for `target`, whatever happens to this run.
+fn write_intent(store: Store, number: Number, target: Version, found: [Finding]) -> Intent {
+  folder = store.fill_slots(found.map(file => file.entry), target)
+  intent = Intent.new(target, folder, found)
+  store.save(Journal { change: number, phase: :swapping(intent) })
+  intent
+}
+
+// Makes the swaps that are still waiting. Each step's progress can be read from the disk, so their
+// order doesn't matter, and one sync at the end keeps the time with a mixed set short.
+fn carry_out(store: Store, number: Number, intent: Intent) -> Journal {
+  record = Journal { change: number, phase: :swapping(intent) }
+  refuse(record, survey(store, record.phase).filter(file => file.is_edited()))
+  for step in intent.steps {
+    file = look_at_step(store, intent, step)
+    if file.is_edited() { refuse(record, [file]) }
+    if file.progress is :waiting { store.swap(intent.folder, step) }
+  }
+
+  store.sync_swaps(intent)
+  refuse(record, survey(store, record.phase).filter(file => file.progress is not :done))
+  finished = Journal { change: number, phase: :finished(intent) }
+  store.save(finished)
+  finished
 }
 
 // Returns the latest change and the state of its files, or none if there has never been one.

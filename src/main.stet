@@ -15,12 +15,14 @@ data Options {
 
 type Command =
   | prepare(replacements: cli.File)  // save a folder of replacements, and note the current files
+  | commit                           // swap in the prepared replacements
   | status                           // show the latest change and each of its files
   | discard                          // drop the latest change, and leave the files as they are
 
 Options is cli.Cli { folder as "FOLDER", command as "COMMAND" }
 
 table Exit | code: u8 {
+  conflict | 1
   refused  | 2
   failed   | 3
 }
@@ -33,6 +35,7 @@ fn run(options: Options) -> Text {
       (number, entries) = engine.prepare(live, replacements.path())
       report.prepared(number, entries)
     }
+    :commit => report.outcome(engine.commit(live))
     :status => {
       (record, files) = engine.inspect(live) else return report.no_change
       report.status(record, files)
@@ -50,6 +53,7 @@ fn main() -> u8 {
   options = cli.read<Options>("switchset") catch e { return cli.report(e) }
   output = run(options) catch failure {
     return match failure {
+      engine.Conflict(conflict) => stop(:conflict, report.conflict(conflict))
       engine.Refusal(refusal) => stop(:refused, report.refused(refusal))
       store.NotAFile(file) => stop(:refused, "{report.shown(file.path)}: not a regular file")
       store.Damaged(file) => stop(:failed, "{report.shown(file.path)}: missing or damaged")

@@ -4,15 +4,17 @@ import io
 import server/scenarios {
   CommandResult, main_host, read_file, remove_file, run_command, write_file,
 }
-import ./venue { failure, is_old_set, prepare, starting_files, switchset }
+import ./venue { File, failure, is_new_set, is_old_set, live, prepare, starting_files, switchset }
 
 fn with_venue(scene: fn()) {
   scenarios.run(main, autostart: false, files: starting_files, scene)
 }
 
-fn make_link(target: Path, at: Path) {
-  main_host().run_function(() => file_details.make_symlink(target, at) catch e { panic("{e}") })
+fn on_host(work: fn() fails io.Error) {
+  main_host().run_function(() => work() catch e { panic("{e}") })
 }
+
+fn make_link(target: Path, at: Path) { on_host(() => file_details.make_symlink(target, at)) }
 
 test "prepare saves both versions, and changes no live file" with scenarios {
   with_venue(() => {
@@ -45,7 +47,7 @@ test "a prepared change isn't replaced by another" with scenarios {
 
 test "prepare refuses replacements that it can't use" with scenarios {
   with_venue(() => {
-    main_host().run_function(() => io.make_folders("empty/aps") catch e { panic("{e}") })
+    on_host(() => io.make_folders("empty/aps"))
     expect switchset("prepare empty") == failure(2, "the folder of replacements has no files")
 
     write_file("sly/.SwitchSet/journal", "")
@@ -110,7 +112,7 @@ test "a damaged journal stops every command" with scenarios {
   with_venue(() => {
     prepare()
     write_file("net/.switchset/journal", "")
-    for command in ["prepare next", "status", "discard"] {
+    for command in ["prepare next", "commit", "status", "discard"] {
       expect switchset(command) == failure(3, "net/.switchset/journal: missing or damaged")
     }
   })
@@ -120,5 +122,76 @@ test "a file's name can't forge a line of the report" with scenarios {
   with_venue(() => {
     write_file("odd/a\nb", "")
     expect switchset("prepare odd").stdout == "change 1: prepared\n  add a\u{fffd}b\n"
+  })
+}
+
+test "commit swaps in what was prepared, and keeps what it displaced" with scenarios {
+  with_venue(() => {
+    expect switchset("commit") == failure(2, "no change is prepared")
+    prepare()
+    write_file("next/core.conf", "written too late")
+    write_file("net/readme", "edited, but not in the change")
+    expect switchset("commit") == CommandResult {
+      stdout: """
+        change 1: the new set is in place
+          the files that it displaced are in .switchset/swaps/1
+
+        """,
+    }
+
+    expect is_new_set()
+    expect read_file("net/readme") == "edited, but not in the change"
+    expect read_file("net/.switchset/swaps/1/core.conf") == "core 1"
+    expect switchset("commit") == failure(2, "no change is prepared")
+  })
+}
+
+test "commit names every edited file, and swaps none" with scenarios {
+  with_venue(() => {
+    prepare()
+    write_file("net/aps/east/bar.conf", "")
+    remove_file("net/core.conf")
+    write_file("net/uplink.conf", "uplinK")
+    expect switchset("commit") == failure(1, """
+      change 1: refused, because of edits since it was prepared
+        edited aps/east/bar.conf
+        edited core.conf
+        edited uplink.conf
+      Nothing has been swapped. To keep the edits, run discard and prepare again.
+      """)
+    expect File.all.map(file => live(file)) == ["", "gate 1", none, "uplinK"]
+  })
+}
+
+test "a link to the same bytes is an edit, but writing them back isn't" with scenarios {
+  with_venue(() => {
+    prepare()
+    remove_file("net/core.conf")
+    write_file("net/twin", "core 1")
+    make_link("twin", "net/core.conf")
+    expect switchset("commit").stderr.contains("  edited core.conf\n")
+
+    on_host(() => io.remove("net/core.conf"))  // remove_file doesn't remove a link.
+    write_file("net/core.conf", "core 1")
+    expect switchset("commit").exit_code == 0 and is_new_set()
+  })
+}
+
+test "a damaged replacement is never committed" with scenarios {
+  with_venue(() => {
+    prepare()
+    write_file("net/.switchset/saved/new/core.conf", "core 3")
+    expect switchset("commit")
+      == failure(3, "net/.switchset/saved/new/core.conf: missing or damaged")
+    expect is_old_set()
+  })
+}
+
+test "a journal that has gone missing isn't taken for a fresh start" with scenarios {
+  with_venue(() => {
+    prepare()
+    expect switchset("commit").exit_code == 0
+    remove_file("net/.switchset/journal")
+    expect switchset("status") == failure(3, "net/.switchset/journal: missing or damaged")
   })
 }

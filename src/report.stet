@@ -1,8 +1,9 @@
 // What the technician reads.
 import printf
 import ./change { Entry, Finding }
-import ./engine { Refusal }
+import ./engine { Conflict, Refusal }
 import ./journal { Journal, Number }
+import ./store { slot_name, swap_folder }
 
 pub const no_change = "no change has been prepared\n"
 
@@ -23,6 +24,40 @@ fn action(entry: Entry) -> Str {
 }
 
 pub fn discarded(number: Number) -> Text { "change {number}: discarded\n" }
+
+// Says which set is in place.
+pub fn outcome(record: Journal) -> Text {
+  match record.phase {
+    :prepared(_) => "change {record.change}: the old set is in place\n  it's still prepared\n"
+    :swapping(_) => panic("an operation only succeeds once its swaps have finished")
+    :finished(intent) => {
+      "change {record.change}: the {intent.target.name} set is in place\n"
+        + "  the files that it displaced are in {swap_folder(intent.folder)}\n"
+    }
+    :discarded => discarded(record.change)
+  }
+}
+
+pub fn conflict(found: Conflict) -> Text {
+  var text = "change {found.record.change}: refused, because of edits since it was prepared\n"
+  for file in found.edited {
+    text.add("  edited {shown(file.entry.name)}")
+    if file.progress is :slot_edited and found.record.phase is :swapping(intent) {
+      text.add(" (see {shown(slot_name(intent.folder, file.entry.name))})")
+    }
+
+    text.add("\n")
+  }
+
+  text + match found.record.phase {
+    :prepared(_) => "Nothing has been swapped. To keep the edits, run discard and prepare again."
+    :swapping(_) => "The folder may hold a mix of old and new files, which status lists."
+    :finished(intent) => {
+      "The change had ended with the {intent.target.name} set. To accept the edits, run discard."
+    }
+    :discarded => panic("a discarded change has no files")
+  }
+}
 
 pub fn status(record: Journal, files: [Finding]) -> Text {
   var text = match record.phase {

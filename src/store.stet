@@ -5,10 +5,13 @@
 //     .switchset/saved/new/    its replacements
 //     .switchset/draft/        a folder that's being filled, which a crash may leave behind
 //     .switchset/swaps/N/      the slots of one commit (see change.Step)
+//
+// A slot ends up holding a file that was live, so nothing in swaps/ is ever removed or reused.
+import file_changes
 import file_details
 import io
-import ./change { Content, Entry, Version, content_of }
-import ./journal { Journal, Number }
+import ./change { Content, Entry, Step, Version, content_of }
+import ./journal { Intent, Journal, Number }
 
 pub const state_folder = ".switchset"
 const journal_file = ".switchset/journal"
@@ -33,7 +36,11 @@ pub fn Store.open(path: Path) -> Store {
 
 // Returns none if no change has ever been prepared.
 pub fn Store.load(self) -> Journal? {
-  saved = @read_regular(journal_file) else return none
+  saved = @read_regular(journal_file) else {
+    if @folder.exists(swaps_folder) { fail @damaged(journal_file) }
+    return none
+  }
+
   loaded = journal.decode(saved) else fail @damaged(journal_file)
 
   // The last run may have been killed before it synced this journal. If we acted on it, a power cut
@@ -83,6 +90,67 @@ fn Store.draft_copies(self, source: io.Folder, name: Str) -> Entry {
   @write_draft(copy_name(draft_folder, :old, name), original, like: name)
   @write_draft(new_copy, replacement, like: name)
   Entry { name, original: content_of(original), replacement: content_of(replacement) }
+}
+
+// Durably fills a new swap folder with one version of these files, and returns its number.
+pub fn Store.fill_slots(self, entries: [Entry], version: Version) -> Number {
+  @start_draft()
+  for entry in entries { @draft_slot(entry, version) }
+  @folder.sync_tree(draft_folder)
+  @folder.make_folders(swaps_folder)
+  number = (@folder.list_names(swaps_folder).filter_map(name => name.to_int()).max() else 0) + 1
+  @folder.rename_new(draft_folder, swap_folder(number))
+  number
+}
+
+fn Store.draft_slot(self, entry: Entry, version: Version) {
+  slot = "{draft_folder}/{entry.name}"
+  if entry.content(version) is :absent {
+    return @folder.make_folders(parent_of(slot), durable: false)
+  }
+
+  saved = copy_name(saved_folder, version, entry.name)
+  bytes = @read_regular(saved) else fail @damaged(saved)
+  if content_of(bytes) != entry.content(version) { fail @damaged(saved) }
+
+  // The live file's permissions may have changed since the copy was saved.
+  like = if @content(entry.name) is :file(_) { entry.name } else { saved }
+  @write_draft(slot, bytes, like: like)
+}
+
+// Makes the live file and its slot trade places, in one atomic call that destroys neither. It isn't
+// durable until `sync_swaps`.
+pub fn Store.swap(self, folder: Number, step: Step) {
+  name = step.entry.name
+  slot = slot_name(folder, name)
+  if step.outgoing is :absent {
+    if not parent_of(name).is_empty() { @folder.make_folders(parent_of(name), durable: false) }
+    @folder.rename_new(slot, name, durable: false)
+  } else if step.incoming is :absent {
+    @folder.rename_new(name, slot, durable: false)
+  } else if not @folder.swap(slot, name, durable: false) {
+    fail @folder.error(name, :unsupported)
+  }
+}
+
+// Makes every swap so far durable, including those of a run that was killed.
+pub fn Store.sync_swaps(self, intent: Intent) {
+  var names = Set<Text>()
+  for step in intent.steps {
+    add_with_parents(edit names, step.entry.name)
+    add_with_parents(edit names, parent_of(slot_name(intent.folder, step.entry.name)))
+  }
+
+  file_changes.sync_reachable(@folder, names.keys())
+  @folder.sync()
+}
+
+fn add_with_parents(edit names: Set<Text>, name: Str) {
+  var rest = name
+  while not rest.is_empty() {
+    names.add(rest)
+    rest = parent_of(rest)
+  }
 }
 
 fn Store.start_draft(self) {

@@ -14,6 +14,10 @@ expect_exit() {
   fi
 }
 
+expect_mode() {
+  [ -n "$(find "$1" -prune -perm "$2")" ] || { echo "expected mode $2: $(ls -ld "$1")"; exit 1; }
+}
+
 expect_text() {
   grep -qF -- "$2" "$1" || { echo "expected '$2' in $1, but got: $(cat "$1")"; exit 1; }
 }
@@ -24,7 +28,21 @@ echo 'gate 1' > net/aps/gate.conf
 echo 'core 2' > next/core.conf
 echo 'gate 2' > next/aps/gate.conf
 echo 'bar 2' > next/aps/bar.conf
+chmod 600 next/aps/bar.conf
 
 expect_exit 0 prepare next
 expect_text out 'replace core.conf'
 expect_text net/core.conf 'core 1'
+expect_mode net/.switchset 700
+
+echo 'edit' > net/aps/gate.conf
+expect_exit 1 commit
+expect_text out 'edited aps/gate.conf'
+echo 'gate 1' > net/aps/gate.conf
+
+# A replaced file keeps the permissions that it has at the commit, and an added one brings its own.
+chmod 440 net/core.conf
+expect_exit 0 commit
+diff -r -x .switchset net next
+expect_mode net/core.conf 440
+expect_mode net/aps/bar.conf 600
