@@ -66,6 +66,15 @@ pub fn commit(store: Store) -> Journal {
   carry_out(store, record.change, write_intent(store, record.change, :new, found))
 }
 
+// Finishes a commit that had written its journal, and otherwise only checks the files. Returns the
+// journal that says which set is in place, or none if there has never been a change.
+pub fn recover(store: Store) -> Journal? {
+  record = try store.load()
+  if record.phase is :swapping(intent) { return carry_out(store, record.change, intent) }
+  refuse(record, survey(store, record.phase).filter(file => file.is_edited()))
+  record
+}
+
 fn refuse(record: Journal, edited: [Finding]) {
   if not edited.is_empty() { fail Conflict { record, edited } }
 }
@@ -83,6 +92,7 @@ fn write_intent(store: Store, number: Number, target: Version, found: [Finding])
 fn carry_out(store: Store, number: Number, intent: Intent) -> Journal {
   record = Journal { change: number, phase: :swapping(intent) }
   refuse(record, survey(store, record.phase).filter(file => file.is_edited()))
+  store.make_parents(intent)
   for step in intent.steps {
     file = look_at_step(store, intent, step)
     if file.is_edited() { refuse(record, [file]) }

@@ -16,6 +16,7 @@ data Options {
 type Command =
   | prepare(replacements: cli.File)  // save a folder of replacements, and note the current files
   | commit                           // swap in the prepared replacements
+  | recover                          // after a crash, leave one whole set and say which
   | status                           // show the latest change and each of its files
   | discard                          // drop the latest change, and leave the files as they are
 
@@ -36,6 +37,7 @@ fn run(options: Options) -> Text {
       report.prepared(number, entries)
     }
     :commit => report.outcome(engine.commit(live))
+    :recover => report.outcome(engine.recover(live) else return report.no_change)
     :status => {
       (record, files) = engine.inspect(live) else return report.no_change
       report.status(record, files)

@@ -112,7 +112,7 @@ test "a damaged journal stops every command" with scenarios {
   with_venue(() => {
     prepare()
     write_file("net/.switchset/journal", "")
-    for command in ["prepare next", "commit", "status", "discard"] {
+    for command in ["prepare next", "commit", "recover", "status", "discard"] {
       expect switchset(command) == failure(3, "net/.switchset/journal: missing or damaged")
     }
   })

@@ -118,13 +118,25 @@ fn Store.draft_slot(self, entry: Entry, version: Version) {
   @write_draft(slot, bytes, like: like)
 }
 
+// Makes the folders that new files need. Each is durable before anything goes in it, or a power cut
+// could take the folder away with the file after the file had left its slot.
+pub fn Store.make_parents(self, intent: Intent) {
+  var folders = Set<Text>()
+  for step in intent.steps {
+    if step.outgoing is :absent and step.incoming is not :absent {
+      add_with_parents(edit folders, parent_of(step.entry.name))
+    }
+  }
+
+  for name in folders.keys().sorted() { @folder.make_folders(name) }
+}
+
 // Makes the live file and its slot trade places, in one atomic call that destroys neither. It isn't
 // durable until `sync_swaps`.
 pub fn Store.swap(self, folder: Number, step: Step) {
   name = step.entry.name
   slot = slot_name(folder, name)
   if step.outgoing is :absent {
-    if not parent_of(name).is_empty() { @folder.make_folders(parent_of(name), durable: false) }
     @folder.rename_new(slot, name, durable: false)
   } else if step.incoming is :absent {
     @folder.rename_new(name, slot, durable: false)

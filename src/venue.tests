@@ -1,6 +1,7 @@
 // The venue that the scenario tests share. Its live files are in net/, and their replacements are
 // in next/. The change adds one file, replaces two and keeps one.
-import server/scenarios { CommandResult, read_file, run_command }
+import sim
+import server/scenarios { CommandResult, read_file, remove_file, run_command, write_file }
 
 pub table File | path: Str           | before: Str? | after: Str {
   added        | "aps/east/bar.conf" | none         | "bar 2"
@@ -26,10 +27,43 @@ pub fn prepare() { expect switchset("prepare next").exit_code == 0 }
 
 pub fn live(file: File) -> Text? { read_file("net/{file.path}") }
 
+pub fn set_live(file: File, contents: Text?) {
+  path = "net/{file.path}"
+  if contents is some(text) { write_file(path, text) } else { remove_file(path) }
+}
+
 pub fn is_old_set() -> Bool { File.all.all(file => live(file) == file.before) }
 
 pub fn is_new_set() -> Bool { File.all.all(file => live(file) == file.after) }
 
 pub fn failure(exit_code: Int, message: Str) -> CommandResult {
   CommandResult { exit_code, stderr: "switchset: {message}\n" }
+}
+
+// Kills the command just before its nth file operation. Returns false if it had ended by then.
+pub fn kill_at(operation: Int, arguments: Str) -> Bool {
+  (_, killed) = sim.pause_at_file_operation(
+    operation,
+    1m,
+    () => switchset(arguments),
+    caller => {
+      sim.kill(caller)
+      true
+    },
+  )
+
+  killed is not none
+}
+
+// Recovers, checks that the set that it names is wholly in place, and returns that name.
+pub fn recover() -> Text {
+  recovery = switchset("recover")
+  expect recovery.exit_code == 0
+  if recovery.stdout.starts_with("change 1: the old set is in place\n") {
+    expect is_old_set()
+    return "old"
+  }
+
+  expect recovery.stdout.starts_with("change 1: the new set is in place\n") and is_new_set()
+  "new"
 }

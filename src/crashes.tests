@@ -1,0 +1,97 @@
+// Kills, power cuts and failing disks, at every file operation of the real main.
+import server/scenarios { power_loss }
+import ./main
+import ./venue {
+  File, is_new_set, is_old_set, kill_at, live, prepare, recover, set_live, starting_files,
+  switchset,
+}
+
+fn with_venue(scene: fn()) {
+  scenarios.run(main.main, autostart: false, files: starting_files, scene)
+}
+
+test "whatever fails in a commit and its recovery, the next one leaves a whole set" with scenarios {
+  with_venue(() => {
+    prepare()
+    commit = simulate(() => switchset("commit"))
+    _ = simulate(() => switchset("recover"))
+    set = recover()
+    if commit.exit_code == 0 { expect set == "new" }
+
+    power_loss()
+    expect recover() == set
+    if set == "old" { expect switchset("commit").exit_code == 0 and is_new_set() }
+  })
+}
+
+test "whatever fails in a preparation, it's either complete or can be made again" with scenarios {
+  with_venue(() => {
+    preparation = simulate(() => switchset("prepare next"))
+    power_loss()
+    expect is_old_set()
+    if preparation.exit_code != 0 and switchset("recover").stdout.starts_with("no change") {
+      prepare()
+    }
+
+    expect recover() == "old"
+    expect switchset("commit").exit_code == 0 and is_new_set()
+  })
+}
+
+// More than any command of the venue makes. Each test that uses it checks that.
+const max_operations = 400
+
+test "a recovery that's killed again and again still ends with a whole set" with scenarios {
+  with_venue(() => {
+    prepare()
+    operation = each(1..=max_operations)
+    was_killed = kill_at(operation, "commit")
+    if operation == max_operations { expect not was_killed }
+
+    var next = 1 + operation % 20
+    while kill_at(next, "recover") { next += 20 }
+    set = recover()
+    power_loss()
+    expect recover() == set
+  })
+}
+
+type Edit = append | remove | write_other_version
+
+// Returns what the file holds afterward.
+fn make_edit(file: File, kind: Edit) -> Text? {
+  contents: Text? = match kind {
+    :append => "{live(file) else ""} edited"
+    :remove => none
+    :write_other_version => if live(file) == file.after { file.before } else { file.after }
+  }
+
+  set_live(file, contents)
+  contents
+}
+
+test "an edit between a crash and the recovery is named, and nothing is touched" with scenarios {
+  with_venue(() => {
+    prepare()
+    operation = each(1..=max_operations)
+    was_killed = kill_at(operation, "commit")
+    if operation == max_operations { expect not was_killed }
+
+    for file in File.all {
+      for kind in Edit.all {
+        unedited = live(file)
+        if make_edit(file, kind) == unedited { continue }
+        files = File.all.map(other => live(other))
+        recovery = switchset("recover")
+        expect recovery.exit_code == 1 and recovery.stdout == ""
+        expect recovery.stderr.lines().filter(line => line.starts_with("  "))
+          == ["  edited {file.path}"]
+        expect File.all.map(other => live(other)) == files
+        set_live(file, unedited)
+      }
+    }
+
+    // Undoing the edit clears the conflict.
+    _ = recover()
+  })
+}
