@@ -2,8 +2,8 @@
 import server/scenarios { power_loss }
 import ./main
 import ./venue {
-  File, is_new_set, is_old_set, kill_at, live, prepare, recover, set_live, starting_files,
-  switchset,
+  Edit, File, is_new_set, is_old_set, kill_at, live, make_edit, max_operations, prepare, recover,
+  set_live, starting_files, switchset,
 }
 
 fn with_venue(scene: fn()) {
@@ -38,9 +38,6 @@ test "whatever fails in a preparation, it's either complete or can be made again
   })
 }
 
-// More than any command of the venue makes. Each test that uses it checks that.
-const max_operations = 400
-
 test "a recovery that's killed again and again still ends with a whole set" with scenarios {
   with_venue(() => {
     prepare()
@@ -54,20 +51,6 @@ test "a recovery that's killed again and again still ends with a whole set" with
     power_loss()
     expect recover() == set
   })
-}
-
-type Edit = append | remove | write_other_version
-
-// Returns what the file holds afterward.
-fn make_edit(file: File, kind: Edit) -> Text? {
-  contents: Text? = match kind {
-    :append => "{live(file) else ""} edited"
-    :remove => none
-    :write_other_version => if live(file) == file.after { file.before } else { file.after }
-  }
-
-  set_live(file, contents)
-  contents
 }
 
 test "an edit between a crash and the recovery is named, and nothing is touched" with scenarios {

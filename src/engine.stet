@@ -1,8 +1,8 @@
 // The engine's operations. Each starts from the journal, so it can follow a crash of any other.
 import io
-import ./change { Entry, Finding, Version }
+import ./change { Entry, Finding, Step, Version }
 import ./journal { Intent, Journal, Number }
-import ./store { NotAFile, Store }
+import ./store { NotAFile, Store, slot_name }
 import ./survey { look_at_step, survey }
 
 // A request that makes no sense as things stand. Nothing has been changed.
@@ -93,17 +93,34 @@ fn carry_out(store: Store, number: Number, intent: Intent) -> Journal {
   record = Journal { change: number, phase: :swapping(intent) }
   refuse(record, survey(store, record.phase).filter(file => file.is_edited()))
   store.make_parents(intent)
-  for step in intent.steps {
-    file = look_at_step(store, intent, step)
-    if file.is_edited() { refuse(record, [file]) }
-    if file.progress is :waiting { store.swap(intent.folder, step) }
-  }
-
+  for step in intent.steps { advance(store, record, intent, step) }
   store.sync_swaps(intent)
   refuse(record, survey(store, record.phase).filter(file => file.progress is not :done))
   finished = Journal { change: number, phase: :finished(intent) }
   store.save(finished)
   finished
+}
+
+// An editor doesn't take our lock, so an edit can still come between the look and the swap. That's
+// why the live file is swapped out, where it can be checked, and not overwritten.
+fn advance(store: Store, record: Journal, intent: Intent, step: Step) {
+  file = look_at_step(store, intent, step)
+  if file.progress is :done { return }
+  if file.is_edited() { fail Conflict { record, edited: [file] } }
+
+  store.swap(intent.folder, step) catch e {
+    // The swap fails if the file has just been created or removed.
+    again = look_at_step(store, intent, step)
+    if again.is_edited() { fail Conflict { record, edited: [again] } }
+    fail e
+  }
+
+  displaced = store.content(slot_name(intent.folder, step.entry.name))
+  if displaced != step.outgoing {
+    store.swap(intent.folder, Step { ..step, outgoing: step.incoming, incoming: displaced })
+    store.sync_swaps(intent)
+    fail Conflict { record, edited: [look_at_step(store, intent, step)] }
+  }
 }
 
 // Returns the latest change and the state of its files, or none if there has never been one.

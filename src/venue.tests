@@ -1,7 +1,10 @@
 // The venue that the scenario tests share. Its live files are in net/, and their replacements are
 // in next/. The change adds one file, replaces two and keeps one.
 import sim
-import server/scenarios { CommandResult, read_file, remove_file, run_command, write_file }
+import server/scenarios {
+  CommandResult, read_file, read_file_bytes, remove_file, run_command, write_file,
+}
+import ./journal
 
 pub table File | path: Str           | before: Str? | after: Str {
   added        | "aps/east/bar.conf" | none         | "bar 2"
@@ -55,6 +58,26 @@ pub fn kill_at(operation: Int, arguments: Str) -> Bool {
   killed is not none
 }
 
+// Leaves the change with gate.conf swapped and core.conf still waiting, and returns its swap
+// folder. That needn't be the first, since a commit that's killed before its journal may leave one
+// unused.
+pub fn kill_commit_halfway() -> Text {
+  for operation in 1..=max_operations by 5 {
+    _ = kill_at(operation, "commit")
+    if switchset("status").stdout.contains("interrupted") { break }
+  }
+
+  for operation in 1..=max_operations by 5 {
+    _ = kill_at(operation, "recover")
+    if live(:gate) == File.gate.after { break }
+  }
+
+  expect live(:gate) == File.gate.after and live(:core) == File.core.before
+  record = journal.decode(read_file_bytes("net/.switchset/journal") else [])
+  some(:swapping(intent)) = record?.phase else panic("the commit should be unfinished")
+  ".switchset/swaps/{intent.folder}"
+}
+
 // Recovers, checks that the set that it names is wholly in place, and returns that name.
 pub fn recover() -> Text {
   recovery = switchset("recover")
@@ -66,4 +89,21 @@ pub fn recover() -> Text {
 
   expect recovery.stdout.starts_with("change 1: the new set is in place\n") and is_new_set()
   "new"
+}
+
+// More than any command of the venue makes. Each test that uses it checks that.
+pub const max_operations = 400
+
+pub type Edit = append | remove | write_other_version
+
+// Returns what the file holds afterward.
+pub fn make_edit(file: File, kind: Edit) -> Text? {
+  contents: Text? = match kind {
+    :append => "{live(file) else ""} edited"
+    :remove => none
+    :write_other_version => if live(file) == file.after { file.before } else { file.after }
+  }
+
+  set_live(file, contents)
+  contents
 }
