@@ -1,9 +1,10 @@
 // Kills, power cuts and failing disks, at every file operation of the real main.
 import server/scenarios { power_loss }
+import ./change { Version }
 import ./main
 import ./venue {
-  Edit, File, is_new_set, is_old_set, kill_at, live, make_edit, max_operations, prepare, recover,
-  set_live, starting_files, switchset,
+  Edit, File, is_kept, is_new_set, is_old_set, kill_at, kill_commit_halfway, live, make_edit,
+  max_operations, prepare, recover, set_live, starting_files, switchset,
 }
 
 fn with_venue(scene: fn()) {
@@ -76,5 +77,35 @@ test "an edit between a crash and the recovery is named, and nothing is touched"
 
     // Undoing the edit clears the conflict.
     _ = recover()
+  })
+}
+
+test "whatever fails in clearing a conflict, the edit survives and the set is whole"
+    with scenarios {
+  set_time_limit(120s)
+  with_venue(() => {
+    prepare()
+    kill_commit_halfway()
+    file = each(File.added, File.core)
+    target = each(Version.all)
+    set_live(file, "edit")
+
+    command = "resolve {target.name} {file.path}"
+    resolution = simulate(() => switchset(command))
+    _ = simulate(() => switchset("recover"))
+
+    // The conflict stands if the resolution ended before it wrote its journal. A power cut may
+    // also have undone the killed commit's swap, which takes the edited file back to its slot.
+    recovery = switchset("recover")
+    if recovery.exit_code == 1 {
+      expect resolution.exit_code != 0 and is_kept("edit")
+      expect live(file) == "edit"
+        or recovery.stderr.contains("{file.path} (see .switchset/swaps/1/{file.path})")
+      expect switchset(command).exit_code == 0
+    }
+
+    expect recover() == target.name and is_kept("edit")
+    power_loss()
+    expect recover() == target.name and is_kept("edit")
   })
 }

@@ -12,6 +12,7 @@ pub type Refusal =
   | unfinished(Number)
   | no_replacements
   | reserved_name(Text)
+  | not_in_change(Text)
 
 // Files that have been edited since preparation, and the journal as it stands.
 pub data Conflict { record: Journal, edited: List<Finding> }
@@ -60,10 +61,21 @@ pub fn commit(store: Store) -> Journal {
   record = store.load() else fail Refusal.nothing_prepared
   if record.phase is :swapping(_) { fail Refusal.unfinished(record.change) }
   if record.phase is not :prepared(_) { fail Refusal.nothing_prepared }
+  move_to(store, record, :new, [])
+}
 
-  found = survey(store, record.phase)
-  refuse(record, found.filter(file => file.is_edited()))
-  carry_out(store, record.change, write_intent(store, record.change, :new, found))
+// Ends a prepared or interrupted change with the chosen set. Edits of the files in `set_aside` go
+// to the swap folder, and an edit of any other file is still refused.
+pub fn resolve(store: Store, target: Version, set_aside: [Text]) -> Journal {
+  record = store.load() else fail Refusal.nothing_prepared
+  match record.phase {
+    :prepared(_) => {}
+    // The new journal will describe the files as they are, so a power cut mustn't undo a swap.
+    :swapping(intent) => store.sync_swaps(intent)
+    :finished(_) | :discarded => fail Refusal.nothing_prepared
+  }
+
+  move_to(store, record, target, set_aside)
 }
 
 // Finishes a commit that had written its journal, and otherwise only checks the files. Returns the
@@ -77,6 +89,16 @@ pub fn recover(store: Store) -> Journal? {
 
 fn refuse(record: Journal, edited: [Finding]) {
   if not edited.is_empty() { fail Conflict { record, edited } }
+}
+
+fn move_to(store: Store, record: Journal, target: Version, set_aside: [Text]) -> Journal {
+  found = survey(store, record.phase)
+  for name in set_aside {
+    if not found.any(file => file.entry.name == name) { fail Refusal.not_in_change(name) }
+  }
+
+  refuse(record, found.filter(file => file.is_edited() and not set_aside.has(file.entry.name)))
+  carry_out(store, record.change, write_intent(store, record.change, target, found))
 }
 
 // Once the journal is saved, the change is bound for `target`, whatever happens to this run.

@@ -3,6 +3,7 @@
 // The command that drives the engine.
 import cli
 import io
+import ./change { Version }
 import ./engine
 import ./report
 import ./store { Store }
@@ -15,10 +16,11 @@ data Options {
 
 type Command =
   | prepare(replacements: cli.File)  // save a folder of replacements, and note the current files
-  | commit                           // swap in the prepared replacements
-  | recover                          // after a crash, leave one whole set and say which
-  | status                           // show the latest change and each of its files
-  | discard                          // drop the latest change, and leave the files as they are
+  | commit  // swap in the prepared replacements
+  | recover  // after a crash, leave one whole set and say which
+  | resolve(set: Version, files: List<Text>)  // end with that set, moving these files' edits aside
+  | status  // show the latest change and each of its files
+  | discard  // drop the latest change, and leave the files as they are
 
 Options is cli.Cli { folder as "FOLDER", command as "COMMAND" }
 
@@ -38,6 +40,7 @@ fn run(options: Options) -> Text {
     }
     :commit => report.outcome(engine.commit(live))
     :recover => report.outcome(engine.recover(live) else return report.no_change)
+    :resolve(set, files) => report.outcome(engine.resolve(live, set, files))
     :status => {
       (record, files) = engine.inspect(live) else return report.no_change
       report.status(record, files)

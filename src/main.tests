@@ -4,7 +4,10 @@ import io
 import server/scenarios {
   CommandResult, main_host, read_file, remove_file, run_command, write_file,
 }
-import ./venue { File, failure, is_new_set, is_old_set, live, prepare, starting_files, switchset }
+import ./venue {
+  File, failure, is_new_set, is_old_set, kill_commit_halfway, live, prepare, starting_files,
+  switchset,
+}
 
 fn with_venue(scene: fn()) {
   scenarios.run(main, autostart: false, files: starting_files, scene)
@@ -112,7 +115,7 @@ test "a damaged journal stops every command" with scenarios {
   with_venue(() => {
     prepare()
     write_file("net/.switchset/journal", "")
-    for command in ["prepare next", "commit", "recover", "status", "discard"] {
+    for command in ["prepare next", "commit", "recover", "resolve old", "status", "discard"] {
       expect switchset(command) == failure(3, "net/.switchset/journal: missing or damaged")
     }
   })
@@ -158,6 +161,7 @@ test "commit names every edited file, and swaps none" with scenarios {
         edited core.conf
         edited uplink.conf
       Nothing has been swapped. To keep the edits, run discard and prepare again.
+      To set the edits aside, run resolve old or resolve new with these names.
       """)
     expect File.all.map(file => live(file)) == ["", "gate 1", none, "uplinK"]
   })
@@ -193,5 +197,65 @@ test "a journal that has gone missing isn't taken for a fresh start" with scenar
     expect switchset("commit").exit_code == 0
     remove_file("net/.switchset/journal")
     expect switchset("status") == failure(3, "net/.switchset/journal: missing or damaged")
+  })
+}
+
+test "an interrupted change has to be ended before anything else" with scenarios {
+  with_venue(() => {
+    prepare()
+    kill_commit_halfway()
+    for command in ["prepare next", "commit", "discard"] {
+      expect switchset(command) == failure(2, "change 1 was interrupted: run recover first")
+    }
+
+    expect switchset("status").stdout == """
+      change 1: interrupted on its way to the new set
+        new aps/east/bar.conf
+        new aps/gate.conf
+        old core.conf
+        same uplink.conf
+
+      """
+    expect switchset("resolve old").stdout.starts_with("change 1: the old set is in place\n")
+    expect is_old_set()
+    expect switchset("resolve new") == failure(2, "no change is prepared")
+  })
+}
+
+test "resolve sets aside only the edits that it's told to" with scenarios {
+  with_venue(() => {
+    prepare()
+    write_file("net/core.conf", "edit 1")
+    write_file("net/aps/gate.conf", "edit 2")
+    expect switchset("resolve new cor.conf")
+      == failure(2, "cor.conf: the change has no file of that name")
+    refusal = switchset("resolve new core.conf")
+    expect refusal.exit_code == 1 and refusal.stderr.contains("  edited aps/gate.conf\n")
+    expect live(:core) == "edit 1" and live(:gate) == "edit 2"
+
+    expect switchset("resolve new core.conf aps/gate.conf").exit_code == 0 and is_new_set()
+    expect read_file("net/.switchset/swaps/1/core.conf") == "edit 1"
+    expect read_file("net/.switchset/swaps/1/aps/gate.conf") == "edit 2"
+  })
+}
+
+test "resolve copes with a folder that has gone, or has taken a file's place" with scenarios {
+  with_venue(() => {
+    prepare()
+    on_host(() => io.remove_tree("net/aps"))
+    remove_file("net/core.conf")
+    write_file("net/core.conf/notes", "edit")
+    expect switchset("resolve old aps/gate.conf core.conf").exit_code == 0 and is_old_set()
+    expect read_file("net/.switchset/swaps/1/core.conf/notes") == "edit"
+  })
+}
+
+test "a finished change is undone by preparing the files that it displaced" with scenarios {
+  with_venue(() => {
+    prepare()
+    expect switchset("commit").exit_code == 0
+    expect switchset("prepare net/.switchset/swaps/1").exit_code == 0
+    expect switchset("commit").stdout.starts_with("change 2: the new set is in place\n")
+    expect live(:core) == "core 1" and live(:gate) == "gate 1"
   })
 }

@@ -48,12 +48,14 @@ test "an edit at any moment of a commit stays in place, and is named" with scena
 test "an edit of a file that has been swapped out is named, along with where it is" with scenarios {
   with_venue(() => {
     prepare()
-    slots = kill_commit_halfway()
-    write_file("net/{slots}/aps/gate.conf", "edit")
+    kill_commit_halfway()
+    write_file("net/.switchset/swaps/1/aps/gate.conf", "edit")
     recovery = switchset("recover")
     expect recovery.exit_code == 1
-    expect recovery.stderr.contains("  edited aps/gate.conf (see {slots}/aps/gate.conf)\n")
-    expect read_file("net/{slots}/aps/gate.conf") == "edit"
+    expect recovery.stderr.contains(
+      "  edited aps/gate.conf (see .switchset/swaps/1/aps/gate.conf)\n"
+    )
+    expect read_file("net/.switchset/swaps/1/aps/gate.conf") == "edit"
     expect live(:core) == File.core.before
   })
 }
@@ -62,6 +64,7 @@ table Command | arguments: Str {
   prepare     | "net prepare next"
   commit      | "net commit"
   recover     | "net recover"
+  resolve     | "net resolve old"
   status      | "net status"
   discard     | "net discard"
 }

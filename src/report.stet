@@ -6,6 +6,7 @@ import ./journal { Journal, Number }
 import ./store { slot_name, swap_folder }
 
 pub const no_change = "no change has been prepared\n"
+const resolve_hint = "To set the edits aside, run resolve old or resolve new with these names."
 
 pub fn prepared(number: Number, entries: [Entry]) -> Text {
   var text = "change {number}: prepared\n"
@@ -50,8 +51,12 @@ pub fn conflict(found: Conflict) -> Text {
   }
 
   text + match found.record.phase {
-    :prepared(_) => "Nothing has been swapped. To keep the edits, run discard and prepare again."
-    :swapping(_) => "The folder may hold a mix of old and new files, which status lists."
+    :prepared(_) => {
+      "Nothing has been swapped. To keep the edits, run discard and prepare again.\n{resolve_hint}"
+    }
+    :swapping(_) => {
+      "The folder may hold a mix of old and new files, which status lists.\n{resolve_hint}"
+    }
     :finished(intent) => {
       "The change had ended with the {intent.target.name} set. To accept the edits, run discard."
     }
@@ -90,6 +95,7 @@ pub fn refused(refusal: Refusal) -> Text {
     :unfinished(number) => "change {number} was interrupted: run recover first"
     :no_replacements => "the folder of replacements has no files"
     :reserved_name(path) => "{shown(path)}: that name is reserved for the engine's own files"
+    :not_in_change(name) => "{shown(name)}: the change has no file of that name"
   }
 }
 

@@ -2,9 +2,8 @@
 // in next/. The change adds one file, replaces two and keeps one.
 import sim
 import server/scenarios {
-  CommandResult, read_file, read_file_bytes, remove_file, run_command, write_file,
+  CommandResult, main_host, read_file, remove_file, run_command, start_command, wait, write_file,
 }
-import ./journal
 
 pub table File | path: Str           | before: Str? | after: Str {
   added        | "aps/east/bar.conf" | none         | "bar 2"
@@ -39,6 +38,13 @@ pub fn is_old_set() -> Bool { File.all.all(file => live(file) == file.before) }
 
 pub fn is_new_set() -> Bool { File.all.all(file => live(file) == file.after) }
 
+// Returns whether a live file or a slot has these contents.
+pub fn is_kept(contents: Str) -> Bool {
+  main_host().edit_disk(disk => disk.files.any((path, bytes) => {
+    bytes == contents.bytes and path.starts_with("net/")
+  }))
+}
+
 pub fn failure(exit_code: Int, message: Str) -> CommandResult {
   CommandResult { exit_code, stderr: "switchset: {message}\n" }
 }
@@ -58,24 +64,16 @@ pub fn kill_at(operation: Int, arguments: Str) -> Bool {
   killed is not none
 }
 
-// Leaves the change with gate.conf swapped and core.conf still waiting, and returns its swap
-// folder. That needn't be the first, since a commit that's killed before its journal may leave one
-// unused.
-pub fn kill_commit_halfway() -> Text {
-  for operation in 1..=max_operations by 5 {
-    _ = kill_at(operation, "commit")
-    if switchset("status").stdout.contains("interrupted") { break }
+// Leaves the change with gate.conf swapped and core.conf still waiting.
+pub fn kill_commit_halfway() {
+  commit = start_command("net commit")
+  while live(:gate) != File.gate.after {
+    expect commit.exit_code() is none
+    wait(2ms)
   }
 
-  for operation in 1..=max_operations by 5 {
-    _ = kill_at(operation, "recover")
-    if live(:gate) == File.gate.after { break }
-  }
-
-  expect live(:gate) == File.gate.after and live(:core) == File.core.before
-  record = journal.decode(read_file_bytes("net/.switchset/journal") else [])
-  some(:swapping(intent)) = record?.phase else panic("the commit should be unfinished")
-  ".switchset/swaps/{intent.folder}"
+  commit.signal(:kill)
+  expect commit.wait_for_exit(1s) == 137 and live(:core) == File.core.before
 }
 
 // Recovers, checks that the set that it names is wholly in place, and returns that name.
