@@ -29,6 +29,9 @@ pub fn Entry.content(self, version: Version) -> Content {
 // one atomic call, which leaves the outgoing file in the slot.
 pub data Step { entry: Entry, outgoing: Content, incoming: Content }
 
+// A step that adds or removes a file has nothing to trade it with, so it's a plain move.
+pub fn Step.is_move(self) -> Bool { @outgoing is :absent or @incoming is :absent }
+
 pub type Progress =
   | waiting
   | done

@@ -1,10 +1,11 @@
 // Kills, power cuts and failing disks, at every file operation of the real main.
+import file_details
 import server/scenarios { power_loss }
 import ./change { Version }
 import ./main
 import ./venue {
   Edit, File, is_kept, is_new_set, is_old_set, kill_at, kill_commit_halfway, live, make_edit,
-  max_operations, prepare, recover, set_live, starting_files, switchset,
+  max_operations, on_host, prepare, recover, set_live, starting_files, switchset,
 }
 
 fn with_venue(scene: fn()) {
@@ -107,5 +108,33 @@ test "whatever fails in clearing a conflict, the edit survives and the set is wh
     expect recover() == target.name and is_kept("edit")
     power_loss()
     expect recover() == target.name and is_kept("edit")
+  })
+}
+
+test "an added file that a power cut left under both its names isn't taken for an edit"
+    with scenarios {
+  with_venue(() => {
+    prepare()
+    kill_commit_halfway()
+    on_host(() => {
+      file_details.make_hard_link(
+        "net/aps/east/bar.conf",
+        "net/.switchset/swaps/1/aps/east/bar.conf",
+      )
+    })
+
+    expect recover() == "new"
+  })
+}
+
+test "whatever fails in going back to the old set, a recovery leaves a whole set" with scenarios {
+  with_venue(() => {
+    prepare()
+    kill_commit_halfway()
+    resolution = simulate(() => switchset("resolve old"))
+    set = recover()
+    if resolution.exit_code == 0 { expect set == "old" }
+    power_loss()
+    expect recover() == set
   })
 }

@@ -2,7 +2,7 @@
 import io
 import ./change { Entry, Finding, Step, Version }
 import ./journal { Intent, Journal, Number }
-import ./store { NotAFile, Store, slot_name }
+import ./store { NotAFile, Store }
 import ./survey { look_at_step, survey }
 
 // A request that makes no sense as things stand. Nothing has been changed.
@@ -137,7 +137,7 @@ fn advance(store: Store, record: Journal, intent: Intent, step: Step) {
     fail e
   }
 
-  displaced = store.content(slot_name(intent.folder, step.entry.name))
+  displaced = store.slot_content(intent.folder, step)
   if displaced != step.outgoing {
     store.swap(intent.folder, Step { ..step, outgoing: step.incoming, incoming: displaced })
     store.sync_swaps(intent)

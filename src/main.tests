@@ -5,16 +5,12 @@ import server/scenarios {
   CommandResult, main_host, read_file, remove_file, run_command, write_file,
 }
 import ./venue {
-  File, failure, is_new_set, is_old_set, kill_commit_halfway, live, prepare, starting_files,
-  switchset,
+  File, failure, is_new_set, is_old_set, kill_commit_halfway, live, on_host, prepare,
+  starting_files, switchset,
 }
 
 fn with_venue(scene: fn()) {
   scenarios.run(main, autostart: false, files: starting_files, scene)
-}
-
-fn on_host(work: fn() fails io.Error) {
-  main_host().run_function(() => work() catch e { panic("{e}") })
 }
 
 fn make_link(target: Path, at: Path) { on_host(() => file_details.make_symlink(target, at)) }

@@ -6,7 +6,7 @@
 //     .switchset/draft/        a folder that's being filled, which a crash may leave behind
 //     .switchset/swaps/N/      the slots of one commit (see change.Step)
 //
-// A slot ends up holding a file that was live, so nothing in swaps/ is ever removed or reused.
+// A slot ends up holding a file that was live, so no file in swaps/ is ever destroyed.
 import file_changes
 import file_details
 import io
@@ -60,6 +60,19 @@ pub fn Store.content(self, name: Str) -> Content {
   }
 
   content_of(bytes)
+}
+
+// Returns what a step's slot holds now. A power cut during a move can leave the file under both its
+// names, and it then counts as being at the live one only.
+pub fn Store.slot_content(self, folder: Number, step: Step) -> Content {
+  slot = slot_name(folder, step.entry.name)
+  if step.is_move() and @is_second_name(slot, step.entry.name) { :absent } else { @content(slot) }
+}
+
+fn Store.is_second_name(self, slot: Str, name: Str) -> Bool {
+  in_slot = @folder.stat(slot) else return false
+  live = @folder.stat(name) catch io.Error { reason: :link, .. } { none }
+  live is some(file) and file.is_same_file(in_slot)
 }
 
 // Durably saves these files of `source`, and the live files that they'll replace, in place of the
@@ -139,6 +152,7 @@ pub fn Store.swap(self, folder: Number, step: Step) {
   if step.outgoing is :absent {
     @folder.rename_new(slot, name, durable: false)
   } else if step.incoming is :absent {
+    if @is_second_name(slot, name) { @folder.remove(slot) }
     @folder.rename_new(name, slot, durable: false)
   } else if not @folder.swap(slot, name, durable: false) {
     fail @folder.error(name, :unsupported)

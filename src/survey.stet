@@ -1,7 +1,7 @@
 // Compares the files on disk with what the journal says they should hold. Nothing here writes.
 import ./change { Content, Entry, Finding, Progress, Step }
 import ./journal { Intent, Phase }
-import ./store { Store, slot_name }
+import ./store { Store }
 
 // Looks at each file of the change.
 pub fn survey(store: Store, phase: Phase) -> List<Finding> {
@@ -17,7 +17,7 @@ pub fn survey(store: Store, phase: Phase) -> List<Finding> {
 
 pub fn look_at_step(store: Store, intent: Intent, step: Step) -> Finding {
   live = store.content(step.entry.name)
-  slot = store.content(slot_name(intent.folder, step.entry.name))
+  slot = store.slot_content(intent.folder, step)
   Finding { entry: step.entry, live, progress: step.progress(live, slot) }
 }
 

@@ -1,5 +1,6 @@
 // The venue that the scenario tests share. Its live files are in net/, and their replacements are
 // in next/. The change adds one file, replaces two and keeps one.
+import io
 import sim
 import server/scenarios {
   CommandResult, main_host, read_file, remove_file, run_command, start_command, wait, write_file,
@@ -43,6 +44,10 @@ pub fn is_kept(contents: Str) -> Bool {
   main_host().edit_disk(disk => disk.files.any((path, bytes) => {
     bytes == contents.bytes and path.starts_with("net/")
   }))
+}
+
+pub fn on_host(work: fn() fails io.Error) {
+  main_host().run_function(() => work() catch e { panic("{e}") })
 }
 
 pub fn failure(exit_code: Int, message: Str) -> CommandResult {
