@@ -103,6 +103,8 @@ fn move_to(store: Store, record: Journal, target: Version, set_aside: [Text]) ->
 
 // Once the journal is saved, the change is bound for `target`, whatever happens to this run.
 fn write_intent(store: Store, number: Number, target: Version, found: [Finding]) -> Intent {
+  moving = found.filter(file => file.live != file.entry.content(target))
+  store.check_swappable(moving.map(file => file.entry.name))
   folder = store.fill_slots(found.map(file => file.entry), target)
   intent = Intent.new(target, folder, found)
   store.save(Journal { change: number, phase: :swapping(intent) })

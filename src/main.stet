@@ -49,6 +49,15 @@ fn run(options: Options) -> Text {
   }
 }
 
+fn advice_after_failure(command: Command) -> Str {
+  match command {
+    :commit | :recover | :resolve(_, _) => {
+      "\nThe set may be mixed. Fix the cause and run recover, or go back with resolve old."
+    }
+    :prepare(_) | :status | :discard => ""
+  }
+}
+
 fn stop(exit: Exit, message: Str) -> u8 {
   io.print_error("switchset: {message}")
   exit.code
@@ -61,8 +70,9 @@ fn main() -> u8 {
       engine.Conflict(conflict) => stop(:conflict, report.conflict(conflict))
       engine.Refusal(refusal) => stop(:refused, report.refused(refusal))
       store.NotAFile(file) => stop(:refused, "{report.shown(file.path)}: not a regular file")
+      store.Blocked(file) => stop(:refused, "{report.shown(file.path)}: {file.obstacle.reason}")
       store.Damaged(file) => stop(:failed, "{report.shown(file.path)}: missing or damaged")
-      io.Error(e) => stop(:failed, e.unquoted())
+      io.Error(e) => stop(:failed, e.unquoted() + advice_after_failure(options.command))
     }
   }
 

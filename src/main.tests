@@ -2,7 +2,7 @@
 import file_details
 import io
 import server/scenarios {
-  CommandResult, main_host, read_file, remove_file, run_command, write_file,
+  CommandResult, main_host, read_file, remove_file, run_command, set_disk_fault, write_file,
 }
 import ./venue {
   File, failure, is_new_set, is_old_set, kill_commit_halfway, live, on_host, prepare,
@@ -253,5 +253,47 @@ test "a finished change is undone by preparing the files that it displaced" with
     expect switchset("prepare net/.switchset/swaps/1").exit_code == 0
     expect switchset("commit").stdout.starts_with("change 2: the new set is in place\n")
     expect live(:core) == "core 1" and live(:gate) == "gate 1"
+  })
+}
+
+test "a commit that couldn't finish doesn't begin" with scenarios {
+  with_venue(() => {
+    prepare()
+    main_host().edit_disk(disk => disk.supports_swaps = false)
+    expect switchset("commit")
+      == failure(2, "net/aps/east/bar.conf: its disk can't swap two files atomically")
+    main_host().edit_disk(disk => disk.supports_swaps = true)
+
+    on_host(() => file_details.chmod("net/aps", 0o555))
+    expect switchset("commit") == failure(2, "net/aps/east/bar.conf: its folder can't be written")
+    on_host(() => file_details.chmod("net/aps", 0o755))
+
+    on_host(() => {
+      _editor = io.open_to_write("net/core.conf")
+      expect switchset("commit")
+        == failure(2, "net/core.conf: another program has it open for writing")
+    })
+
+    make_link("../../next", "net/aps/east")
+    expect switchset("resolve new aps/east/bar.conf")
+      == failure(2, "net/aps/east/bar.conf: a link or a file is in the place of its folder")
+    on_host(() => io.remove("net/aps/east"))
+
+    main_host().edit_disk(disk => disk.mount("net/aps"))
+    expect switchset("commit")
+      == failure(2, "net/aps/east/bar.conf: it isn't on the same disk as .switchset")
+    expect is_old_set() and switchset("status").stdout.starts_with("change 1: prepared\n")
+  })
+}
+
+test "a recovery that the disk stops says what to do next" with scenarios {
+  with_venue(() => {
+    prepare()
+    kill_commit_halfway()
+    set_disk_fault(:error)
+    stopped = switchset("recover")
+    expect stopped.exit_code == 3 and stopped.stderr.contains("\nThe set may be mixed.")
+    set_disk_fault(:ok)
+    expect switchset("recover").exit_code == 0 and is_new_set()
   })
 }

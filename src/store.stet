@@ -10,6 +10,7 @@
 import file_changes
 import file_details
 import io
+import unix { FileInfo }
 import ./change { Content, Entry, Step, Version, content_of }
 import ./journal { Intent, Journal, Number }
 
@@ -25,13 +26,24 @@ pub data Damaged { path: Text }
 // Something that a change needs to be a regular file is a link, a folder or a device.
 pub data NotAFile { path: Text }
 
+// Why a file can't be swapped.
+pub table Obstacle | reason: Str {
+  no_swaps         | "its disk can't swap two files atomically"
+  other_disk       | "it isn't on the same disk as .switchset"
+  no_folder        | "a link or a file is in the place of its folder"
+  protected        | "its folder can't be written"
+  being_written    | "another program has it open for writing"
+}
+
+pub data Blocked { path: Text, obstacle: Obstacle }
+
 // Other runs wait for as long as a Store is open.
-pub type Store { folder: io.Folder, lock: io.Lock }
+pub type Store { path: Path, folder: io.Folder, lock: io.Lock }
 
 pub fn Store.open(path: Path) -> Store {
   folder = io.Folder.open_to_edit(path)
   lock = folder.lock()
-  Store { folder, lock }
+  Store { path, folder, lock }
 }
 
 // Returns none if no change has ever been prepared.
@@ -105,6 +117,42 @@ fn Store.draft_copies(self, source: io.Folder, name: Str) -> Entry {
   Entry { name, original: content_of(original), replacement: content_of(replacement) }
 }
 
+// Fails if a swap of one of these files is bound to, which would strand a commit halfway.
+pub fn Store.check_swappable(self, names: [Text]) {
+  disk_can_swap = @try_swap()
+  for name in names {
+    found: Obstacle? = if disk_can_swap { @obstacle(name) } else { :no_swaps }
+    if found is some(obstacle) { fail Blocked { path: @folder.name_of(name), obstacle } }
+  }
+}
+
+fn Store.try_swap(self) -> Bool {
+  @start_draft()
+  for name in ["a", "b"] {
+    @folder.make_folders("{draft_folder}/{name}", durable: false)
+  }
+
+  @folder.swap("{draft_folder}/a", "{draft_folder}/b", durable: false)
+}
+
+fn Store.obstacle(self, name: Str) -> Obstacle? {
+  // Missing folders will be made in the deepest one that exists.
+  var parent = ""
+  for next in folders_above(name) {
+    stat = @folder.stat(next) else break
+    if stat.kind is not :folder { return :no_folder }
+    parent = next
+  }
+
+  if @folder.stat(parent)?.device != @folder.stat(state_folder)?.device { return :other_disk }
+  if FileInfo.check_access(@path.inside(parent) else @path, :write) is :failed(_) {
+    return :protected
+  }
+
+  if @folder.is_open_for_writing(name) == true { return :being_written }
+  none
+}
+
 // Durably fills a new swap folder with one version of these files, and returns its number.
 pub fn Store.fill_slots(self, entries: [Entry], version: Version) -> Number {
   @start_draft()
@@ -137,11 +185,11 @@ pub fn Store.make_parents(self, intent: Intent) {
   var folders = Set<Text>()
   for step in intent.steps {
     if step.outgoing is :absent and step.incoming is not :absent {
-      add_with_parents(edit folders, parent_of(step.entry.name))
+      folders.extend(folders_above(step.entry.name))
     }
   }
 
-  for name in folders.keys().sorted() { @folder.make_folders(name) }
+  for name in folders { @folder.make_folders(name) }
 }
 
 // Makes the live file and its slot trade places, in one atomic call that destroys neither. It isn't
@@ -163,20 +211,13 @@ pub fn Store.swap(self, folder: Number, step: Step) {
 pub fn Store.sync_swaps(self, intent: Intent) {
   var names = Set<Text>()
   for step in intent.steps {
-    add_with_parents(edit names, step.entry.name)
-    add_with_parents(edit names, parent_of(slot_name(intent.folder, step.entry.name)))
+    names.add(step.entry.name)
+    names.extend(folders_above(step.entry.name))
+    names.extend(folders_above(slot_name(intent.folder, step.entry.name)))
   }
 
   file_changes.sync_reachable(@folder, names.keys())
   @folder.sync()
-}
-
-fn add_with_parents(edit names: Set<Text>, name: Str) {
-  var rest = name
-  while not rest.is_empty() {
-    names.add(rest)
-    rest = parent_of(rest)
-  }
 }
 
 fn Store.start_draft(self) {
@@ -207,4 +248,15 @@ fn copy_name(folder: Str, version: Version, name: Str) -> Text { "{folder}/{vers
 fn parent_of(name: Str) -> Str {
   (parent, last) = name.cut_last('/')
   if last is none { "" } else { parent }
+}
+
+// For a/b/c, returns a and a/b.
+fn folders_above(name: Str) -> List<Text> {
+  var folders = List<Text>(), rest = parent_of(name)
+  while not rest.is_empty() {
+    folders.push(rest)
+    rest = parent_of(rest)
+  }
+
+  folders.reversed()
 }
