@@ -41,6 +41,7 @@ test "whatever fails in a preparation, it's either complete or can be made again
 }
 
 test "a recovery that's killed again and again still ends with a whole set" with scenarios {
+  set_time_limit(120s)
   with_venue(() => {
     prepare()
     operation = each(1..=max_operations)

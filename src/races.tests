@@ -69,11 +69,9 @@ table Command | arguments: Str {
   discard     | "net discard"
 }
 
-test "two commands at once act as if one ran after the other" (
-  first: Command,
-  second: Command,
-  is_prepared: Bool,
-) with scenarios {
+test "two commands at once act as if one ran after the other" with scenarios {
+  set_time_limit(120s)
+  (first, second, is_prepared) = (each(Command.all), each(Command.all), each(true, false))
   with_venue(() => {
     if is_prepared { prepare() }
     check_concurrent(first.arguments, second.arguments)
