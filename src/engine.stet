@@ -81,6 +81,13 @@ pub fn resolve(store: Store, target: Version, set_aside: [Text]) -> Journal {
 // Finishes a commit that had written its journal, and otherwise only checks the files. Returns the
 // journal that says which set is in place, or none if there has never been a change.
 pub fn recover(store: Store) -> Journal? {
+  // It never leaves a commit unfinished, or succeeds if its last look at the files found an edit.
+  claim if succeeds and result is some(ended) {
+    ended.phase is not :swapping(_)
+      and last survey(_, _) returned seen
+      and every file in seen { not file.is_edited() }
+  }
+
   record = try store.load()
   if record.phase is :swapping(intent) { return carry_out(store, record.change, intent) }
   refuse(record, survey(store, record.phase).filter(file => file.is_edited()))
@@ -92,6 +99,17 @@ fn refuse(record: Journal, edited: [Finding]) {
 }
 
 fn move_to(store: Store, record: Journal, target: Version, set_aside: [Text]) -> Journal {
+  // It only goes ahead if each file that was found edited has been named.
+  claim before write_intent(_, _, _, planned) {
+    last survey(_, record.phase) returned seen and seen == planned and every file in seen {
+      file.progress is :waiting | :done or set_aside.has(file.entry.name)
+    }
+  }
+
+  claim if succeeds {
+    result.phase is :finished(intent) and intent.target == target
+  }
+
   found = survey(store, record.phase)
   for name in set_aside {
     if not found.any(file => file.entry.name == name) { fail Refusal.not_in_change(name) }
@@ -114,6 +132,25 @@ fn write_intent(store: Store, number: Number, target: Version, found: [Finding])
 // Makes the swaps that are still waiting. Each step's progress can be read from the disk, so their
 // order doesn't matter, and one sync at the end keeps the time with a mixed set short.
 fn carry_out(store: Store, number: Number, intent: Intent) -> Journal {
+  // No swap is made unless a look at all the files found no edit.
+  claim before Store.swap(_, _, _) {
+    last survey(_, :swapping(intent)) returned seen
+      and every file in seen { file.progress is :waiting | :done }
+  }
+
+  // The change is only recorded as finished once its swaps are synced, and all were seen to be
+  // done.
+  claim before Store.save(_, _) {
+    Store.sync_swaps(_, intent) returned _
+      and last survey(_, :swapping(intent)) returned seen
+      and seen.size == intent.steps.size
+      and every file in seen { file.progress is :done }
+  }
+
+  claim if succeeds {
+    result.phase == :finished(intent) and Store.save(_, result) returned _
+  }
+
   record = Journal { change: number, phase: :swapping(intent) }
   refuse(record, survey(store, record.phase).filter(file => file.is_edited()))
   store.make_parents(intent)

@@ -37,6 +37,10 @@ pub type Phase =
 
 pub data Journal { change: Number, phase: Phase }
 
+pub spec fn Journal.is_swapping_in(self, folder: Int) -> Bool {
+  @phase is :swapping(intent) and intent.folder == folder
+}
+
 pub Intent is Json
 pub Journal is Json { is_saved = true }
 

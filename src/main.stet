@@ -2,11 +2,46 @@
 //
 // The command that drives the engine.
 import cli
+import file_changes
 import io
 import ./change { Version }
 import ./engine
 import ./report
 import ./store { Store }
+
+// No live file moves unless this run has saved or loaded a journal of swaps for that swap folder.
+claim before Store.swap(_, folder, _) {
+  (any Store.save(_, record) returned _ { record.is_swapping_in(folder) })
+    or (any Store.load(_) returned some(record) { record.is_swapping_in(folder) })
+}
+
+// These are the only ways in which the program changes the disk. Most can't destroy a file, and the
+// claims below confine the four that can.
+claim never uses files except [
+  files.read,
+  io.Folder.open_to_edit,
+  io.Folder.lock,
+  io.Folder.make_folders,
+  io.Folder.stage,
+  io.Folder.sync,
+  io.Folder.sync_tree,
+  file_changes.sync_reachable,
+  io.Folder.swap,
+  io.Folder.rename_new,
+  io.Folder.save,
+  io.Folder.rename,
+  io.Folder.remove_tree,
+  io.Folder.remove,
+]
+
+claim before io.Folder.save(_, name) { name == ".switchset/journal" }
+claim before io.Folder.rename(_, _, to) { to == ".switchset/saved" }
+
+claim before io.Folder.remove_tree(_, name) {
+  name == ".switchset/saved" or name == ".switchset/draft"
+}
+
+claim before io.Folder.remove(_, name) { last Store.is_second_name(_, name, _) returned true }
 
 // Replaces a folder's network configuration files as one set.
 data Options {

@@ -5,6 +5,24 @@ import ./store { Store }
 
 // Looks at each file of the change.
 pub fn survey(store: Store, phase: Phase) -> List<Finding> {
+  // No file is left out, and none passes as unedited unless it holds what the journal expects.
+  claim if succeeds {
+    match phase {
+      :prepared(entries) => result.size == entries.size and every i in 0..result.size {
+        result[i].entry == entries[i]
+          and result[i].is_edited() == (result[i].live != entries[i].original)
+      }
+      :swapping(intent) => result.size == intent.steps.size and every i in 0..result.size {
+        result[i].entry == intent.steps[i].entry and agrees(result[i], intent.steps[i])
+      }
+      :finished(intent) => result.size == intent.steps.size and every i in 0..result.size {
+        result[i].entry == intent.steps[i].entry
+          and result[i].is_edited() == (result[i].live != intent.steps[i].incoming)
+      }
+      :discarded => true
+    }
+  }
+
   match phase {
     :prepared(entries) => entries.map(entry => look_at_rest(store, entry, entry.original, :waiting))
     :swapping(intent) => intent.steps.map(step => look_at_step(store, intent, step))
@@ -15,7 +33,17 @@ pub fn survey(store: Store, phase: Phase) -> List<Finding> {
   }
 }
 
+spec fn agrees(file: Finding, step: Step) -> Bool {
+  match file.progress {
+    :waiting => file.live == step.outgoing
+    :done => file.live == step.incoming
+    :live_edited | :slot_edited => true
+  }
+}
+
 pub fn look_at_step(store: Store, intent: Intent, step: Step) -> Finding {
+  claim if succeeds { Store.content(_, step.entry.name) returned result.live }
+
   live = store.content(step.entry.name)
   slot = store.slot_content(intent.folder, step)
   Finding { entry: step.entry, live, progress: step.progress(live, slot) }
@@ -23,6 +51,8 @@ pub fn look_at_step(store: Store, intent: Intent, step: Step) -> Finding {
 
 // Before and after the swaps, there's only one thing that a file may hold.
 fn look_at_rest(store: Store, entry: Entry, expected: Content, unedited: Progress) -> Finding {
+  claim if succeeds { Store.content(_, entry.name) returned result.live }
+
   live = store.content(entry.name)
   Finding { entry, live, progress: if live == expected { unedited } else { :live_edited } }
 }
