@@ -1,0 +1,60 @@
+#!/usr/bin/env python3
+# Kills the built program, $PROGRAM, as it swaps a large venue's files on a real disk.
+import os
+import subprocess
+from pathlib import Path
+
+PROGRAM = os.environ["PROGRAM"]
+NAMES = [f"hall{i // 100:02}/device{i:04}.conf" for i in range(3000)]
+
+
+def contents(version, name):
+    return f"{version} {name}\n".encode() * 300
+
+
+def live(name):
+    return Path("net", name).read_bytes()
+
+
+def is_whole(version):
+    return all(live(name) == contents(version, name) for name in NAMES)
+
+
+def run(exit_code, *arguments):
+    result = subprocess.run([PROGRAM, "net", *arguments], capture_output=True, text=True)
+    assert result.returncode == exit_code, result
+    return result.stdout + result.stderr
+
+
+def kill_once_swapped(name, version, *arguments):
+    process = subprocess.Popen([PROGRAM, "net", *arguments], stdout=subprocess.DEVNULL)
+    while process.poll() is None and live(name) != contents(version, name):
+        pass
+    process.kill()
+    process.wait()
+    assert live(name) == contents(version, name), arguments
+
+
+for folder, version in [("net", "v1"), ("v2", "v2"), ("v3", "v3")]:
+    for name in NAMES:
+        Path(folder, name).parent.mkdir(parents=True, exist_ok=True)
+        Path(folder, name).write_bytes(contents(version, name))
+
+# A commit and two recoveries are killed, and the third recovery finishes.
+run(0, "prepare", "v2")
+kill_once_swapped(NAMES[0], "v2", "commit")
+kill_once_swapped(NAMES[1000], "v2", "recover")
+kill_once_swapped(NAMES[2000], "v2", "recover")
+assert run(0, "recover").startswith("change 1: the new set is in place\n")
+assert is_whole("v2")
+
+# After a crash, someone puts a swapped file back as it was. That's an edit too.
+run(0, "prepare", "v3")
+kill_once_swapped(NAMES[0], "v3", "commit")
+Path("net", NAMES[0]).write_bytes(contents("v2", NAMES[0]))
+files = [live(name) for name in NAMES]
+assert f"  edited {NAMES[0]}\n" in run(1, "recover")
+assert files == [live(name) for name in NAMES]
+
+assert run(0, "resolve", "old", NAMES[0]).startswith("change 2: the old set is in place\n")
+assert is_whole("v2")
