@@ -246,11 +246,12 @@ test "resolve copes with a folder that has gone, or has taken a file's place" wi
   })
 }
 
-test "a finished change is undone by preparing the files that it displaced" with scenarios {
+test "a finished change is undone by preparing its old files" with scenarios {
   with_venue(() => {
     prepare()
     expect switchset("commit").exit_code == 0
-    expect switchset("prepare net/.switchset/swaps/1").exit_code == 0
+    source = each("saved/old", "swaps/1")
+    expect switchset("prepare net/.switchset/{source}").exit_code == 0
     expect switchset("commit").stdout.starts_with("change 2: the new set is in place\n")
     expect live(:core) == "core 1" and live(:gate) == "gate 1"
   })
