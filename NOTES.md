@@ -17,3 +17,29 @@
 4. Nobody's edit is ever destroyed. It's only moved aside if I name that file.
 5. No configuration file changes until a journal on disk says what's about to happen.
 6. What's committed is what I prepared, byte for byte.
+
+## Other rules
+- An edit is a difference in a file's bytes. Creating or deleting the file counts, and so does
+  putting a link or a folder in its place. A new time or mode doesn't, nor does an edit that's undone.
+- An edit that lands in the instant before its file's swap is swapped out and straight back. If a
+  crash comes in between, or a power cut undoes a swap after an edit, the edit is in the file's slot,
+  and the refusal says where.
+- `recover` names an edit even after the change has ended, since it can't know whether that commit
+  lived to report. `discard` or the next `prepare` ends that.
+- There's one change at a time, and every report on it has its number. After a `prepare` that was
+  killed, `recover` may report on the change before.
+- Every file below the replacements' folder is in the change, even a hidden one. One with no live
+  file is added, along with any folders that it needs. A change never deletes a file, but
+  `resolve old` takes an added one out again, and leaves its folders.
+- Links and other special files can't be replaced or be replacements, and no name in a change may
+  include `.switchset`.
+- A replaced file keeps its permissions, and an added one has its replacement's, less the umask.
+  Other hard links to a replaced file keep the old bytes.
+- `.switchset` is made private to its first user, since configurations hold passwords. To share it,
+  create it beforehand with the access that you want.
+- A commit doesn't begin if a file that has to move is open for writing, in a folder that can't be
+  written, or on another disk than `.switchset`.
+- A second run on the same folder waits for the first.
+- If the journal is damaged, or is missing after a commit has begun, every command stops. Check the
+  files against `.switchset/saved` by hand, and move `.switchset` away.
+- There's no limit on sizes. A run needs memory for about twice the largest file.
