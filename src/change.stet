@@ -19,6 +19,8 @@ pub type Version = old | new
 pub data Entry { name: Text, original: Content, replacement: Content }
 
 pub fn Entry.content(self, version: Version) -> Content {
+  claim result == if version is :old { @original } else { @replacement }
+
   match version {
     :old => @original
     :new => @replacement
@@ -41,7 +43,11 @@ pub type Progress =
 // What a look at one file of a change found.
 pub data Finding { entry: Entry, live: Content, progress: Progress }
 
-pub fn Finding.is_edited(self) -> Bool { @progress is :live_edited | :slot_edited }
+pub fn Finding.is_edited(self) -> Bool {
+  claim result == (@progress is not :waiting | :done)
+
+  @progress is :live_edited | :slot_edited
+}
 
 // The live file alone can't show how far a step has got, since someone may have put the outgoing
 // bytes back after the swap, or the incoming bytes there before it. The slot settles that.

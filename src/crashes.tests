@@ -139,3 +139,14 @@ test "whatever fails in going back to the old set, a recovery leaves a whole set
     expect recover() == set
   })
 }
+
+test "an edit that a recovery has named stays in place through a power cut" with scenarios {
+  with_venue(() => {
+    prepare()
+    kill_commit_halfway()
+    set_live(:added, "edit")
+    expect switchset("recover").exit_code == 1
+    power_loss()
+    expect live(:added) == "edit"
+  })
+}

@@ -89,7 +89,12 @@ pub fn recover(store: Store) -> Journal? {
   }
 
   record = try store.load()
-  if record.phase is :swapping(intent) { return carry_out(store, record.change, intent) }
+  if record.phase is :swapping(intent) {
+    // Even a refusal should leave the files where a power cut will find them.
+    store.sync_swaps(intent)
+    return carry_out(store, record.change, intent)
+  }
+
   refuse(record, survey(store, record.phase).filter(file => file.is_edited()))
   record
 }

@@ -8,11 +8,26 @@ import ./change { Version }
 import ./engine
 import ./report
 import ./store { Store }
+import ./survey
 
 // No live file moves unless this run has saved or loaded a journal of swaps for that swap folder.
 claim before Store.swap(_, folder, _) {
   (any Store.save(_, record) returned _ { record.is_swapping_in(folder) })
     or (any Store.load(_) returned some(record) { record.is_swapping_in(folder) })
+}
+
+// No other code can get around the checks that `carry_out` makes before it swaps or finishes.
+claim never uses Store.swap except [engine.carry_out]
+claim never uses io.Folder.swap except [Store.swap, Store.try_swap]
+claim never uses io.Folder.rename_new except [Store.swap, Store.fill_slots]
+claim never uses io.Folder.save except [Store.save]
+
+claim before Store.save(_, record) {
+  if record.phase is :finished(intent) {
+    Store.sync_swaps(_, intent) returned _
+      and last survey.survey(_, :swapping(intent)) returned seen
+      and every file in seen { file.progress is :done }
+  }
 }
 
 // These are the only ways in which the program changes the disk. Most can't destroy a file, and the
@@ -51,10 +66,11 @@ data Options {
 
 type Command =
   | prepare(replacements: cli.File)  // save a folder of replacements, and note the current files
-  | commit  // swap in the prepared replacements
-  | recover  // after a crash, leave one whole set and say which
-  | resolve(set: Version, files: List<Text>)  // end with that set, moving these files' edits aside
-  | status  // show the latest change and each of its files
+  | commit                           // swap in the prepared replacements
+  | recover                          // after a crash, leave one whole set and say which
+  // end with the old or new set, moving these files' edits aside
+  | resolve(set: Version, files: List<Text>)
+  | status   // show the latest change and each of its files
   | discard  // drop the latest change, and leave the files as they are
 
 Options is cli.Cli { folder as "FOLDER", command as "COMMAND" }
