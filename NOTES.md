@@ -17,6 +17,7 @@
 4. Nobody's edit is ever destroyed. It's only moved aside if I name that file.
 5. No configuration file changes until a journal on disk says what's about to happen.
 6. What's committed is what I prepared, byte for byte.
+7. `saved` holds both whole versions of the change that `recover` reports on, so that I can go back.
 
 ## Other rules
 - An edit is a difference in a file's bytes. Creating or deleting the file counts, and so does
@@ -27,7 +28,8 @@
 - `recover` names an edit even after the change has ended, since it can't know whether that commit
   lived to report. `discard` or the next `prepare` ends that.
 - There's one change at a time, and every report on it has its number. After a `prepare` that was
-  killed, `recover` may report on the change before.
+  killed, `recover` may report on the change before, whose copies are then still in `saved`. If it
+  got as far as its journal, the next command other than `status` brings `saved` up to date.
 - Every file below the replacements' folder is in the change, even a hidden one. One with no live
   file is added, along with any folders that it needs. A change never deletes a file, but
   `resolve old` takes an added one out again, and leaves its folders.

@@ -51,7 +51,7 @@ The engine's files are in `FOLDER/.switchset`.
 | `journal` | A SHA-256 line, and then JSON with the latest change's phase and its files' digests. It goes from prepared to swapping, which is the intent, and then to finished. |
 | `saved/old`, `saved/new` | Both versions of each file, until the next `prepare`. To change the files back, prepare `saved/old`. |
 | `swaps/N` | A slot for each file of a commit or a `resolve`. The incoming file waits there, and trades places with the live one. So a slot shows whether its swap was made, and keeps the file that it displaced. Delete these folders when you like, unless a change is interrupted. |
-| `draft` | Scratch space. |
+| `pending`, `draft` | The copies that a `prepare` is about to make the saved ones, and scratch space. |
 
 ## What's proved, and what's tested
 
@@ -65,7 +65,7 @@ Proved:
   file that it found edited has been named.
 - A change is only recorded as finished after a sync of its swaps, and a look that found every file
   holding the chosen set. `recover` never succeeds with a commit unfinished, or having found an edit.
-- No call overwrites or removes anything but the journal, `saved`, `draft`, and a name that was just
+- No call overwrites or removes anything but the journal, `saved`, `pending`, `draft`, and a name that was just
   found to be a second link to a file.
 
 Those say what the engine does with what it has read. The rest is only tested: reading and hashing

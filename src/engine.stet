@@ -20,11 +20,20 @@ pub data Conflict { record: Journal, edited: List<Finding> }
 // Saves each file below `replacements` as the new version of the live file with the same name, and
 // notes what that holds now.
 pub fn prepare(store: Store, replacements: Path) -> (Number, List<Entry>) {
-  number = next_number(store.load())
+  number = next_number(resume(store))
   source = io.Folder.open_to_read(replacements)
   entries = store.save_copies(source, replacement_names(source))
   store.save(Journal { change: number, phase: :prepared(entries) })
+  store.adopt_copies()
   (number, entries)
+}
+
+// Loads the journal, and finishes a preparation that stopped after saving it. In any other phase,
+// pending copies are from one that stopped before that, and belong to no change.
+fn resume(store: Store) -> Journal? {
+  record = try store.load()
+  if record.phase is :prepared(_) { store.adopt_copies() }
+  record
 }
 
 // There's only one change at a time, so a new one has to wait for the last to end.
@@ -58,7 +67,7 @@ fn replacement_names(source: io.Folder) -> List<Text> {
 
 // Swaps in the new set, and returns the journal that says so.
 pub fn commit(store: Store) -> Journal {
-  record = store.load() else fail Refusal.nothing_prepared
+  record = resume(store) else fail Refusal.nothing_prepared
   if record.phase is :swapping(_) { fail Refusal.unfinished(record.change) }
   if record.phase is not :prepared(_) { fail Refusal.nothing_prepared }
   move_to(store, record, :new, [])
@@ -67,7 +76,7 @@ pub fn commit(store: Store) -> Journal {
 // Ends a prepared or interrupted change with the chosen set. Edits of the files in `set_aside` go
 // to the swap folder, and an edit of any other file is still refused.
 pub fn resolve(store: Store, target: Version, set_aside: [Text]) -> Journal {
-  record = store.load() else fail Refusal.nothing_prepared
+  record = resume(store) else fail Refusal.nothing_prepared
   match record.phase {
     :prepared(_) => {}
     // The new journal will describe the files as they are, so a power cut mustn't undo a swap.
@@ -88,7 +97,7 @@ pub fn recover(store: Store) -> Journal? {
       and every file in seen { not file.is_edited() }
   }
 
-  record = try store.load()
+  record = try resume(store)
   if record.phase is :swapping(intent) {
     // Even a refusal should leave the files where a power cut will find them.
     store.sync_swaps(intent)
@@ -197,7 +206,7 @@ pub fn inspect(store: Store) -> (Journal, List<Finding>)? {
 
 // Drops the latest change, and leaves the live files as they are, with any edits.
 pub fn discard(store: Store) -> Number {
-  record = store.load() else fail Refusal.nothing_prepared
+  record = resume(store) else fail Refusal.nothing_prepared
   if record.phase is :swapping(_) { fail Refusal.unfinished(record.change) }
   store.save(Journal { change: record.change, phase: :discarded })
   record.change

@@ -50,10 +50,15 @@ claim never uses files except [
 ]
 
 claim before io.Folder.save(_, name) { name == ".switchset/journal" }
-claim before io.Folder.rename(_, _, to) { to == ".switchset/saved" }
+
+claim before io.Folder.rename(_, from, to) {
+  (from == ".switchset/draft" and to == ".switchset/pending")
+    or (from == ".switchset/pending" and to == ".switchset/saved")
+    or (from == ".switchset/saved" and to == ".switchset/draft")
+}
 
 claim before io.Folder.remove_tree(_, name) {
-  name == ".switchset/saved" or name == ".switchset/draft"
+  name == ".switchset/pending" or name == ".switchset/draft"
 }
 
 claim before io.Folder.remove(_, name) { last Store.is_second_name(_, name, _) returned true }

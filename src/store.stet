@@ -3,6 +3,7 @@
 //     .switchset/journal       the phase of the latest change (see journal.stet)
 //     .switchset/saved/old/    what each of its files held at preparation
 //     .switchset/saved/new/    its replacements
+//     .switchset/pending/      the next saved/, until the journal says that its change is prepared
 //     .switchset/draft/        a folder that's being filled, which a crash may leave behind
 //     .switchset/swaps/N/      the slots of one commit (see change.Step)
 //
@@ -17,6 +18,7 @@ import ./journal { Intent, Journal, Number }
 pub const state_folder = ".switchset"
 const journal_file = ".switchset/journal"
 const saved_folder = ".switchset/saved"
+const pending_folder = ".switchset/pending"
 const swaps_folder = ".switchset/swaps"
 const draft_folder = ".switchset/draft"
 
@@ -87,8 +89,8 @@ fn Store.is_second_name(self, slot: Str, name: Str) -> Bool {
   live is some(file) and file.is_same_file(in_slot)
 }
 
-// Durably saves these files of `source`, and the live files that they'll replace, in place of the
-// last change's copies.
+// Durably saves these files of `source`, and the live files that they'll replace. The last change's
+// copies stay where they are until `adopt_copies`.
 pub fn Store.save_copies(self, source: io.Folder, names: [Text]) -> List<Entry> {
   // Configurations hold passwords, and a copy isn't protected by the folder that its original is
   // in.
@@ -96,9 +98,19 @@ pub fn Store.save_copies(self, source: io.Folder, names: [Text]) -> List<Entry> 
   @start_draft()
   entries = names.map(name => @draft_copies(source, name))
   @folder.sync_tree(draft_folder)
-  @folder.remove_tree(saved_folder)
-  @folder.rename(draft_folder, saved_folder)
+  @folder.remove_tree(pending_folder)
+  @folder.rename(draft_folder, pending_folder)
   entries
+}
+
+// Puts the pending copies, if there are any, in place of the last change's. Those are moved away
+// before they're removed, so that saved/ never holds just a part of a set.
+pub fn Store.adopt_copies(self) {
+  if not @folder.exists(pending_folder) { return }
+  @folder.remove_tree(draft_folder, durable: false)
+  if @folder.exists(saved_folder) { @folder.rename(saved_folder, draft_folder) }
+  @folder.rename(pending_folder, saved_folder)
+  @folder.remove_tree(draft_folder, durable: false)
 }
 
 fn Store.draft_copies(self, source: io.Folder, name: Str) -> Entry {

@@ -110,3 +110,16 @@ pub fn make_edit(file: File, kind: Edit) -> Text? {
   set_live(file, contents)
   contents
 }
+
+// The text of each file below a folder, by its name there. It leaves out the engine's own.
+pub fn files_in(folder: Str) -> Map<Text, Text> {
+  main_host().edit_disk(disk => {
+    var files = Map<Text, Text>()
+    for path, bytes in disk.files {
+      name = path.strip_prefix("{folder}/") else continue
+      if not name.starts_with(".switchset/") { files[name] = bytes.utf8_lossy() }
+    }
+
+    files
+  })
+}
