@@ -3,12 +3,41 @@ import sim
 import server/scenarios { check_concurrent, read_file, write_file }
 import ./main
 import ./venue {
-  Edit, File, kill_commit_halfway, live, make_edit, max_operations, prepare, starting_files,
-  switchset,
+  Edit, File, is_kept, is_new_set, kill_commit_halfway, live, make_edit, max_operations, prepare,
+  set_live, starting_files, switchset,
 }
 
 fn with_venue(scene: fn()) {
   scenarios.run(main.main, autostart: false, files: starting_files, scene)
+}
+
+// Edits the file just before one of the command's file operations, and tries each in turn. Once the
+// command has ended, the file should hold `outcome`.
+fn check_racing_edit(command: Str, file: File, outcome: Str?) {
+  kind = each(Edit.all)
+  operation = each(1..=max_operations)
+  (raced, edit_made) = sim.pause_at_file_operation(
+    operation,
+    1m,
+    () => switchset(command),
+    _ => { (live(file), make_edit(file, kind)) },
+  )
+
+  if operation == max_operations { expect edit_made is none }
+  (unedited, edited) = edit_made else return
+  if edited == unedited { return }
+  expect live(file) == edited
+
+  // Only an edit of the final version, after the command's last look, leaves it to succeed.
+  if raced.exit_code == 0 {
+    expect unedited == outcome
+  } else {
+    expect raced.exit_code == 1 and raced.stderr.contains("  edited {file.path}\n")
+  }
+
+  recovery = switchset("recover")
+  expect recovery.exit_code == 1 and recovery.stderr.contains("  edited {file.path}\n")
+  expect live(file) == edited
 }
 
 test "an edit at any moment of a commit stays in place, and is named" with scenarios {
@@ -16,30 +45,74 @@ test "an edit at any moment of a commit stays in place, and is named" with scena
   with_venue(() => {
     prepare()
     file = each(File.added, File.core)
-    kind = each(Edit.all)
+    check_racing_edit("commit", file, file.after)
+  })
+}
+
+// Two of the files have been swapped, one is waiting and one doesn't change.
+test "an edit at any moment of a recovery stays in place, and is named" with scenarios {
+  set_time_limit(120s)
+  with_venue(() => {
+    prepare()
+    kill_commit_halfway()
+    file = each(File.all)
+    check_racing_edit("recover", file, file.after)
+  })
+}
+
+// One file is taken out, one is swapped back and one is old already.
+test "an edit at any moment of going back stays in place, and is named" with scenarios {
+  set_time_limit(120s)
+  with_venue(() => {
+    prepare()
+    kill_commit_halfway()
+    file = each(File.added, File.gate, File.core)
+    check_racing_edit("resolve old", file, file.before)
+  })
+}
+
+test "naming one file doesn't let resolve move a racing edit of another" with scenarios {
+  set_time_limit(120s)
+  with_venue(() => {
+    prepare()
+    kill_commit_halfway()
+    set_live(:gate, "named edit")
+    check_racing_edit("resolve new aps/gate.conf", :core, File.core.after)
+    expect is_kept("named edit")
+  })
+}
+
+test "a file that's edited again while it's being set aside loses neither edit" with scenarios {
+  set_time_limit(120s)
+  with_venue(() => {
+    prepare()
+    set_live(:core, "edit")
     operation = each(1..=max_operations)
-    (commit, edit_made) = sim.pause_at_file_operation(
+    (resolution, edit_made) = sim.pause_at_file_operation(
       operation,
       1m,
-      () => switchset("commit"),
-      _ => { (live(file), make_edit(file, kind)) },
+      () => switchset("resolve new core.conf"),
+      _ => make_edit(:core, :append),
     )
 
     if operation == max_operations { expect edit_made is none }
-    (unedited, edited) = edit_made else return
-    if edited == unedited { return }
-    expect live(file) == edited
-
-    // Only an edit of the new version, after the commit's last look, leaves it to succeed.
-    if commit.exit_code == 0 {
-      expect unedited == file.after
-    } else {
-      expect commit.exit_code == 1 and commit.stderr.contains("  edited {file.path}\n")
+    some(edited) = edit_made else return
+    if edited == "edit edited" and resolution.exit_code == 0 {
+      // It came before the first look, so it's the edit that was named.
+      expect is_new_set() and read_file("net/.switchset/swaps/1/core.conf") == edited
+      return
     }
 
-    recovery = switchset("recover")
-    expect recovery.exit_code == 1 and recovery.stderr.contains("  edited {file.path}\n")
-    expect live(file) == edited
+    expect live(:core) == edited
+    if edited == "core 2 edited" {
+      expect read_file("net/.switchset/swaps/1/core.conf") == "edit"
+    }
+
+    if resolution.exit_code != 0 {
+      expect resolution.exit_code == 1 and resolution.stderr.contains("  edited core.conf\n")
+    }
+
+    expect switchset("recover").stderr.contains("  edited core.conf\n")
   })
 }
 
