@@ -40,7 +40,8 @@ The refusal names each edited file. Then do one of these:
 - **Undo the edit,** and run the command again. `.switchset/saved/old` and `.switchset/saved/new`
   have both versions to compare with.
 - **Set the edit aside,** as in `switchset net resolve old core.conf`. The edited file goes to the
-  folder that the command prints, from where you can merge it into a new change.
+  folder that the command prints, from where you can merge it into a new change. But if the refusal
+  said `(see …)`, the edit had been swapped out already, and it stays at that path.
 
 ## On disk
 

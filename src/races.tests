@@ -116,8 +116,7 @@ test "a file that's edited again while it's being set aside loses neither edit" 
   })
 }
 
-// A write through a hard link ends up here, and so does an edit that a swap caught just before a
-// kill.
+// A write through a hard link ends up here.
 test "an edit of a file that has been swapped out is named, along with where it is" with scenarios {
   with_venue(() => {
     prepare()
