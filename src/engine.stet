@@ -101,11 +101,25 @@ pub fn recover(store: Store) -> Journal? {
   if record.phase is :swapping(intent) {
     // Even a refusal should leave the files where a power cut will find them.
     store.sync_swaps(intent)
+    renew_permissions(store, intent)
     return carry_out(store, record.change, intent)
   }
 
   refuse(record, survey(store, record.phase).filter(file => file.is_edited()))
   record
+}
+
+// A slot has the permissions that its live file had before the crash, which may be long ago.
+fn renew_permissions(store: Store, intent: Intent) {
+  var stale = List<Entry>()
+  for step in intent.steps {
+    if not store.permissions_differ(intent.folder, step.entry.name) { continue }
+    if look_at_step(store, intent, step).progress is :waiting { stale.push(step.entry) }
+  }
+
+  if stale.is_empty() { return }
+  store.refill_slots(intent.folder, stale, intent.target)
+  store.sync_swaps(intent)
 }
 
 fn refuse(record: Journal, edited: [Finding]) {

@@ -18,7 +18,8 @@ claim before Store.swap(_, folder, _) {
 
 // No other code can get around the checks that `carry_out` makes before it swaps or finishes.
 claim never uses Store.swap except [engine.carry_out]
-claim never uses io.Folder.swap except [Store.swap, Store.try_swap]
+claim never uses io.Folder.swap except [Store.swap, Store.try_swap, Store.refill_slots]
+claim never uses Store.refill_slots except [engine.renew_permissions]
 claim never uses io.Folder.rename_new except [Store.swap, Store.fill_slots]
 claim never uses io.Folder.save except [Store.save]
 

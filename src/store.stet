@@ -7,7 +7,7 @@
 //     .switchset/draft/        a folder that's being filled, which a crash may leave behind
 //     .switchset/swaps/N/      the slots of one commit (see change.Step)
 //
-// A slot ends up holding a file that was live, so no file in swaps/ is ever destroyed.
+// A slot ends up holding a file that was live, so none is emptied or refilled once it's been used.
 import file_changes
 import file_details
 import io
@@ -167,17 +167,45 @@ fn Store.obstacle(self, name: Str) -> Obstacle? {
 
 // Durably fills a new swap folder with one version of these files, and returns its number.
 pub fn Store.fill_slots(self, entries: [Entry], version: Version) -> Number {
-  @start_draft()
-  for entry in entries { @draft_slot(entry, version) }
-  @folder.sync_tree(draft_folder)
+  @draft_slots(entries, version)
   @folder.make_folders(swaps_folder)
   number = (@folder.list_names(swaps_folder).filter_map(name => name.to_int()).max() else 0) + 1
   @folder.rename_new(draft_folder, swap_folder(number))
   number
 }
 
+// Returns whether a live file and its slot are regular files with different modes or owners.
+pub fn Store.permissions_differ(self, folder: Number, name: Str) -> Bool {
+  live = @permissions(name) else return false
+  in_slot = @permissions(slot_name(folder, name)) else return false
+  live != in_slot
+}
+
+fn Store.permissions(self, name: Str) -> (Int, Int, Int)? {
+  found =
+    try (file_details.metadata_in(@folder, name) catch io.Error { reason: :link, .. } { none })
+  if found.kind is :file { (found.mode, found.user, found.group) } else { none }
+}
+
+// Fills these files' slots again, each in one atomic call. It isn't durable until `sync_swaps`.
+pub fn Store.refill_slots(self, folder: Number, entries: [Entry], version: Version) {
+  @draft_slots(entries, version)
+  for entry in entries {
+    slot = slot_name(folder, entry.name)
+    if not @folder.swap(draft_name(entry.name), slot, durable: false) {
+      fail @folder.error(slot, :unsupported)
+    }
+  }
+}
+
+fn Store.draft_slots(self, entries: [Entry], version: Version) {
+  @start_draft()
+  for entry in entries { @draft_slot(entry, version) }
+  @folder.sync_tree(draft_folder)
+}
+
 fn Store.draft_slot(self, entry: Entry, version: Version) {
-  slot = "{draft_folder}/{entry.name}"
+  slot = draft_name(entry.name)
   if entry.content(version) is :absent {
     return @folder.make_folders(parent_of(slot), durable: false)
   }
@@ -253,6 +281,8 @@ fn Store.damaged(self, name: Str) -> Damaged { Damaged { path: @folder.name_of(n
 pub fn swap_folder(number: Number) -> Text { "{swaps_folder}/{number}" }
 
 pub fn slot_name(folder: Number, name: Str) -> Text { "{swap_folder(folder)}/{name}" }
+
+fn draft_name(name: Str) -> Text { "{draft_folder}/{name}" }
 
 fn copy_name(folder: Str, version: Version, name: Str) -> Text { "{folder}/{version.name}/{name}" }
 

@@ -45,8 +45,10 @@ run(0, "prepare", "v2")
 kill_once_swapped(NAMES[0], "v2", "commit")
 kill_once_swapped(NAMES[1000], "v2", "recover")
 kill_once_swapped(NAMES[2000], "v2", "recover")
+Path("net", NAMES[-1]).chmod(0o600)
 assert run(0, "recover").startswith("change 1: the new set is in place\n")
 assert is_whole("v2")
+assert Path("net", NAMES[-1]).stat().st_mode & 0o777 == 0o600
 
 # After a crash, someone puts a swapped file back as it was. That's an edit too.
 run(0, "prepare", "v3")

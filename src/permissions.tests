@@ -1,0 +1,130 @@
+// Who may read a configuration file stays the same, however its change is interrupted.
+import file_details
+import io
+import server/scenarios { main_host, power_loss, read_file }
+import ./main
+import ./venue {
+  File, kill_at, kill_commit_halfway, max_operations, on_host, prepare, recover, starting_files,
+  switchset,
+}
+
+data Access { mode: Int, user: Int = 0, group: Int = 0 }
+
+// None of these is what a new file would get, and the umask would narrow gate.conf's.
+table usual(file: File) -> Access {
+  :added => Access { mode: 0o640 }
+  :gate  => Access { mode: 0o660, user: 7, group: 8 }
+  :core  => Access { mode: 0o440 }
+  :kept  => Access { mode: 0o600 }
+}
+
+const tightened = Access { mode: 0o600, user: 5, group: 6 }
+
+fn path_in(folder: Path, file: File) -> Path { folder.inside(file.path) else panic("it's inside") }
+
+fn access(file: File) -> Access? {
+  main_host().run_function(() => {
+    found = file_details.metadata(path_in("net", file), false) catch e { panic("{e}") }
+    found.map(its => Access { mode: its.mode, user: its.user, group: its.group })
+  })
+}
+
+fn set_access(path: Path, wanted: Access) {
+  on_host(() => {
+    file_details.chown(path, wanted.user, wanted.group)
+    file_details.chmod(path, wanted.mode)
+    io.sync(path)
+  })
+}
+
+fn with_prepared_venue(scene: fn()) {
+  scenarios.run(main.main, autostart: false, files: starting_files, () => {
+    for file in File.all {
+      set_access(path_in(if file is :added { "next" } else { "net" }, file), usual(file))
+    }
+
+    prepare()
+    scene()
+  })
+}
+
+fn expect_usual_access() {
+  for file in File.all {
+    if access(file) is some(found) { expect found == usual(file) } else { expect file is :added }
+  }
+}
+
+test "whatever fails in a commit and its recovery, each file keeps its permissions" with scenarios {
+  set_time_limit(120s)
+  with_prepared_venue(() => {
+    for command in ["commit", "recover"] {
+      _ = simulate(() => switchset(command))
+      expect_usual_access()
+    }
+
+    if recover() == "old" { expect switchset("commit").exit_code == 0 }
+    power_loss()
+    expect recover() == "new"
+    expect_usual_access()
+  })
+}
+
+test "whatever fails in going back, each file keeps its permissions" with scenarios {
+  set_time_limit(120s)
+  with_prepared_venue(() => {
+    kill_commit_halfway()
+    _ = simulate(() => switchset("resolve old"))
+    expect_usual_access()
+    _ = recover()
+    power_loss()
+    expect_usual_access()
+  })
+}
+
+test "permissions that are changed between a crash and the recovery are kept" with scenarios {
+  set_time_limit(120s)
+  with_prepared_venue(() => {
+    operation = each(1..=max_operations)
+    was_killed = kill_at(operation, "commit")
+    if operation == max_operations { expect not was_killed }
+
+    set_access("net/core.conf", tightened)
+    if recover() == "old" { expect switchset("commit").exit_code == 0 }
+    expect access(:core) == tightened
+  })
+}
+
+test "whatever fails in the recovery, permissions that were changed before it are kept"
+    with scenarios {
+  set_time_limit(120s)
+  with_prepared_venue(() => {
+    kill_commit_halfway()
+    set_access("net/core.conf", tightened)
+    for _ in 0..2 {
+      _ = simulate(() => switchset("recover"))
+      expect access(:core) == tightened
+    }
+
+    expect recover() == "new"
+    power_loss()
+    expect access(:core) == tightened
+  })
+}
+
+test "a deleted file that resolve brings back has the permissions that it had" with scenarios {
+  with_prepared_venue(() => {
+    on_host(() => io.remove("net/aps/gate.conf"))
+    expect switchset("resolve {each("old", "new")} aps/gate.conf").exit_code == 0
+    expect_usual_access()
+  })
+}
+
+test "a file that was swapped out isn't lost when the live one's permissions change"
+    with scenarios {
+  with_prepared_venue(() => {
+    kill_commit_halfway()
+    set_access("net/aps/gate.conf", tightened)
+    expect recover() == "new" and access(:gate) == tightened
+    expect read_file("net/.switchset/swaps/1/aps/gate.conf") == File.gate.before
+  })
+}
