@@ -1,11 +1,12 @@
 // Kills, power cuts and failing disks, at every file operation of the real main.
 import file_details
+import io
 import server/scenarios { power_loss }
 import ./change { Version }
 import ./main
 import ./venue {
-  Edit, File, is_kept, is_new_set, is_old_set, kill_at, kill_commit_halfway, live, make_edit,
-  max_operations, on_host, prepare, recover, set_live, starting_files, switchset,
+  Edit, File, files_in, is_kept, is_new_set, is_old_set, kill_at, kill_commit_halfway, live,
+  make_edit, max_operations, on_host, prepare, recover, set_live, starting_files, switchset,
 }
 
 fn with_venue(scene: fn()) {
@@ -148,5 +149,37 @@ test "an edit that a recovery has named stays in place through a power cut" with
     expect switchset("recover").exit_code == 1
     power_loss()
     expect live(:added) == "edit"
+  })
+}
+
+type Intruder = link | folder | file
+
+test "a link, a folder or a file that takes another's place after a crash is named" with scenarios {
+  with_venue(() => {
+    prepare()
+    kill_commit_halfway()
+    (path, named) = each(
+      ("aps", "aps/gate.conf"),
+      ("aps/east", "aps/east/bar.conf"),
+      ("aps/east/bar.conf", "aps/east/bar.conf"),
+      ("aps/gate.conf", "aps/gate.conf"),
+      ("core.conf", "core.conf"),
+    )
+
+    intruder = each(Intruder.all)
+    on_host(() => {
+      place = Path.inside("net", path) else panic("it's inside")
+      io.rename(place, "net/moved")
+      match intruder {
+        :link => file_details.make_symlink("/here/net/moved", place)
+        :folder => io.make_folders(place)
+        :file => io.save(place, "edit")
+      }
+    })
+
+    files = files_in("net")
+    recovery = switchset("recover")
+    expect recovery.exit_code == 1 and recovery.stderr.contains("  edited {named}\n")
+    expect files_in("net") == files
   })
 }
