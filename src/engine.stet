@@ -193,6 +193,28 @@ fn carry_out(store: Store, number: Number, intent: Intent) -> Journal {
 // An editor doesn't take our lock, so an edit can still come between the look and the swap. That's
 // why the live file is swapped out, where it can be checked, and not overwritten.
 fn advance(store: Store, record: Journal, intent: Intent, step: Step) {
+  // A file is only swapped in straight after a look that found it as the journal expects, and the
+  // incoming version in its slot. The only other swap puts back what that one caught.
+  claim before Store.swap(_, folder, made) {
+    folder == intent.folder
+      and made.entry == step.entry
+      and if Store.swap called {
+        last Store.slot_content(_, intent.folder, step) returned caught
+          and caught != step.outgoing
+          and made.outgoing == step.incoming
+          and made.incoming == caught
+      } else {
+        made == step
+          and Store.content(_, step.entry.name) returned step.outgoing
+          and last Store.slot_content(_, intent.folder, step) returned step.incoming
+      }
+  }
+
+  // It only carries on if what has been swapped out is what the journal expected, and not an edit.
+  claim if succeeds {
+    last Store.slot_content(_, intent.folder, step) returned step.outgoing
+  }
+
   file = look_at_step(store, intent, step)
   if file.progress is :done { return }
   if file.is_edited() { fail Conflict { record, edited: [file] } }

@@ -18,6 +18,7 @@ claim before Store.swap(_, folder, _) {
 
 // No other code can get around the checks that `carry_out` makes before it swaps or finishes.
 claim never uses Store.swap except [engine.carry_out]
+claim never uses Store.swap except [engine.advance]
 claim never uses io.Folder.swap except [Store.swap, Store.try_swap, Store.refill_slots]
 claim never uses Store.refill_slots except [engine.renew_permissions]
 claim never uses io.Folder.rename_new except [Store.swap, Store.fill_slots]
@@ -28,6 +29,21 @@ claim before Store.save(_, record) {
     Store.sync_swaps(_, intent) returned _
       and last survey.survey(_, :swapping(intent)) returned seen
       and every file in seen { file.progress is :done }
+  }
+}
+
+// A set is only said to be in place if the latest look found every file of the change holding it.
+claim before report.outcome(record) {
+  last survey.survey(_, _) returned seen and match record.phase {
+    :prepared(entries) => seen.size == entries.size and every i in 0..seen.size {
+      seen[i].entry == entries[i] and seen[i].live == entries[i].original
+    }
+    :finished(intent) => seen.size == intent.steps.size and every i in 0..seen.size {
+      seen[i].entry == intent.steps[i].entry
+        and seen[i].live == seen[i].entry.content(intent.target)
+    }
+    :swapping(_) => false
+    :discarded => true
   }
 }
 

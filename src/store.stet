@@ -12,7 +12,7 @@ import file_changes
 import file_details
 import io
 import unix { FileInfo }
-import ./change { Content, Entry, Step, Version, content_of }
+import ./change { Content, Entry, Step, Version, content_of, digest_of }
 import ./journal { Intent, Journal, Number }
 
 pub const state_folder = ".switchset"
@@ -67,6 +67,16 @@ pub fn Store.save(self, record: Journal) { @folder.save(journal_file, journal.en
 
 // Returns what a name in the configuration folder holds now.
 pub fn Store.content(self, name: Str) -> Content {
+  claim if succeeds {
+    match result {
+      :file(digest) => last io.Folder.read(_, name) returned bytes and digest == digest_of(bytes)
+      :absent => any io.Folder.read(_, path) failed e { path == name and e.reason is :missing }
+      :other => any io.Folder.read(_, path) failed e {
+        path == name and e.reason is :link | :is_folder | :not_file | :not_folder
+      }
+    }
+  }
+
   bytes = @folder.read(name) catch e {
     if e.reason is :missing { return :absent }
     if e.reason is :link | :is_folder | :not_file | :not_folder { return :other }
@@ -79,6 +89,17 @@ pub fn Store.content(self, name: Str) -> Content {
 // Returns what a step's slot holds now. A power cut during a move can leave the file under both its
 // names, and it then counts as being at the live one only.
 pub fn Store.slot_content(self, folder: Number, step: Step) -> Content {
+  claim if succeeds {
+    Store.content(_, slot_name(folder, step.entry.name)) returned result
+      or (result is :absent
+        and step.is_move()
+        and Store.is_second_name(
+          _,
+          slot_name(folder, step.entry.name),
+          step.entry.name,
+        ) returned true)
+  }
+
   slot = slot_name(folder, step.entry.name)
   if step.is_move() and @is_second_name(slot, step.entry.name) { :absent } else { @content(slot) }
 }

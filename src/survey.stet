@@ -1,6 +1,6 @@
 // Compares the files on disk with what the journal says they should hold. Nothing here writes.
 import ./change { Content, Entry, Finding, Progress, Step }
-import ./journal { Intent, Phase }
+import ./journal { Intent, Number, Phase }
 import ./store { Store }
 
 // Looks at each file of the change.
@@ -23,6 +23,15 @@ pub fn survey(store: Store, phase: Phase) -> List<Finding> {
     }
   }
 
+  // Each finding comes from this look at the disk, and during the swaps, at the file's slot too.
+  claim if succeeds {
+    every file in result { Store.content(_, file.entry.name) returned file.live }
+  }
+
+  claim if succeeds and phase is :swapping(intent) {
+    every i in 0..result.size { follows_slot(result[i], intent.folder, intent.steps[i]) }
+  }
+
   match phase {
     :prepared(entries) => entries.map(entry => look_at_rest(store, entry, entry.original, :waiting))
     :swapping(intent) => intent.steps.map(step => look_at_step(store, intent, step))
@@ -41,8 +50,18 @@ spec fn agrees(file: Finding, step: Step) -> Bool {
   }
 }
 
+// The finding's progress is what the live file and a read of the step's slot show together.
+spec fn follows_slot(file: Finding, folder: Number, step: Step) -> Bool {
+  any Store.slot_content(_, read_folder, read_step) returned slot {
+    read_folder == folder and read_step == step and file.progress == step.progress(file.live, slot)
+  }
+}
+
 pub fn look_at_step(store: Store, intent: Intent, step: Step) -> Finding {
   claim if succeeds { Store.content(_, step.entry.name) returned result.live }
+  claim if succeeds {
+    result.entry == step.entry and follows_slot(result, intent.folder, step)
+  }
 
   live = store.content(step.entry.name)
   slot = store.slot_content(intent.folder, step)
