@@ -41,6 +41,27 @@ pub spec fn Journal.is_swapping_in(self, folder: Int) -> Bool {
   @phase is :swapping(intent) and intent.folder == folder
 }
 
+// The files of the change, with both versions' digests.
+pub spec fn Journal.entries(self) -> [Entry] {
+  match @phase {
+    :prepared(entries) => entries
+    :swapping(intent) | :finished(intent) => intent.steps.map(step => step.entry)
+    :discarded => []
+  }
+}
+
+// Whether a run that found the journal `found` may save this one.
+pub spec fn Journal.may_follow(self, found: Journal?) -> Bool {
+  earlier = found else return @phase is :prepared(_) and @change == 1
+  match @phase {
+    :prepared(_) => earlier.phase is :finished(_) | :discarded and @change == earlier.change + 1
+    :swapping(_) | :finished(_) => earlier.phase is :prepared(_) | :swapping(_)
+      and @change == earlier.change
+      and @entries() == earlier.entries()
+    :discarded => earlier.phase is not :swapping(_) and @change == earlier.change
+  }
+}
+
 pub Intent is Json
 pub Journal is Json { is_saved = true }
 

@@ -32,6 +32,37 @@ claim before Store.save(_, record) {
   }
 }
 
+// The journal only moves on from the one that this run found, and keeps the prepared digests.
+claim before Store.save(_, record) {
+  last Store.load(_) returned found and record.may_follow(found)
+}
+
+// An interrupted change is never dropped or prepared over, which could leave a mix for good.
+claim before Store.save(_, record) {
+  every Store.load(_) returned found {
+    if found is some(earlier) and earlier.phase is :swapping(_) {
+      record.change == earlier.change and record.phase is :swapping(_) | :finished(_)
+    }
+  }
+}
+
+// New copies are only made once the last change has ended, and the last change's are only given up
+// once the journal says that the next is prepared.
+claim before Store.save_copies(_, _, _) {
+  last Store.load(_) returned found
+    and if found is some(earlier) { earlier.phase is :finished(_) | :discarded }
+}
+
+claim before Store.adopt_copies(_) {
+  if Store.save called {
+    last Store.save(_, record) returned _ and record.phase is :prepared(_)
+  } else {
+    last Store.load(_) returned some(record) and record.phase is :prepared(_)
+  }
+}
+
+claim never uses io.Folder.rename except [Store.save_copies, Store.adopt_copies]
+
 // A set is only said to be in place if the latest look found every file of the change holding it.
 claim before report.outcome(record) {
   last survey.survey(_, _) returned seen and match record.phase {

@@ -50,6 +50,17 @@ pub fn Store.open(path: Path) -> Store {
 
 // Returns none if no change has ever been prepared.
 pub fn Store.load(self) -> Journal? {
+  // Only a journal that isn't there counts as none, and any other has been read and synced.
+  claim if succeeds {
+    if result is none {
+      any io.Folder.read(_, path) failed e { path == journal_file and e.reason is :missing }
+    } else {
+      last io.Folder.read(_, journal_file) returned bytes
+        and journal.decode(bytes) returned result
+        and io.Folder.sync(_, state_folder) returned _
+    }
+  }
+
   saved = @read_regular(journal_file) else {
     if @folder.exists(swaps_folder) { fail @damaged(journal_file) }
     return none
@@ -63,7 +74,14 @@ pub fn Store.load(self) -> Journal? {
   loaded
 }
 
-pub fn Store.save(self, record: Journal) { @folder.save(journal_file, journal.encode(record)) }
+pub fn Store.save(self, record: Journal) {
+  claim if succeeds {
+    last journal.encode(record) returned bytes
+      and io.Folder.save(_, journal_file, bytes, durable: true) returned _
+  }
+
+  @folder.save(journal_file, journal.encode(record))
+}
 
 // Returns what a name in the configuration folder holds now.
 pub fn Store.content(self, name: Str) -> Content {
@@ -113,6 +131,8 @@ fn Store.is_second_name(self, slot: Str, name: Str) -> Bool {
 // Durably saves these files of `source`, and the live files that they'll replace. The last change's
 // copies stay where they are until `adopt_copies`.
 pub fn Store.save_copies(self, source: io.Folder, names: [Text]) -> List<Entry> {
+  claim before io.Folder.rename(_, _, to) { to == pending_folder }
+
   // Configurations hold passwords, and a copy isn't protected by the folder that its original is
   // in.
   @folder.make_folders(state_folder, mode: 0o700)
