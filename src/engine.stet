@@ -111,6 +111,15 @@ pub fn recover(store: Store) -> Journal? {
 
 // A slot has the permissions that its live file had before the crash, which may be long ago.
 fn renew_permissions(store: Store, intent: Intent) {
+  // Only a slot that was found still waiting is refilled, and with the same version.
+  claim before Store.refill_slots(_, folder, entries, version) {
+    folder == intent.folder and version == intent.target and every entry in entries {
+      any look_at_step(_, _, step) returned file {
+        step.entry == entry and intent.steps.has(step) and file.progress is :waiting
+      }
+    }
+  }
+
   var stale = List<Entry>()
   for step in intent.steps {
     if not store.permissions_differ(intent.folder, step.entry.name) { continue }

@@ -46,6 +46,18 @@ claim before Store.save(_, record) {
   }
 }
 
+// A journal only lists the copies that were just made, or the slots that were just filled with the
+// version that it's headed for.
+claim before Store.save(_, record) {
+  match record.phase {
+    :prepared(entries) => last Store.save_copies(_, _, _) returned entries
+    :swapping(intent) => last Store.fill_slots(_, entries, version) returned intent.folder
+      and entries == record.entries()
+      and version == intent.target
+    :finished(_) | :discarded => true
+  }
+}
+
 // New copies are only made once the last change has ended, and the last change's are only given up
 // once the journal says that the next is prepared.
 claim before Store.save_copies(_, _, _) {
@@ -98,6 +110,9 @@ claim never uses files except [
 ]
 
 claim before io.Folder.save(_, name) { name == ".switchset/journal" }
+
+claim before io.Folder.stage(_, _, _, at) { at.starts_with(".switchset/draft/") }
+claim never uses io.Folder.stage except [Store.draft_copies, Store.draft_slots]
 
 claim before io.Folder.rename(_, from, to) {
   (from == ".switchset/draft" and to == ".switchset/pending")

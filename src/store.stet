@@ -132,6 +132,10 @@ fn Store.is_second_name(self, slot: Str, name: Str) -> Bool {
 // copies stay where they are until `adopt_copies`.
 pub fn Store.save_copies(self, source: io.Folder, names: [Text]) -> List<Entry> {
   claim before io.Folder.rename(_, _, to) { to == pending_folder }
+  claim if succeeds {
+    result.map(entry => entry.name) == names
+      and every entry in result { Store.draft_copies(_, _, entry.name) returned entry }
+  }
 
   // Configurations hold passwords, and a copy isn't protected by the folder that its original is
   // in.
@@ -155,6 +159,15 @@ pub fn Store.adopt_copies(self) {
 }
 
 fn Store.draft_copies(self, source: io.Folder, name: Str) -> Entry {
+  // The entry has the digests of the bytes that were read from each folder, and then copied.
+  claim if succeeds {
+    result.name == name
+      and was_read(source, name, result.replacement)
+      and was_drafted(copy_name(draft_folder, :new, name), result.replacement)
+      and was_read(@folder, name, result.original)
+      and was_drafted(copy_name(draft_folder, :old, name), result.original)
+  }
+
   replacement = source.read(name)
   new_copy = copy_name(draft_folder, :new, name)
   if @content(name) is :other { fail NotAFile { path: @folder.name_of(name) } }
@@ -168,6 +181,24 @@ fn Store.draft_copies(self, source: io.Folder, name: Str) -> Entry {
   @write_draft(copy_name(draft_folder, :old, name), original, like: name)
   @write_draft(new_copy, replacement, like: name)
   Entry { name, original: content_of(original), replacement: content_of(replacement) }
+}
+
+spec fn was_read(folder: io.Folder, name: Str, content: Content) -> Bool {
+  if content is :absent {
+    any io.Folder.read(from, path) failed e {
+      from.name_of(path) == folder.name_of(name) and e.reason is :missing
+    }
+  } else {
+    any io.Folder.read(from, path) returned bytes {
+      from.name_of(path) == folder.name_of(name) and content_of(bytes) == content
+    }
+  }
+}
+
+spec fn was_drafted(name: Str, content: Content) -> Bool {
+  content is :absent or any io.Folder.stage(_, _, bytes, at) returned _ {
+    at == name and content_of(bytes) == content
+  }
 }
 
 // Fails if a swap of one of these files is bound to, which would strand a commit halfway.
@@ -208,6 +239,11 @@ fn Store.obstacle(self, name: Str) -> Obstacle? {
 
 // Durably fills a new swap folder with one version of these files, and returns its number.
 pub fn Store.fill_slots(self, entries: [Entry], version: Version) -> Number {
+  claim if succeeds {
+    Store.draft_slots(_, entries, version) returned _
+      and io.Folder.rename_new(_, draft_folder, swap_folder(result), durable: true) returned _
+  }
+
   @draft_slots(entries, version)
   @folder.make_folders(swaps_folder)
   number = (@folder.list_names(swaps_folder).filter_map(name => name.to_int()).max() else 0) + 1
@@ -230,6 +266,12 @@ fn Store.permissions(self, name: Str) -> (Int, Int, Int)? {
 
 // Fills these files' slots again, each in one atomic call. It isn't durable until `sync_swaps`.
 pub fn Store.refill_slots(self, folder: Number, entries: [Entry], version: Version) {
+  claim before io.Folder.swap(_, from, to) {
+    Store.draft_slots(_, entries, version) returned _ and any entry in entries {
+      from == draft_name(entry.name) and to == slot_name(folder, entry.name)
+    }
+  }
+
   @draft_slots(entries, version)
   for entry in entries {
     slot = slot_name(folder, entry.name)
@@ -240,6 +282,21 @@ pub fn Store.refill_slots(self, folder: Number, entries: [Entry], version: Versi
 }
 
 fn Store.draft_slots(self, entries: [Entry], version: Version) {
+  // Nothing goes in a slot but bytes with the digest that was prepared for that file and version.
+  claim before io.Folder.stage(_, _, bytes, at) {
+    any entry in entries {
+      at == draft_name(entry.name) and content_of(bytes) == entry.content(version)
+    }
+  }
+
+  claim if succeeds {
+    every entry in entries { was_drafted(draft_name(entry.name), entry.content(version)) }
+  }
+
+  claim if succeeds {
+    after io.Folder.stage returned _ { io.Folder.sync_tree(_, draft_folder) returned _ }
+  }
+
   @start_draft()
   for entry in entries { @draft_slot(entry, version) }
   @folder.sync_tree(draft_folder)
@@ -276,6 +333,17 @@ pub fn Store.make_parents(self, intent: Intent) {
 // Makes the live file and its slot trade places, in one atomic call that destroys neither. It isn't
 // durable until `sync_swaps`.
 pub fn Store.swap(self, folder: Number, step: Step) {
+  // It only moves that file and its slot, and in the direction that the step needs.
+  claim before io.Folder.swap(_, from, to) {
+    not step.is_move() and from == slot_name(folder, step.entry.name) and to == step.entry.name
+  }
+
+  claim before io.Folder.rename_new(_, from, to) {
+    its_slot = slot_name(folder, step.entry.name)
+    (step.outgoing is :absent and from == its_slot and to == step.entry.name)
+      or (step.incoming is :absent and from == step.entry.name and to == its_slot)
+  }
+
   name = step.entry.name
   slot = slot_name(folder, name)
   if step.outgoing is :absent {
