@@ -149,3 +149,13 @@ test "two commands at once act as if one ran after the other" with scenarios {
     check_concurrent(first.arguments, second.arguments)
   })
 }
+
+test "a recovery and another command take turns at an interrupted change" with scenarios {
+  set_time_limit(120s)
+  other = each(Command.recover, Command.resolve, Command.discard)
+  with_venue(() => {
+    prepare()
+    kill_commit_halfway()
+    check_concurrent(Command.recover.arguments, other.arguments)
+  })
+}

@@ -41,9 +41,7 @@ pub fn is_new_set() -> Bool { File.all.all(file => live(file) == file.after) }
 
 // Returns whether a live file or a slot has these contents.
 pub fn is_kept(contents: Str) -> Bool {
-  main_host().edit_disk(disk => disk.files.any((path, bytes) => {
-    bytes == contents.bytes and path.starts_with("net/")
-  }))
+  ["net", "net/.switchset/swaps"].any(folder => files_in(folder).any((_, text) => text == contents))
 }
 
 pub fn on_host(work: fn() fails io.Error) {
