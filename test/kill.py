@@ -60,3 +60,19 @@ assert files == [live(name) for name in NAMES]
 
 assert run(0, "resolve", "old", NAMES[0]).startswith("change 2: the old set is in place\n")
 assert is_whole("v2")
+
+# A preparation is killed once it has begun to replace the saved copies.
+last_saved = Path("net/.switchset/saved/new", NAMES[-1])
+inode = last_saved.stat().st_ino
+going_back = [PROGRAM, "net", "prepare", "net/.switchset/swaps/1"]
+process = subprocess.Popen(going_back, stdout=subprocess.DEVNULL)
+try:
+    while process.poll() is None and last_saved.stat().st_ino == inode:
+        pass
+except FileNotFoundError:
+    pass
+process.kill()
+process.wait()
+assert run(0, "recover").startswith("change 3: the old set is in place\n")
+assert run(0, "commit").startswith("change 3: the new set is in place\n")
+assert is_whole("v1")
