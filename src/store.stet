@@ -7,7 +7,7 @@
 //     .switchset/draft/        a folder that's being filled, which a crash may leave behind
 //     .switchset/swaps/N/      the slots of one commit (see change.Step)
 //
-// A slot ends up holding a file that was live, so none is emptied or refilled once it's been used.
+// A slot ends up holding a file that was live, so only one that's still waiting is ever refilled.
 import file_changes
 import file_details
 import io
@@ -211,6 +211,10 @@ pub fn Store.check_swappable(self, names: [Text]) {
 }
 
 fn Store.try_swap(self) -> Bool {
+  claim before io.Folder.swap(_, from, to) {
+    from == ".switchset/draft/a" and to == ".switchset/draft/b"
+  }
+
   @start_draft()
   for name in ["a", "b"] {
     @folder.make_folders("{draft_folder}/{name}", durable: false)
@@ -239,9 +243,12 @@ fn Store.obstacle(self, name: Str) -> Obstacle? {
 
 // Durably fills a new swap folder with one version of these files, and returns its number.
 pub fn Store.fill_slots(self, entries: [Entry], version: Version) -> Number {
+  claim before io.Folder.rename_new(_, from, _) {
+    from == draft_folder and last Store.draft_slots(_, entries, version) returned _
+  }
+
   claim if succeeds {
-    Store.draft_slots(_, entries, version) returned _
-      and io.Folder.rename_new(_, draft_folder, swap_folder(result), durable: true) returned _
+    io.Folder.rename_new(_, draft_folder, swap_folder(result), durable: true) returned _
   }
 
   @draft_slots(entries, version)
@@ -267,7 +274,7 @@ fn Store.permissions(self, name: Str) -> (Int, Int, Int)? {
 // Fills these files' slots again, each in one atomic call. It isn't durable until `sync_swaps`.
 pub fn Store.refill_slots(self, folder: Number, entries: [Entry], version: Version) {
   claim before io.Folder.swap(_, from, to) {
-    Store.draft_slots(_, entries, version) returned _ and any entry in entries {
+    last Store.draft_slots(_, entries, version) returned _ and any entry in entries {
       from == draft_name(entry.name) and to == slot_name(folder, entry.name)
     }
   }
