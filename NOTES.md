@@ -7,6 +7,9 @@
 - **An edit after a crash can make the spec's two promises clash,** since finishing the set would
   overwrite it. The refusal wins. The folder may then stay mixed until the technician clears the
   conflict, and the command says so.
+- **Should a recovery wait for a program that has a file open for writing?** Taken as no, since it
+  has to end the mix. Whatever that program writes after the recovery has ended goes to the file's
+  slot, where it's kept but not named.
 
 ## Rules that must always hold
 1. Whenever the process is killed or the power fails, even during a recovery, the next recovery

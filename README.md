@@ -50,27 +50,48 @@ The engine's files are in `FOLDER/.switchset`.
 | | |
 |-|-|
 | `journal` | A SHA-256 line, and then JSON with the latest change's phase and its files' digests. It goes from prepared to swapping, which is the intent, and then to finished. |
-| `saved/old`, `saved/new` | Both versions of each file, until the next `prepare`. To change the files back, prepare `saved/old`. |
+| `saved/old`, `saved/new` | Both versions of each file, until the next `prepare`. To change the files back, prepare `saved/old`, which leaves any that the change added. |
 | `swaps/N` | A slot for each file of a commit or a `resolve`. The incoming file waits there, and trades places with the live one. So a slot shows whether its swap was made, and keeps the file that it displaced. Delete these folders when you like, unless a change is interrupted. |
 | `pending`, `draft` | The copies that a `prepare` is about to make the saved ones, and scratch space. |
 
 ## What's proved, and what's tested
 
-Proved:
+Proved, for any one run of any command:
 
-- Given what a file and its slot hold, neither side of a swap is taken for an edit, and any edit of
-  the file is noticed, even one that writes the other version's bytes.
-- Every file in an intent journal is headed for the same set.
-- No file is swapped unless the run has saved or loaded an intent journal for those slots, and has
-  looked at every file of the change and found no edit. `resolve` only writes its journal if each
-  file that it found edited has been named.
-- A change is only recorded as finished after a sync of its swaps, and a look that found every file
-  holding the chosen set. `recover` never succeeds with a commit unfinished, or having found an edit.
-- No call overwrites or removes anything but the journal, `saved`, `pending`, `draft`, and a name that was just
-  found to be a second link to a file.
+- **Noticing edits.** Given what a file and its slot hold, neither side of a swap is taken for an
+  edit, and any edit of the file is noticed, even one that writes the other version's bytes. Each
+  look at an interrupted change reads every file and its slot, and judges them in that way.
+- **Swapping.** No file is swapped unless the run has saved or loaded an intent journal for those
+  slots, and has looked at every file of the change and found no edit. Each file and its slot are
+  looked at again just before their swap, and the only other swap puts back what that one caught.
+  `resolve` only writes its journal if each file that it found edited has been named.
+- **Reporting.** A change is only recorded as finished after a sync of its swaps. A set is only
+  reported if the latest look found every file of the change holding it. `recover` never succeeds
+  with a commit unfinished, or having found an edit.
+- **The journal.** An interrupted change is never discarded or prepared over, and a prepared one is
+  never prepared over. A change keeps its files and their digests until it has ended, and every file
+  in an intent journal is headed for the same set.
+- **What's committed.** The journal's digests are those of the bytes that `prepare` read and copied.
+  A slot is only filled with bytes that have that file's digest, for the set that the journal is
+  headed for. That holds because the digest is checked on every call, and a damaged copy stops the
+  commit.
+- **What's kept.** `saved` is only given up once a journal says that a change is prepared. No call
+  overwrites or removes anything but the journal, `pending`, `draft`, and a name that was just found
+  to be a second link to a file. Only `saved`, and a slot that was found still waiting, are ever
+  moved to `draft`.
 
-Those say what the engine does with what it has read. The rest is only tested: reading and hashing
-the files, which files the sync covers, the wording and exit codes, and above all that recovery ends
-with a whole set. The tests run the real command on a simulated disk, with a kill, a power cut, a
-disk error, an edit or a second run at each file operation. They also kill the built program as it
-swaps 3,000 real files. The journal's checksum and the saved copies' digests are checked at run time.
+The proofs stop at the calls to the disk. They say what the engine does with what it has read, and
+a program that refused everything would meet them. They take the paths of slots and copies, the hash
+and the journal's encoding as they are. The journal's checksum is checked at run time.
+
+Only tested:
+
+- That recovery ends with a whole set, and that `saved` then has that change's copies. The tests run
+  the real command on a simulated disk, with a kill, a power cut or a disk error at each file
+  operation, in a first change and in a later one. They also kill the built program as it swaps
+  3,000 real files.
+- That an edit at any moment of `commit`, `recover` or `resolve` is kept and named, even if a swap
+  catches it and the run then dies.
+- That files keep their modes and owners through all of those faults. ACLs aren't tested.
+- That two runs take turns, and that generated histories of commands, edits and kills lose no edit.
+- Which files `prepare` lists and a sync covers, and the wording and exit codes.
