@@ -183,3 +183,25 @@ test "a link, a folder or a file that takes another's place after a crash is nam
     expect files_in("net") == files
   })
 }
+
+test "a file that its writer never synced isn't taken for an edit after a power cut"
+    with scenarios {
+  with_venue(() => {
+    on_host(() => io.open_to_write("net/aps/gate.conf").write_at(0, "gate 0"))
+    prepare()
+    kill_commit_halfway()
+    power_loss()
+    expect recover() == "new"
+  })
+}
+
+test "an edit that resolve has set aside survives a power cut, though its writer never synced it"
+    with scenarios {
+  with_venue(() => {
+    prepare()
+    on_host(() => io.open_to_write("net/core.conf").write_at(0, "edited"))
+    expect switchset("resolve new core.conf").exit_code == 0
+    power_loss()
+    expect is_kept("edited")
+  })
+}
