@@ -58,6 +58,18 @@ claim before Store.save(_, record) {
   }
 }
 
+// A journal never notes what a file holds unless that has been synced since it was read. Whoever
+// wrote it may not have, and a power cut would then pass for an edit, or lose one.
+claim before Store.save(_, record) {
+  if record.phase is :prepared(_) | :swapping(_) {
+    after Store.content(_, _) returned _ {
+      any file_changes.sync_reachable(_, paths) returned _ {
+        every entry in record.entries() { paths.has(entry.name) }
+      }
+    }
+  }
+}
+
 // New copies are only made once the last change has ended, and the last change's are only given up
 // once the journal says that the next is prepared.
 claim before Store.save_copies(_, _, _) {
