@@ -23,6 +23,7 @@ pub fn prepare(store: Store, replacements: Path) -> (Number, List<Entry>) {
   number = next_number(resume(store))
   source = io.Folder.open_to_read(replacements)
   entries = store.save_copies(source, replacement_names(source))
+  store.sync_files(entries)
   store.save(Journal { change: number, phase: :prepared(entries) })
   store.adopt_copies()
   (number, entries)
@@ -160,7 +161,9 @@ fn move_to(store: Store, record: Journal, target: Version, set_aside: [Text]) ->
 fn write_intent(store: Store, number: Number, target: Version, found: [Finding]) -> Intent {
   moving = found.filter(file => file.live != file.entry.content(target))
   store.check_swappable(moving.map(file => file.entry.name))
-  folder = store.fill_slots(found.map(file => file.entry), target)
+  entries = found.map(file => file.entry)
+  folder = store.fill_slots(entries, target)
+  store.sync_files(entries)
   intent = Intent.new(target, folder, found)
   store.save(Journal { change: number, phase: :swapping(intent) })
   intent

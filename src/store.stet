@@ -363,17 +363,25 @@ pub fn Store.swap(self, folder: Number, step: Step) {
   }
 }
 
-// Makes every swap so far durable, including those of a run that was killed.
-pub fn Store.sync_swaps(self, intent: Intent) {
-  var names = Set<Text>()
-  for step in intent.steps {
-    names.add(step.entry.name)
-    names.extend(folders_above(step.entry.name))
-    names.extend(folders_above(slot_name(intent.folder, step.entry.name)))
+// Makes these live files durable as they are now. Whoever wrote one may never have synced it.
+pub fn Store.sync_files(self, entries: [Entry]) {
+  claim if succeeds {
+    any file_changes.sync_reachable(_, paths) returned _ {
+      every entry in entries { paths.has(entry.name) }
+    }
   }
 
-  file_changes.sync_reachable(@folder, names.keys())
+  names = entries.map(entry => entry.name)
+  file_changes.sync_reachable(@folder, names)
+  file_changes.sync_reachable(@folder, folders_above_any(names))
   @folder.sync()
+}
+
+// Makes every swap so far durable, including those of a run that was killed.
+pub fn Store.sync_swaps(self, intent: Intent) {
+  @sync_files(intent.steps.map(step => step.entry))
+  slots = intent.steps.map(step => slot_name(intent.folder, step.entry.name))
+  file_changes.sync_reachable(@folder, folders_above_any(slots))
 }
 
 fn Store.start_draft(self) {
@@ -417,4 +425,9 @@ fn folders_above(name: Str) -> List<Text> {
   }
 
   folders.reversed()
+}
+
+// Returns each folder once.
+fn folders_above_any(names: [Text]) -> List<Text> {
+  Set.of(names.flat_map(name => folders_above(name))).keys()
 }
