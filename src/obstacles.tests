@@ -1,8 +1,13 @@
 // Recoveries that meet a file which hasn't been edited, but can't be moved.
+import file_details
 import io
+import server/scenarios { power_loss }
 import server/scenarios
 import ./main
-import ./venue { kill_commit_halfway, on_host, prepare, recover, starting_files }
+import ./venue {
+  kill_at, kill_commit_halfway, max_operations, on_host, prepare, recover, starting_files,
+  switchset,
+}
 
 fn with_prepared_venue(scene: fn()) {
   scenarios.run(main.main, autostart: false, files: starting_files, () => {
@@ -18,5 +23,60 @@ test "a program that only holds a file open doesn't leave the set mixed" with sc
       _editor = io.open_to_write("net/core.conf")
       expect recover() == "old"
     })
+  })
+}
+
+// Each pins one file of the change where it is, so one of the two sets is always within reach.
+table Pin        | path: Str {
+  open_added     | "aps/east/bar.conf"
+  open_gate      | "aps/gate.conf"
+  open_core      | "core.conf"
+  read_only_east | "aps/east"
+  read_only_aps  | "aps"
+  read_only_top  | ""
+}
+
+fn while_pinned(pin: Pin, scene: fn()) {
+  on_host(() => {
+    path = Path.inside("net", pin.path) else "net"
+    found = io.stat(path) else return
+    if found.kind is :folder {
+      file_details.chmod(path, 0o555)
+      scene()
+    } else {
+      _editor = io.open_to_write(path)
+      scene()
+    }
+  })
+}
+
+test "wherever a commit is killed and whichever file can't move, recovery leaves a whole set"
+    with scenarios {
+  set_time_limit(120s)
+  with_prepared_venue(() => {
+    operation = each(1..=max_operations)
+    was_killed = kill_at(operation, "commit")
+    if operation == max_operations { expect not was_killed }
+
+    while_pinned(each(Pin.all), () => _ = recover())
+    set = recover()
+    power_loss()
+    expect recover() == set
+  })
+}
+
+test "whatever fails in a recovery that can't move a file, the next one leaves a whole set"
+    with scenarios {
+  set_time_limit(120s)
+  with_prepared_venue(() => {
+    kill_commit_halfway()
+    while_pinned(:open_core, () => {
+      _ = simulate(() => switchset("recover"))
+      _ = recover()
+    })
+
+    set = recover()
+    power_loss()
+    expect recover() == set
   })
 }
