@@ -7,9 +7,11 @@
 - **An edit after a crash can make the spec's two promises clash,** since finishing the set would
   overwrite it. The refusal wins. The folder may then stay mixed until the technician clears the
   conflict, and the command says so.
-- **Should a recovery wait for a program that has a file open for writing?** Taken as no, since it
-  has to end the mix. Whatever that program writes after the recovery has ended goes to the file's
-  slot, where it's kept but not named.
+- **Should a recovery give up the new set when a file can't be moved,** because it's open for
+  writing, immutable or in a protected folder? Taken as yes, since it has to end the mix: it goes
+  back to the old set and says why. The alternative is to stay mixed until the cause is fixed. It
+  still does that, with exit code 3, if the old set is out of reach too. It never turns a
+  `resolve old` into the new set.
 
 ## Rules that must always hold
 1. Whenever the process is killed or the power fails, even during a recovery, the next recovery

@@ -23,7 +23,7 @@ Put the replacements in a folder of their own, under the same names as the live 
 |-|-|
 | `prepare REPLACEMENTS` | Saves the replacements, and notes what each live file holds. |
 | `commit` | Checks for edits, writes the intent journal, and swaps the files in. |
-| `recover` | Says which set is in place. A commit that had written its journal is finished first, and one that hadn't leaves the old set, still prepared. It's safe to run at any time. |
+| `recover` | Says which set is in place. A commit that had written its journal is finished first, or undone if one of its files can't be moved. One that hadn't leaves the old set, still prepared. It's safe to run at any time. |
 | `resolve old\|new [FILE…]` | Ends a prepared or interrupted change with that set, and moves the named files' edits aside. |
 | `status` | Lists each file as old, new, same or edited, and changes nothing. |
 | `discard` | Drops a change that's prepared or has ended, and leaves the files as they are. |
@@ -50,7 +50,7 @@ The engine's files are in `FOLDER/.switchset`.
 | | |
 |-|-|
 | `journal` | A SHA-256 line, and then JSON with the latest change's phase and its files' digests. It goes from prepared to swapping, which is the intent, and then to finished. |
-| `saved/old`, `saved/new` | Both versions of each file, until the next `prepare`. To change the files back, prepare `saved/old`, which leaves any that the change added. |
+| `saved/old`, `saved/new` | Both versions of each file, until the next `prepare`. To change the files back, prepare `saved/old`, which leaves any that the change added. To try a change again, prepare `saved/new`. |
 | `swaps/N` | A slot for each file of a commit or a `resolve`. The incoming file waits there, and trades places with the live one. So a slot shows whether its swap was made, and keeps the file that it displaced. Delete these folders when you like, unless a change is interrupted. |
 | `pending`, `draft` | The copies that a `prepare` is about to make the saved ones, and scratch space. |
 
@@ -90,6 +90,7 @@ Only tested:
   the real command on a simulated disk, with a kill, a power cut or a disk error at each file
   operation, in a first change and in a later one. They also kill the built program as it swaps
   3,000 real files.
+- That recovery goes back to the old set when a file is held open or its folder is read-only.
 - That an edit at any moment of `commit`, `recover` or `resolve` is kept and named, even if a swap
   catches it and the run then dies.
 - That files keep their modes and owners through all of those faults. ACLs aren't tested.

@@ -2,7 +2,7 @@
 import io
 import ./change { Entry, Finding, Step, Version }
 import ./journal { Intent, Journal, Number }
-import ./store { NotAFile, Store }
+import ./store { Blocked, NotAFile, Store }
 import ./survey { look_at_step, survey }
 
 // A request that makes no sense as things stand. Nothing has been changed.
@@ -16,6 +16,12 @@ pub type Refusal =
 
 // Files that have been edited since preparation, and the journal as it stands.
 pub data Conflict { record: Journal, edited: List<Finding> }
+
+// The system refuses to move a file, so trying again won't help, though the disk is sound.
+pub data Stuck { cause: io.Error }
+
+// The journal that says which set is in place, and the reason if that meant giving up the new one.
+pub data Recovery { record: Journal, setback: Stuck? = none }
 
 // Saves each file below `replacements` as the new version of the live file with the same name, and
 // notes what that holds now.
@@ -88,12 +94,12 @@ pub fn resolve(store: Store, target: Version, set_aside: [Text]) -> Journal {
   move_to(store, record, target, set_aside)
 }
 
-// Finishes a commit that had written its journal, and otherwise only checks the files. Returns the
-// journal that says which set is in place, or none if there has never been a change.
-pub fn recover(store: Store) -> Journal? {
+// Ends a commit that had written its journal, and otherwise only checks the files. Returns none if
+// there has never been a change.
+pub fn recover(store: Store) -> Recovery? {
   // It never leaves a commit unfinished, or succeeds if its last look at the files found an edit.
   claim if succeeds and result is some(ended) {
-    ended.phase is not :swapping(_)
+    ended.record.phase is not :swapping(_)
       and last survey(_, _) returned seen
       and every file in seen { not file.is_edited() }
   }
@@ -103,11 +109,28 @@ pub fn recover(store: Store) -> Journal? {
     // Even a refusal should leave the files where a power cut will find them.
     store.sync_swaps(intent)
     renew_permissions(store, intent)
-    return carry_out(store, record.change, intent)
+    return finish_or_undo(store, record, intent)
   }
 
   refuse(record, survey(store, record.phase).filter(file => file.is_edited()))
-  record
+  Recovery { record }
+}
+
+// A file that can't be swapped in is still old, so the old set may be within reach all the same.
+fn finish_or_undo(store: Store, record: Journal, intent: Intent) -> Recovery {
+  // It only gives up the new set, and only if a file was stuck.
+  claim before move_to(_, _, target, set_aside) {
+    intent.target is :new and target is :old and set_aside.is_empty() and carry_out failed Stuck(_)
+  }
+
+  finished = carry_out(store, record.change, intent) catch Stuck(setback) {
+    if intent.target is :old { fail setback }
+    store.sync_swaps(intent)
+    undone = move_to(store, record, :old, []) catch Blocked(_) { fail setback }
+    return Recovery { record: undone, setback }
+  }
+
+  Recovery { record: finished }
 }
 
 // A slot has the permissions that its live file had before the crash, which may be long ago.
@@ -157,7 +180,7 @@ fn move_to(store: Store, record: Journal, target: Version, set_aside: [Text]) ->
   carry_out(store, record.change, write_intent(store, record.change, target, found))
 }
 
-// Once the journal is saved, the change is bound for `target`, whatever happens to this run.
+// Once the journal is saved, a recovery heads for `target`, whatever happens to this run.
 fn write_intent(store: Store, number: Number, target: Version, found: [Finding]) -> Intent {
   moving = found.filter(file => file.live != file.entry.content(target))
   store.check_swappable(moving.map(file => file.entry.name))
@@ -193,7 +216,10 @@ fn carry_out(store: Store, number: Number, intent: Intent) -> Journal {
 
   record = Journal { change: number, phase: :swapping(intent) }
   refuse(record, survey(store, record.phase).filter(file => file.is_edited()))
-  store.make_parents(intent)
+  store.make_parents(intent) catch e {
+    if is_refusal(e) { fail Stuck { cause: e } } else { fail e }
+  }
+
   for step in intent.steps { advance(store, record, intent, step) }
   store.sync_swaps(intent)
   refuse(record, survey(store, record.phase).filter(file => file.progress is not :done))
@@ -235,6 +261,7 @@ fn advance(store: Store, record: Journal, intent: Intent, step: Step) {
     // The swap fails if the file has just been created or removed.
     again = look_at_step(store, intent, step)
     if again.is_edited() { fail Conflict { record, edited: [again] } }
+    if is_refusal(e) { fail Stuck { cause: e } }
     fail e
   }
 
@@ -245,6 +272,8 @@ fn advance(store: Store, record: Journal, intent: Intent, step: Step) {
     fail Conflict { record, edited: [look_at_step(store, intent, step)] }
   }
 }
+
+fn is_refusal(error: io.Error) -> Bool { error.reason is :busy | :denied }
 
 // Returns the latest change and the state of its files, or none if there has never been one.
 pub fn inspect(store: Store) -> (Journal, List<Finding>)? {

@@ -170,7 +170,7 @@ fn run(options: Options) -> Text {
       report.prepared(number, entries)
     }
     :commit => report.outcome(engine.commit(live))
-    :recover => report.outcome(engine.recover(live) else return report.no_change)
+    :recover => report.recovered(engine.recover(live) else return report.no_change)
     :resolve(set, files) => report.outcome(engine.resolve(live, set, files))
     :status => {
       (record, files) = engine.inspect(live) else return report.no_change
@@ -203,7 +203,8 @@ fn main() -> u8 {
       store.NotAFile(file) => stop(:refused, "{report.shown(file.path)}: not a regular file")
       store.Blocked(file) => stop(:refused, "{report.shown(file.path)}: {file.obstacle.reason}")
       store.Damaged(file) => stop(:failed, "{report.shown(file.path)}: missing or damaged")
-      io.Error(e) => stop(:failed, e.unquoted() + advice_after_failure(options.command))
+      io.Error(e) | engine.Stuck { cause: e } =>
+        stop(:failed, e.unquoted() + advice_after_failure(options.command))
     }
   }
 

@@ -1,13 +1,15 @@
 // Recoveries that meet a file which hasn't been edited, but can't be moved.
 import file_details
 import io
-import server/scenarios { power_loss }
+import server/scenarios { CommandResult, power_loss }
 import server/scenarios
 import ./main
 import ./venue {
-  kill_at, kill_commit_halfway, max_operations, on_host, prepare, recover, starting_files,
-  switchset,
+  is_new_set, kill_at, kill_commit_halfway, max_operations, on_host, prepare, recover,
+  starting_files, switchset,
 }
+
+const busy_core = "net/core.conf (a program has it open for writing): it's busy"
 
 fn with_prepared_venue(scene: fn()) {
   scenarios.run(main.main, autostart: false, files: starting_files, () => {
@@ -21,8 +23,33 @@ test "a program that only holds a file open doesn't leave the set mixed" with sc
     kill_commit_halfway()
     on_host(() => {
       _editor = io.open_to_write("net/core.conf")
-      expect recover() == "old"
+      expect switchset("recover") == CommandResult {
+        stdout: """
+          change 1: the old set is in place
+            the files that it displaced are in .switchset/swaps/2
+            the new set couldn't be finished: {busy_core}
+
+          """,
+      }
     })
+
+    expect recover() == "old"
+    expect switchset("prepare net/.switchset/saved/new").exit_code == 0
+    expect switchset("commit").exit_code == 0 and is_new_set()
+  })
+}
+
+test "a recovery that can reach neither set says so, and the next can finish" with scenarios {
+  with_prepared_venue(() => {
+    kill_commit_halfway()
+    on_host(() => {
+      _editors = (io.open_to_write("net/core.conf"), io.open_to_write("net/aps/gate.conf"))
+      stopped = switchset("recover")
+      expect stopped.exit_code == 3
+      expect stopped.stderr.starts_with("switchset: {busy_core}\nThe set may be mixed.")
+    })
+
+    expect recover() == "new"
   })
 }
 

@@ -1,7 +1,7 @@
 // What the technician reads.
 import printf
 import ./change { Entry, Finding }
-import ./engine { Conflict, Refusal }
+import ./engine { Conflict, Recovery, Refusal }
 import ./journal { Journal, Number }
 import ./store { slot_name, swap_folder }
 
@@ -37,6 +37,12 @@ pub fn outcome(record: Journal) -> Text {
     }
     :discarded => discarded(record.change)
   }
+}
+
+pub fn recovered(recovery: Recovery) -> Text {
+  text = outcome(recovery.record)
+  setback = recovery.setback else return text
+  text + "  the new set couldn't be finished: {shown(setback.cause.unquoted())}\n"
 }
 
 pub fn conflict(found: Conflict) -> Text {
