@@ -1,10 +1,11 @@
 // Other people and other runs, acting while a command is under way.
+import io
 import sim
-import server/scenarios { check_concurrent, read_file, write_file }
+import server/scenarios { check_concurrent, read_file, start_command, wait, write_file }
 import ./main
 import ./venue {
-  Edit, File, is_kept, is_new_set, kill_commit_halfway, live, make_edit, max_operations, prepare,
-  set_live, starting_files, switchset,
+  Edit, File, failure, is_kept, is_new_set, kill_commit_halfway, live, make_edit, max_operations,
+  on_host, prepare, set_live, starting_files, switchset,
 }
 
 fn with_venue(scene: fn()) {
@@ -129,6 +130,29 @@ test "an edit of a file that has been swapped out is named, along with where it 
     )
     expect read_file("net/.switchset/swaps/1/aps/gate.conf") == "edit"
     expect live(:core) == File.core.before
+  })
+}
+
+test "a late write to a file that a recovery has taken out is named" with scenarios {
+  with_venue(() => {
+    prepare()
+    kill_commit_halfway()
+    going_back = start_command("net resolve old")
+    while not (read_file("net/.switchset/journal") else "").contains(`"folder": 2`) { wait(1ms) }
+    going_back.signal(:kill)
+    expect going_back.wait_for_exit(1s) == 137 and live(:added) == File.added.after
+
+    on_host(() => {
+      editor = io.open_to_write("net/aps/east/bar.conf")
+      expect switchset("recover").exit_code == 0
+      editor.write_at(0, "edited")
+    })
+
+    expect switchset("recover") == failure(1, """
+      change 1: refused, because of edits since it was prepared
+        edited aps/east/bar.conf (see .switchset/swaps/2/aps/east/bar.conf)
+      The change had ended with the old set. To accept the edits, run discard.
+      """)
   })
 }
 
