@@ -17,7 +17,7 @@ pub fn survey(store: Store, phase: Phase) -> List<Finding> {
       }
       :finished(intent) => result.size == intent.steps.size and every i in 0..result.size {
         result[i].entry == intent.steps[i].entry
-          and result[i].is_edited() == (result[i].live != intent.steps[i].incoming)
+          and (result[i].is_edited() or result[i].live == intent.steps[i].incoming)
       }
       :discarded => true
     }
@@ -30,6 +30,10 @@ pub fn survey(store: Store, phase: Phase) -> List<Finding> {
 
   claim if succeeds and phase is :swapping(intent) {
     every i in 0..result.size { follows_slot(result[i], intent.folder, intent.steps[i]) }
+  }
+
+  claim if succeeds and phase is :finished(intent) {
+    every i in 0..result.size { watches_both(result[i], intent.folder, intent.steps[i]) }
   }
 
   match phase {
@@ -54,6 +58,17 @@ spec fn agrees(file: Finding, step: Step) -> Bool {
 spec fn follows_slot(file: Finding, folder: Number, step: Step) -> Bool {
   any Store.slot_content(_, read_folder, read_step) returned slot {
     read_folder == folder and read_step == step and file.progress == step.progress(file.live, slot)
+  }
+}
+
+// After its swap, a file counts as edited just if the live one has changed, or the displaced one is
+// still in its slot and has changed.
+spec fn watches_both(file: Finding, folder: Number, step: Step) -> Bool {
+  any Store.slot_content(_, read_folder, read_step) returned slot {
+    is_kept = step.outgoing is not :absent and slot is not :absent
+    read_folder == folder
+      and read_step == step
+      and file.is_edited() == (file.live != step.incoming or (is_kept and slot != step.outgoing))
   }
 }
 
