@@ -31,7 +31,8 @@
   crash comes in between, or a power cut undoes a swap after an edit, the edit is in the file's slot,
   and the refusal says where.
 - `recover` names an edit even after the change has ended, since it can't know whether that commit
-  lived to report. `discard` or the next `prepare` ends that.
+  lived to report. `discard` or the next `prepare` ends that. It also names an edit of a displaced
+  file in the latest swap folder, as by a program that had the file open, but not its deletion.
 - There's one change at a time, and every report on it has its number. After a `prepare` that was
   killed, `recover` may report on the change before, whose copies are then still in `saved`. If it
   got as far as its journal, the next command other than `status` brings `saved` up to date.
@@ -46,7 +47,9 @@
 - `.switchset` is made private to its first user, since configurations hold passwords. To share it,
   create it beforehand with the access that you want.
 - A commit doesn't begin if a file that has to move is open for writing, in a folder that can't be
-  written, or on another disk than `.switchset`.
+  written, or on another disk than `.switchset`. Linux only tells a file's owner and root whether
+  it's open. An immutable file, or someone else's in a sticky folder, is only found at its swap,
+  which stops the commit with the set mixed until `recover`.
 - A second run on the same folder waits for the first.
 - If the journal is damaged, or is missing after a commit has begun, every command stops. Check the
   files against `.switchset/saved` by hand, and move `.switchset` away.

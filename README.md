@@ -60,7 +60,8 @@ Proved, for any one run of any command:
 
 - **Noticing edits.** Given what a file and its slot hold, neither side of a swap is taken for an
   edit, and any edit of the file is noticed, even one that writes the other version's bytes. Each
-  look at an interrupted change reads every file and its slot, and judges them in that way.
+  look at an interrupted change reads every file and its slot, and judges them in that way. A look
+  at one that has ended also notices an edit of a displaced file in its latest swap folder.
 - **Swapping.** No file is swapped unless the run has saved or loaded an intent journal for those
   slots, and has looked at every file of the change and found no edit. Each file and its slot are
   looked at again just before their swap, and the only other swap puts back what that one caught.

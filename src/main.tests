@@ -257,6 +257,15 @@ test "a finished change is undone by preparing its old files" with scenarios {
   })
 }
 
+test "deleting the displaced files once a change has ended isn't an edit" with scenarios {
+  with_venue(() => {
+    prepare()
+    expect switchset("commit").exit_code == 0
+    on_host(() => io.remove_tree("net/.switchset/swaps/1"))
+    expect switchset("recover").stdout.starts_with("change 1: the new set is in place\n")
+  })
+}
+
 test "a commit that couldn't finish doesn't begin" with scenarios {
   with_venue(() => {
     prepare()

@@ -49,7 +49,8 @@ pub fn conflict(found: Conflict) -> Text {
   var text = "change {found.record.change}: refused, because of edits since it was prepared\n"
   for file in found.edited {
     text.add("  edited {shown(file.entry.name)}")
-    if file.progress is :slot_edited and found.record.phase is :swapping(intent) {
+    if file.progress is :slot_edited
+        and found.record.phase is :swapping(intent) | :finished(intent) {
       text.add(" (see {shown(slot_name(intent.folder, file.entry.name))})")
     }
 

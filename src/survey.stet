@@ -37,11 +37,9 @@ pub fn survey(store: Store, phase: Phase) -> List<Finding> {
   }
 
   match phase {
-    :prepared(entries) => entries.map(entry => look_at_rest(store, entry, entry.original, :waiting))
+    :prepared(entries) => entries.map(entry => look_before_swap(store, entry))
     :swapping(intent) => intent.steps.map(step => look_at_step(store, intent, step))
-    :finished(intent) => {
-      intent.steps.map(step => look_at_rest(store, step.entry, step.incoming, :done))
-    }
+    :finished(intent) => intent.steps.map(step => look_after_swap(store, intent, step))
     :discarded => []
   }
 }
@@ -83,10 +81,30 @@ pub fn look_at_step(store: Store, intent: Intent, step: Step) -> Finding {
   Finding { entry: step.entry, live, progress: step.progress(live, slot) }
 }
 
-// Before and after the swaps, there's only one thing that a file may hold.
-fn look_at_rest(store: Store, entry: Entry, expected: Content, unedited: Progress) -> Finding {
+fn look_before_swap(store: Store, entry: Entry) -> Finding {
   claim if succeeds { Store.content(_, entry.name) returned result.live }
 
   live = store.content(entry.name)
-  Finding { entry, live, progress: if live == expected { unedited } else { :live_edited } }
+  Finding { entry, live, progress: if live == entry.original { :waiting } else { :live_edited } }
+}
+
+// A program that had the file open can still write to it in its slot. Deleting the slot is no edit.
+fn look_after_swap(store: Store, intent: Intent, step: Step) -> Finding {
+  claim if succeeds { Store.content(_, step.entry.name) returned result.live }
+  claim if succeeds {
+    result.entry == step.entry and watches_both(result, intent.folder, step)
+  }
+
+  live = store.content(step.entry.name)
+  slot = store.slot_content(intent.folder, step)
+  displaced = if slot is :absent or step.outgoing is :absent { step.outgoing } else { slot }
+  progress: Progress = if displaced != step.outgoing {
+    :slot_edited
+  } else if live != step.incoming {
+    :live_edited
+  } else {
+    :done
+  }
+
+  Finding { entry: step.entry, live, progress }
 }
