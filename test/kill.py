@@ -1,11 +1,13 @@
 #!/usr/bin/env python3
 # Kills the built program, $PROGRAM, as it swaps a large venue's files on a real disk.
 import os
+import struct
 import subprocess
 from pathlib import Path
 
 PROGRAM = os.environ["PROGRAM"]
 NAMES = [f"hall{i // 100:02}/device{i:04}.conf" for i in range(3000)]
+ACL = "system.posix_acl_access"
 
 
 def contents(version, name):
@@ -18,6 +20,13 @@ def live(name):
 
 def is_whole(version):
     return all(live(name) == contents(version, name) for name in NAMES)
+
+
+# Lets one further user read a file of mode 644, which stays its mode. The simulated disk has no ACLs.
+def set_reader(path, user):
+    entries = [(1, 6, -1), (2, 4, user), (4, 4, -1), (16, 4, -1), (32, 4, -1)]
+    encoded = b"".join(struct.pack("<HHi", *entry) for entry in entries)
+    os.setxattr(path, ACL, struct.pack("<I", 2) + encoded)
 
 
 def run(exit_code, *arguments):
@@ -41,14 +50,18 @@ for folder, version in [("net", "v1"), ("v2", "v2"), ("v3", "v3")]:
         Path(folder, name).write_bytes(contents(version, name))
 
 # A commit and two recoveries are killed, and the third recovery finishes.
+revoked = Path("net", NAMES[-2])
+set_reader(revoked, 11)
 run(0, "prepare", "v2")
 kill_once_swapped(NAMES[0], "v2", "commit")
 kill_once_swapped(NAMES[1000], "v2", "recover")
 kill_once_swapped(NAMES[2000], "v2", "recover")
 Path("net", NAMES[-1]).chmod(0o600)
+os.removexattr(revoked, ACL)
 assert run(0, "recover").startswith("change 1: the new set is in place\n")
 assert is_whole("v2")
 assert Path("net", NAMES[-1]).stat().st_mode & 0o777 == 0o600
+assert ACL not in os.listxattr(revoked)
 
 # After a crash, someone puts a swapped file back as it was. That's an edit too.
 run(0, "prepare", "v3")
