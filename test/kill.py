@@ -29,6 +29,12 @@ def set_reader(path, user):
     os.setxattr(path, ACL, struct.pack("<I", 2) + encoded)
 
 
+def access(path):
+    stat = path.stat()
+    acl = os.getxattr(path, ACL) if ACL in os.listxattr(path) else None
+    return stat.st_mode, stat.st_uid, stat.st_gid, acl
+
+
 def run(exit_code, *arguments):
     result = subprocess.run([PROGRAM, "net", *arguments], capture_output=True, text=True)
     assert result.returncode == exit_code, result
@@ -49,19 +55,40 @@ for folder, version in [("net", "v1"), ("v2", "v2"), ("v3", "v3")]:
         Path(folder, name).parent.mkdir(parents=True, exist_ok=True)
         Path(folder, name).write_bytes(contents(version, name))
 
-# A commit and two recoveries are killed, and the third recovery finishes.
-revoked = Path("net", NAMES[-2])
-set_reader(revoked, 11)
+# Each way to change who may read a file: whether it has an ACL before, and what's done to it.
+ACCESS_CHANGES = [
+    (False, lambda path: path.chmod(0o600)),
+    (False, lambda path: set_reader(path, 12)),
+    (True, lambda path: None),
+    (True, lambda path: path.chmod(0o600)),
+    (True, lambda path: set_reader(path, 12)),
+    (True, lambda path: os.removexattr(path, ACL)),
+]
+if os.geteuid() == 0:
+    ACCESS_CHANGES += [
+        (False, lambda path: os.chown(path, 5, -1)),
+        (False, lambda path: os.chown(path, -1, 6)),
+    ]
+
+paths = [Path("net", name) for name in NAMES]
+last_to_swap = list(zip(reversed(paths), ACCESS_CHANGES))
+for path, (has_acl, _) in last_to_swap:
+    path.chmod(0o644)
+    if has_acl:
+        set_reader(path, 11)
+
+# A commit and two recoveries are killed. The third recovery finishes, and changes nobody's access.
 run(0, "prepare", "v2")
 kill_once_swapped(NAMES[0], "v2", "commit")
 kill_once_swapped(NAMES[1000], "v2", "recover")
 kill_once_swapped(NAMES[2000], "v2", "recover")
-Path("net", NAMES[-1]).chmod(0o600)
-os.removexattr(revoked, ACL)
+for path, (_, change_access) in last_to_swap:
+    change_access(path)
+expected = {path: access(path) for path in paths}
 assert run(0, "recover").startswith("change 1: the new set is in place\n")
 assert is_whole("v2")
-assert Path("net", NAMES[-1]).stat().st_mode & 0o777 == 0o600
-assert ACL not in os.listxattr(revoked)
+wrong = [path.name for path in paths if access(path) != expected[path]]
+assert not wrong, wrong
 
 # After a crash, someone puts a swapped file back as it was. That's an edit too.
 run(0, "prepare", "v3")
