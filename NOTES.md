@@ -42,8 +42,8 @@
 - Links and other special files can't be replaced or be replacements, and no name in a change may
   include `.switchset`.
 - A replaced file keeps the permissions that it has when the run that swaps it begins, and an added
-  one has its replacement's, less the umask. After a crash, a new mode, owner or group is noticed,
-  but a change to just an ACL isn't. Other hard links to a replaced file keep the old bytes.
+  one has its replacement's, less the umask. After a crash, a new mode, owner, group or ACL is
+  noticed. Other hard links to a replaced file keep the old bytes.
 - `.switchset` is made private to its first user, since configurations hold passwords. To share it,
   create it beforehand with the access that you want.
 - A commit doesn't begin if a file that has to move is open for writing, in a folder that can't be

@@ -94,6 +94,7 @@ Only tested:
 - That recovery goes back to the old set when a file is held open or its folder is read-only.
 - That an edit at any moment of `commit`, `recover` or `resolve` is kept and named, even if a swap
   catches it and the run then dies.
-- That files keep their modes and owners through all of those faults. ACLs aren't tested.
+- That files keep their modes and owners through all of those faults. ACLs are only tested
+  across kills on a real disk.
 - That two runs take turns, and that generated histories of commands, edits and kills lose no edit.
 - Which files `prepare` lists and a sync covers, and the wording and exit codes.

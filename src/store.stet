@@ -258,17 +258,31 @@ pub fn Store.fill_slots(self, entries: [Entry], version: Version) -> Number {
   number
 }
 
-// Returns whether a live file and its slot are regular files with different modes or owners.
+// Returns whether a live file and its slot are regular files with different modes, owners or ACLs.
 pub fn Store.permissions_differ(self, folder: Number, name: Str) -> Bool {
   live = @permissions(name) else return false
   in_slot = @permissions(slot_name(folder, name)) else return false
   live != in_slot
 }
 
-fn Store.permissions(self, name: Str) -> (Int, Int, Int)? {
+fn Store.permissions(self, name: Str) -> (Int, Int, Int, List<u8>?)? {
   found =
     try (file_details.metadata_in(@folder, name) catch io.Error { reason: :link, .. } { none })
-  if found.kind is :file { (found.mode, found.user, found.group) } else { none }
+  if found.kind is :file { (found.mode, found.user, found.group, @acl(name)) } else { none }
+}
+
+// Returns none if the file has no ACL, or is no longer a regular file. Its next look names that.
+fn Store.acl(self, name: Str) -> List<u8>? {
+  file = @folder.open(name) catch e {
+    if e.reason is :missing | :link | :is_folder | :not_file | :not_folder { return none }
+    fail e
+  }
+
+  match FileInfo.get_attribute(file.handle, "system.posix_acl_access") {
+    :ok(acl) => acl
+    :failed(:missing | :unsupported) => none
+    :failed(reason) => fail file.error(reason)
+  }
 }
 
 // Fills these files' slots again, each in one atomic call. It isn't durable until `sync_swaps`.
