@@ -266,6 +266,14 @@ test "deleting the displaced files once a change has ended isn't an edit" with s
   })
 }
 
+test "a stray name among the swap folders doesn't stop a commit" with scenarios {
+  with_venue(() => {
+    prepare()
+    write_file("net/.switchset/swaps/{each("notes", "-1", "9223372036854775807")}", "")
+    expect switchset("commit").stdout.ends_with(" .switchset/swaps/1\n") and is_new_set()
+  })
+}
+
 test "a commit that couldn't finish doesn't begin" with scenarios {
   with_venue(() => {
     prepare()
