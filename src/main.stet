@@ -10,6 +10,8 @@ import ./report
 import ./store { Store }
 import ./survey
 
+must only panic explicitly
+
 // No live file moves unless this run has saved or loaded a journal of swaps for that swap folder.
 claim before Store.swap(_, folder, _) {
   (any Store.save(_, record) returned _ { record.is_swapping_in(folder) })
