@@ -49,7 +49,9 @@ fn next_number(latest: Journal?) -> Number {
   match record.phase {
     :prepared(_) => fail Refusal.already_prepared(record.change)
     :swapping(_) => fail Refusal.unfinished(record.change)
-    :finished(_) | :discarded => record.change + 1
+    :finished(_) | :discarded => {
+      record.change.checked_add(1) else panic("nobody makes 2^63 changes")
+    }
   }
 }
 

@@ -253,9 +253,15 @@ pub fn Store.fill_slots(self, entries: [Entry], version: Version) -> Number {
 
   @draft_slots(entries, version)
   @folder.make_folders(swaps_folder)
-  number = (@folder.list_names(swaps_folder).filter_map(name => name.to_int()).max() else 0) + 1
+  number = @folder.list_names(swaps_folder).filter_map(name => number_after(name)).max() else 1
   @folder.rename_new(draft_folder, swap_folder(number))
   number
+}
+
+// Returns none for a name that the engine wouldn't give a swap folder.
+fn number_after(name: Str) -> Number? {
+  number = try name.to_int()
+  Number.of(try number.checked_add(1))
 }
 
 // Returns whether a live file and its slot are regular files with different modes, owners or ACLs.
@@ -406,6 +412,8 @@ fn Store.start_draft(self) {
 // Writes a new file with the permissions of the file `like`, or with `mode` if there's no such
 // file.
 fn Store.write_draft(self, name: Str, bytes: [u8], like: Str, mode: Int? = none) {
+  require if mode is some(bits) { 0 < bits <= 0o777 }
+
   @folder.make_folders(parent_of(name), durable: false)
   @folder.stage(like, bytes, at: name, mode: mode, durable: false)
 }
