@@ -65,7 +65,8 @@ Proved, for any one run of any command:
 - **Swapping.** No file is swapped unless the run has saved or loaded an intent journal for those
   slots, and has looked at every file of the change and found no edit. Each file and its slot are
   looked at again just before their swap, and the only other swap puts back what that one caught.
-  `resolve` only writes its journal if each file that it found edited has been named.
+  `commit` only plans to displace what the files held at preparation. `resolve` only writes its
+  journal if each file that it found edited has been named.
 - **Reporting.** A change is only recorded as finished after a sync of its swaps. A set is only
   reported if the latest look found every file of the change holding it. `recover` never succeeds
   with a commit unfinished, or having found an edit.

@@ -76,6 +76,13 @@ fn replacement_names(source: io.Folder) -> List<Text> {
 
 // Swaps in the new set, and returns the journal that says so.
 pub fn commit(store: Store) -> Journal {
+  // It only plans to displace what each file held at preparation, and never an edit.
+  claim before Store.save(_, saved) {
+    if saved.phase is :swapping(intent) {
+      intent.target is :new and every step in intent.steps { step.outgoing == step.entry.original }
+    }
+  }
+
   record = resume(store) else fail Refusal.nothing_prepared
   if record.phase is :swapping(_) { fail Refusal.unfinished(record.change) }
   if record.phase is not :prepared(_) { fail Refusal.nothing_prepared }
@@ -85,6 +92,8 @@ pub fn commit(store: Store) -> Journal {
 // Ends a prepared or interrupted change with the chosen set. Edits of the files in `set_aside` go
 // to the swap folder, and an edit of any other file is still refused.
 pub fn resolve(store: Store, target: Version, set_aside: [Text]) -> Journal {
+  claim before move_to(_, _, chosen, named) { chosen == target and named == set_aside }
+
   record = resume(store) else fail Refusal.nothing_prepared
   match record.phase {
     :prepared(_) => {}
@@ -184,6 +193,16 @@ fn move_to(store: Store, record: Journal, target: Version, set_aside: [Text]) ->
 
 // Once the journal is saved, a recovery heads for `target`, whatever happens to this run.
 fn write_intent(store: Store, number: Number, target: Version, found: [Finding]) -> Intent {
+  // The journal plans to displace just what its caller found, and not a later edit.
+  claim before Store.save(_, saved) {
+    saved.phase is :swapping(intent)
+      and intent.target == target
+      and intent.steps.size == found.size
+      and every i in 0..found.size {
+        intent.steps[i].entry == found[i].entry and intent.steps[i].outgoing == found[i].live
+      }
+  }
+
   moving = found.filter(file => file.live != file.entry.content(target))
   store.check_swappable(moving.map(file => file.entry.name))
   entries = found.map(file => file.entry)

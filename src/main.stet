@@ -6,6 +6,7 @@ import file_changes
 import io
 import ./change { Version }
 import ./engine
+import ./journal { Intent }
 import ./report
 import ./store { Store }
 import ./survey
@@ -25,6 +26,11 @@ claim never uses io.Folder.swap except [Store.swap, Store.try_swap, Store.refill
 claim never uses Store.refill_slots except [engine.renew_permissions]
 claim never uses io.Folder.rename_new except [Store.swap, Store.fill_slots]
 claim never uses io.Folder.save except [Store.save]
+
+// Nor can it get around the check for edits that comes before an intent journal.
+claim never uses Intent.new except [engine.write_intent]
+claim never uses engine.write_intent except [engine.move_to]
+claim never uses engine.move_to except [engine.commit, engine.resolve, engine.finish_or_undo]
 
 claim before Store.save(_, record) {
   if record.phase is :finished(intent) {
