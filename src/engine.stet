@@ -226,6 +226,7 @@ fn carry_out(store: Store, number: Number, intent: Intent) -> Journal {
   // done.
   claim before Store.save(_, _) {
     Store.sync_swaps(_, intent) returned _
+      and after advance(_, _, _, _) returned _ { Store.sync_swaps(_, intent) returned _ }
       and last survey(_, :swapping(intent)) returned seen
       and seen.size == intent.steps.size
       and every file in seen { file.progress is :done }

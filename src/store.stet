@@ -123,6 +123,14 @@ pub fn Store.slot_content(self, folder: Number, step: Step) -> Content {
 }
 
 fn Store.is_second_name(self, slot: Str, name: Str) -> Bool {
+  claim if succeeds and result {
+    any io.Folder.stat(_, slot_path) returned some(at_slot) {
+      slot_path == slot and any io.Folder.stat(_, live_path) returned some(at_name) {
+        live_path == name and at_name.is_same_file(at_slot)
+      }
+    }
+  }
+
   in_slot = @folder.stat(slot) else return false
   live = @folder.stat(name) catch io.Error { reason: :link, .. } { none }
   live is some(file) and file.is_same_file(in_slot)
