@@ -12,6 +12,14 @@
   back to the old set and says why. The alternative is to stay mixed until the cause is fixed. It
   still does that, with exit code 3, if the old set is out of reach too. It never turns a
   `resolve old` into the new set.
+- **Should a commit refuse when it can't keep a file's owner or group?** Taken as no, since the spec
+  only speaks of contents. Unless root runs it, a replaced file becomes the technician's. If they
+  aren't in its group, the group loses its access, with a warning, so a server that reads the file
+  may be locked out.
+- **Should a chmod made while a run is swapping count as an edit?** Taken as no. It stays with the
+  displaced file, so the new one has the earlier permissions.
+- **Should an added file get its folder's group and default ACL,** as one that's created there does?
+  Taken as no: it gets those of `.switchset`. Added folders don't get their replacements' modes.
 
 ## Rules that must always hold
 1. Whenever the process is killed or the power fails, even during a recovery, the next recovery
@@ -41,9 +49,9 @@
   `resolve old` takes an added one out again, and leaves its folders.
 - Links and other special files can't be replaced or be replacements, and no name in a change may
   include `.switchset`.
-- A replaced file keeps the permissions that it has when the run that swaps it begins, and an added
-  one has its replacement's, less the umask. After a crash, a new mode, owner, group or ACL is
-  noticed. Other hard links to a replaced file keep the old bytes.
+- A replaced file keeps the mode, owner, group and ACL that it has when the run that swaps it
+  begins, apart from set-ID and sticky bits. An added one has its replacement's mode, less the umask.
+  Other hard links to a replaced file keep the old bytes.
 - `.switchset` is made private to its first user, since configurations hold passwords. To share it,
   create it beforehand with the access that you want.
 - A commit doesn't begin if a file that has to move is open for writing, in a folder that can't be

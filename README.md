@@ -36,12 +36,14 @@ time, so have the devices load them only after `commit`, `recover` or `resolve` 
 
 The refusal names each edited file. Then do one of these:
 
-- **Keep the edit,** if nothing has been swapped: `discard`, and `prepare` again.
+- **Keep the edit,** if the refusal offers `discard`: run that, and `prepare` again. An interrupted
+  change can't be discarded, even if none of its files has moved.
 - **Undo the edit,** and run the command again. `.switchset/saved/old` and `.switchset/saved/new`
   have both versions to compare with.
 - **Set the edit aside,** as in `switchset net resolve old core.conf`. The edited file goes to the
   folder that the command prints, from where you can merge it into a new change. But if the refusal
-  said `(see …)`, the edit had been swapped out already, and it stays at that path.
+  said `(see …)`, the edit had been swapped out already, and it stays at that path. If an earlier
+  `resolve` was interrupted, the edit may be in that run's folder, which has a lower number.
 
 ## On disk
 
@@ -72,7 +74,8 @@ Proved, for any one run of any command:
   with a commit unfinished, or having found an edit.
 - **The journal.** An interrupted change is never discarded or prepared over, and a prepared one is
   never prepared over. A change keeps its files and their digests until it has ended, and every file
-  in an intent journal is headed for the same set.
+  in an intent journal is headed for the same set. Before a prepared or an intent journal is saved,
+  the disk is asked to sync each live file that it lists.
 - **What's committed.** The journal's digests are those of the bytes that `prepare` read and copied.
   A slot is only filled with bytes that have that file's digest, for the set that the journal is
   headed for. That holds because the digest is checked on every call, and a damaged copy stops the
@@ -81,6 +84,7 @@ Proved, for any one run of any command:
   overwrites or removes anything but the journal, `pending`, `draft`, and a name that was just found
   to be a second link to a file. Only `saved`, and a slot that was found still waiting, are ever
   moved to `draft`.
+- **Panics.** No sum, index or conversion in the engine's own code can panic.
 
 The proofs stop at the calls to the disk. They say what the engine does with what it has read, and
 a program that refused everything would meet them. They take the paths of slots and copies, the hash
@@ -98,4 +102,4 @@ Only tested:
 - That files keep their modes and owners through all of those faults. ACLs are only tested
   across kills on a real disk.
 - That two runs take turns, and that generated histories of commands, edits and kills lose no edit.
-- Which files `prepare` lists and a sync covers, and the wording and exit codes.
+- Which files `prepare` lists, which folders a sync covers, and the wording and exit codes.
