@@ -34,10 +34,11 @@
 
 ## Other rules
 - An edit is a difference in a file's bytes. Creating or deleting the file counts, and so does
-  putting a link or a folder in its place. A new time or mode doesn't, nor does an edit that's undone.
+  putting a link or a folder in its place. A new time or mode doesn't, nor does an edit that's
+  undone.
 - An edit that lands in the instant before its file's swap is swapped out and straight back. If a
-  crash comes in between, or a power cut undoes a swap after an edit, the edit is in the file's slot,
-  and the refusal says where.
+  crash comes in between, or a power cut undoes a swap after an edit, the edit is in the file's
+  slot, and the refusal says where.
 - `recover` names an edit even after the change has ended, since it can't know whether that commit
   lived to report. `discard` or the next `prepare` ends that. It also names an edit of a displaced
   file in the latest swap folder, as by a program that had the file open, but not its deletion.
@@ -50,8 +51,8 @@
 - Links and other special files can't be replaced or be replacements, and no name in a change may
   include `.switchset`.
 - A replaced file keeps the mode, owner, group and ACL that it has when the run that swaps it
-  begins, apart from set-ID and sticky bits. An added one has its replacement's mode, less the umask.
-  Other hard links to a replaced file keep the old bytes.
+  begins, apart from set-ID and sticky bits. An added one has its replacement's mode, less the
+  umask. Other hard links to a replaced file keep the old bytes.
 - `.switchset` is made private to its first user, since configurations hold passwords. To share it,
   create it beforehand with the access that you want.
 - A commit doesn't begin if a file that has to move is open for writing, in a folder that can't be

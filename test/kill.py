@@ -22,7 +22,7 @@ def is_whole(version):
     return all(live(name) == contents(version, name) for name in NAMES)
 
 
-# Lets one further user read a file of mode 644, which stays its mode. The simulated disk has no ACLs.
+# Gives a file of mode 644 an ACL that names one further reader. The simulated disk has no ACLs.
 def set_reader(path, user):
     entries = [(1, 6, -1), (2, 4, user), (4, 4, -1), (16, 4, -1), (32, 4, -1)]
     encoded = b"".join(struct.pack("<HHi", *entry) for entry in entries)
