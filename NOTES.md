@@ -1,23 +1,10 @@
 # Notes
 
 ## Open questions
-- **Does "any file" cover files that the change doesn't replace?** Taken as no: the set is the files
-  in the change, and others in the folder are neither read nor touched. To guard one of those too,
-  put an unchanged copy of it among the replacements.
-- **An edit after a crash can make the spec's two promises clash,** since finishing the set would
-  overwrite it. The refusal wins. The folder may then stay mixed until the technician clears the
-  conflict, and the command says so.
-- **Should a recovery give up the new set when a file can't be moved,** because it's open for
-  writing, immutable or in a protected folder? Taken as yes, since it has to end the mix: it goes
-  back to the old set and says why. The alternative is to stay mixed until the cause is fixed. It
-  still does that, with exit code 3, if the old set is out of reach too. It never turns a
-  `resolve old` into the new set.
 - **Should a commit refuse when it can't keep a file's owner or group?** Taken as no, since the spec
   only speaks of contents. Unless root runs it, a replaced file becomes the technician's. If they
   aren't in its group, the group loses its access, with a warning, so a server that reads the file
   may be locked out.
-- **Should a chmod made while a run is swapping count as an edit?** Taken as no. It stays with the
-  displaced file, so the new one has the earlier permissions.
 - **Should an added file get its folder's group and default ACL,** as one that's created there does?
   Taken as no: it gets those of `.switchset`. Added folders don't get their replacements' modes.
 
@@ -33,6 +20,14 @@
 7. `saved` holds both whole versions of the change that `recover` reports on, so that I can go back.
 
 ## Other rules
+- "Any file" means the files of the change. Others in the folder are neither read nor touched. To
+  guard one of those too, put an unchanged copy of it among the replacements.
+- After a crash and an edit, the refusal wins. The folder may stay mixed until the technician clears
+  the conflict, and the command says so.
+- `recover` goes back to the old set when a file can't be moved, and says why. If that's out of
+  reach too, it exits with 3. It never turns a `resolve old` into the new set.
+- A chmod during a swap is no edit. It stays with the displaced file, so the new one has the earlier
+  permissions. Set-ID bits of files are dropped.
 - An edit is a difference in a file's bytes. Creating or deleting the file counts, and so does
   putting a link or a folder in its place. A new time or mode doesn't, nor does an edit that's
   undone.
