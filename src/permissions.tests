@@ -1,14 +1,11 @@
 // Who may read a configuration file stays the same, however its change is interrupted.
-import file_details
 import io
-import server/scenarios { main_host, power_loss, read_file }
+import server/scenarios { power_loss, read_file }
 import ./main
 import ./venue {
-  File, kill_at, kill_commit_halfway, max_operations, on_host, prepare, recover, starting_files,
-  switchset,
+  Access, File, access_at, kill_at, kill_commit_halfway, max_operations, on_host, prepare, recover,
+  set_access, starting_files, switchset,
 }
-
-data Access { mode: Int, user: Int = 0, group: Int = 0 }
 
 // None of these is what a new file would get, and the umask would narrow gate.conf's.
 table usual(file: File) -> Access {
@@ -22,20 +19,7 @@ const tightened = Access { mode: 0o600, user: 5, group: 6 }
 
 fn path_in(folder: Path, file: File) -> Path { folder.inside(file.path) else panic("it's inside") }
 
-fn access(file: File) -> Access? {
-  main_host().run_function(() => {
-    found = file_details.metadata(path_in("net", file), false) catch e { panic("{e}") }
-    found.map(its => Access { mode: its.mode, user: its.user, group: its.group })
-  })
-}
-
-fn set_access(path: Path, wanted: Access) {
-  on_host(() => {
-    file_details.chown(path, wanted.user, wanted.group)
-    file_details.chmod(path, wanted.mode)
-    io.sync(path)
-  })
-}
+fn access(file: File) -> Access? { access_at(path_in("net", file)) }
 
 fn with_prepared_venue(scene: fn()) {
   scenarios.run(main.main, autostart: false, files: starting_files, () => {

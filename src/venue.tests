@@ -1,5 +1,6 @@
 // The venue that the scenario tests share. Its live files are in net/, and their replacements are
 // in next/. The change adds one file, replaces two and keeps one.
+import file_details
 import io
 import sim
 import server/scenarios {
@@ -48,6 +49,23 @@ pub fn on_host(work: fn() fails io.Error) {
   main_host().run_function(() => work() catch e { panic("{e}") })
 }
 
+pub data Access { mode: Int, user: Int = 0, group: Int = 0 }
+
+pub fn access_at(path: Path) -> Access? {
+  main_host().run_function(() => {
+    found = file_details.metadata(path, false) catch e { panic("{e}") }
+    found.map(its => Access { mode: its.mode, user: its.user, group: its.group })
+  })
+}
+
+pub fn set_access(path: Path, wanted: Access) {
+  on_host(() => {
+    file_details.chown(path, wanted.user, wanted.group)
+    file_details.chmod(path, wanted.mode)
+    io.sync(path)
+  })
+}
+
 pub fn failure(exit_code: Int, message: Str) -> CommandResult {
   CommandResult { exit_code, stderr: "switchset: {message}\n" }
 }
@@ -77,6 +95,19 @@ pub fn kill_commit_halfway() {
 
   commit.signal(:kill)
   expect commit.wait_for_exit(1s) == 137 and live(:core) == File.core.before
+}
+
+// Kills a commit once it has written its intent journal, and before it has touched a live file.
+pub fn kill_commit_at_intent() {
+  files = files_in("net")
+  commit = start_command("net commit")
+  while not (read_file("net/.switchset/journal") else "").contains("swapping") {
+    expect commit.exit_code() is none
+    wait(1ms)
+  }
+
+  commit.signal(:kill)
+  expect commit.wait_for_exit(1s) == 137 and files_in("net") == files
 }
 
 // Recovers, checks that the set that it names is wholly in place, and returns that name.
