@@ -1,9 +1,10 @@
 // A technician who isn't root can't give a file away, or put it in a group that they aren't in.
-import server/scenarios { main_host }
+import sim
+import server/scenarios { CommandResult, main_host, write_file }
 import ./main
 import ./venue {
-  Access, access_at, failure, kill_commit_at_intent, live, prepare, set_access, starting_files,
-  switchset,
+  Access, access_at, failure, files_in, kill_commit_at_intent, kill_commit_halfway, live,
+  max_operations, prepare, set_access, set_live, starting_files, switchset,
 }
 
 const technician = 5
@@ -62,7 +63,7 @@ test "a commit that would lock the server out is refused until I'm in its group"
 
 test "a file that becomes mine is named, and one that doesn't move isn't" with scenarios {
   as_technician(Access { mode: 0o644 }, served, () => {
-    scenarios.write_file("next/core.conf", "core 1")
+    write_file("next/core.conf", "core 1")
     prepare()
     commit = switchset("commit")
     expect commit.exit_code == 0
@@ -83,5 +84,119 @@ test "a recovery isn't refused over a group, and names the file" with scenarios 
     expect recovery.exit_code == 0 and live(:gate) == "gate 2" and live(:core) == "core 2"
     expect recovery.stderr
       == "switchset: net/core.conf: its swap gives it owner:group 5:6 in place of 5:50\n"
+  })
+}
+
+fn each_access() -> Access {
+  Access {
+    mode: each(0o600, 0o604, 0o640, 0o644, 0o654, 0o664),
+    user: each(0, technician),
+    group: each(own_group, server_group),
+  }
+}
+
+// What the server may do with a file, as three bits.
+fn server_rights(file: Access) -> Int {
+  if file.group == server_group { file.mode / 8 % 8 } else { file.mode % 8 }
+}
+
+fn gate_access() -> Access {
+  access_at("net/aps/gate.conf") else panic("gate.conf is missing")
+}
+
+fn has_changed_hands(before: Access) -> Bool {
+  (gate_access().user, gate_access().group) != (before.user, before.group)
+}
+
+fn names_gate(run: CommandResult) -> Bool { run.stderr.contains("net/aps/gate.conf: ") }
+
+// Each way to end a prepared change that moves gate.conf, and what that holds beforehand.
+table Ending  | command: Str                | gate: Str? {
+  commit      | "commit"                    | "gate 1"
+  resolve     | "resolve new"               | "gate 1"
+  edited_new  | "resolve new aps/gate.conf" | "edit"
+  edited_old  | "resolve old aps/gate.conf" | "edit"
+  deleted_new | "resolve new aps/gate.conf" | none
+  deleted_old | "resolve old aps/gate.conf" | none
+}
+
+test "however a prepared change ends, the server keeps its rights, and a new owner is named"
+    with scenarios {
+  set_time_limit(120s)
+  (before, ending) = (each_access(), each(Ending.all))
+  as_technician(before, private, () => {
+    prepare()
+    if live(:gate) != ending.gate { set_live(:gate, ending.gate) }
+    if ending.gate is not none { set_as_root("net/aps/gate.conf", before) }
+    files = files_in("net")
+    run = switchset(ending.command)
+    expect not run.stderr.contains("core.conf")
+    if server_rights(Access { ..before, group: own_group }) == server_rights(before) {
+      expect run.exit_code == 0 and gate_access().mode == before.mode
+      expect names_gate(run) == has_changed_hands(before)
+    } else {
+      expect run.exit_code == 2 and names_gate(run) and files_in("net") == files
+      act_as(0, 0)
+      expect switchset(ending.command).exit_code == 0 and gate_access() == before
+    }
+
+    expect server_rights(gate_access()) == server_rights(before)
+  })
+}
+
+test "however an interrupted change ends, it goes ahead, and a new owner is named" with scenarios {
+  set_time_limit(120s)
+  (before, command) = (each_access(), each("recover", "resolve new", "resolve old"))
+  as_technician(private, private, () => {
+    prepare()
+    if command == "resolve old" { kill_commit_halfway() } else { kill_commit_at_intent() }
+    set_as_root("net/aps/gate.conf", before)
+    run = switchset(command)
+    expect run.exit_code == 0 and not run.stderr.contains("core.conf")
+    expect names_gate(run) == has_changed_hands(before)
+  })
+}
+
+test "wherever a commit is killed, it has named a file that has changed hands" with scenarios {
+  set_time_limit(120s)
+  before = Access { mode: 0o644 }
+  as_technician(before, private, () => {
+    prepare()
+    operation = each(1..=max_operations)
+    (commit, killed) = sim.pause_at_file_operation(
+      operation,
+      1m,
+      () => switchset("commit"),
+      caller => {
+        sim.kill(caller)
+        true
+      },
+    )
+
+    if operation == max_operations { expect killed is none }
+    if has_changed_hands(before) { expect names_gate(commit) }
+  })
+}
+
+test "a file that's given away at any moment of a commit keeps its owner or is named"
+    with scenarios {
+  set_time_limit(120s)
+  given = Access { ..private, user: 7 }
+  as_technician(private, private, () => {
+    prepare()
+    operation = each(1..=max_operations)
+    (commit, was_given) = sim.pause_at_file_operation(
+      operation,
+      1m,
+      () => switchset("commit"),
+      _ => {
+        set_as_root("net/aps/gate.conf", given)
+        true
+      },
+    )
+
+    if operation == max_operations { expect was_given is none }
+    if was_given is none { return }
+    expect commit.exit_code == 0 and names_gate(commit) == has_changed_hands(given)
   })
 }
