@@ -1,10 +1,6 @@
 # Notes
 
 ## Open questions
-- **Should a commit refuse when it can't keep a file's owner or group?** Taken as no, since the spec
-  only speaks of contents. Unless root runs it, a replaced file becomes the technician's. If they
-  aren't in its group, the group loses its access, with a warning, so a server that reads the file
-  may be locked out.
 - **Should an added file get its folder's group and default ACL,** as one that's created there does?
   Taken as no: it gets those of `.switchset`. Added folders don't get their replacements' modes.
 
@@ -18,6 +14,8 @@
 5. No configuration file changes until a journal on disk says what's about to happen.
 6. What's committed is what I prepared, byte for byte.
 7. `saved` holds both whole versions of the change that `recover` reports on, so that I can go back.
+8. No commit begins that would cost a file a group that matters, and no owner or group changes
+   without the file being named.
 
 ## Other rules
 - "Any file" means the files of the change. Others in the folder are neither read nor touched. To
@@ -46,8 +44,17 @@
 - Links and other special files can't be replaced or be replacements, and no name in a change may
   include `.switchset`.
 - A replaced file keeps the mode, owner, group and ACL that it has when the run that swaps it
-  begins, apart from set-ID and sticky bits. An added one has its replacement's mode, less the
-  umask. Other hard links to a replaced file keep the old bytes.
+  begins, apart from set-ID and sticky bits, and as far as that run's user can give them. A deleted
+  file that `resolve` brings back is due those that it had at preparation. Other hard links to a
+  replaced file keep the old bytes.
+- A file's group matters if the file has an ACL, or its mode's group bits differ from those for
+  everyone else. If a file that has to move would lose such a group, `commit`, and `resolve` of a
+  prepared change, refuse with 2 and name every such file. The change stays prepared.
+- Ending an interrupted change is never refused over an owner or a group. A file that loses a group
+  that matters is then left to its owner alone, so that no other group gets those rights.
+- A file whose owner or group changes is named on standard error just before its swap, so a run
+  that stops at that swap may have named a file that it didn't change.
+- An added file has its replacement's mode, less the umask.
 - `.switchset` is made private to its first user, since configurations hold passwords. To share it,
   create it beforehand with the access that you want.
 - A commit doesn't begin if a file that has to move is open for writing, in a folder that can't be

@@ -1,6 +1,7 @@
 // What a change is, and how to tell how far it has got. Nothing here touches the disk.
 import codec
 import sha256
+import ./access { Access }
 
 // A SHA-256 digest in hex, as sha256sum prints it.
 pub type Digest = Text where it.size == 64
@@ -16,7 +17,13 @@ pub fn content_of(bytes: [u8]) -> Content { :file(digest_of(bytes)) }
 pub type Version = old | new
 
 // One file of a change. Its name is relative to the configuration folder.
-pub data Entry { name: Text, original: Content, replacement: Content }
+pub data Entry {
+  name: Text,
+  original: Content,
+  replacement: Content,
+  // The original's, which its saved copy may not have been able to keep. Older journals lack it.
+  access: Access? = none,
+}
 
 pub fn Entry.content(self, version: Version) -> Content {
   claim result == if version is :old { @original } else { @replacement }

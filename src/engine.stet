@@ -1,8 +1,10 @@
 // The engine's operations. Each starts from the journal, so it can follow a crash of any other.
 import io
+import ./access { Access }
 import ./change { Entry, Finding, Step, Version }
 import ./journal { Intent, Journal, Number }
-import ./store { Blocked, NotAFile, Store }
+import ./report
+import ./store { Blocked, NotAFile, Store, slot_name }
 import ./survey { look_at_step, survey }
 
 // A request that makes no sense as things stand. Nothing has been changed.
@@ -157,7 +159,7 @@ fn renew_permissions(store: Store, intent: Intent) {
 
   var stale = List<Entry>()
   for step in intent.steps {
-    if not store.permissions_differ(intent.folder, step.entry.name) { continue }
+    if not store.permissions_differ(intent.folder, step.entry) { continue }
     if look_at_step(store, intent, step).progress is :waiting { stale.push(step.entry) }
   }
 
@@ -188,11 +190,11 @@ fn move_to(store: Store, record: Journal, target: Version, set_aside: [Text]) ->
   }
 
   refuse(record, found.filter(file => file.is_edited() and not set_aside.has(file.entry.name)))
-  carry_out(store, record.change, write_intent(store, record.change, target, found))
+  carry_out(store, record.change, write_intent(store, record, target, found))
 }
 
 // Once the journal is saved, a recovery heads for `target`, whatever happens to this run.
-fn write_intent(store: Store, number: Number, target: Version, found: [Finding]) -> Intent {
+fn write_intent(store: Store, record: Journal, target: Version, found: [Finding]) -> Intent {
   // The journal plans to displace just what its caller found, and not a later edit.
   claim before Store.save(_, saved) {
     saved.phase is :swapping(intent)
@@ -206,10 +208,13 @@ fn write_intent(store: Store, number: Number, target: Version, found: [Finding])
   moving = found.filter(file => file.live != file.entry.content(target))
   store.check_swappable(moving.map(file => file.entry.name))
   entries = found.map(file => file.entry)
-  folder = store.fill_slots(entries, target)
+
+  // An interrupted change has to be ended, whatever that costs a file.
+  guarded = if record.phase is :prepared(_) { moving.map(file => file.entry) } else { [] }
+  folder = store.fill_slots(entries, target, guarded)
   store.sync_files(entries)
   intent = Intent.new(target, folder, found)
-  store.save(Journal { change: number, phase: :swapping(intent) })
+  store.save(Journal { change: record.change, phase: :swapping(intent) })
   intent
 }
 
@@ -279,6 +284,11 @@ fn advance(store: Store, record: Journal, intent: Intent, step: Step) {
   if file.progress is :done { return }
   if file.is_edited() { fail Conflict { record, edited: [file] } }
 
+  // A new owner is named before the swap, or a kill could leave it unsaid.
+  slot = slot_name(intent.folder, step.entry.name)
+  due = store.due_access(step.entry)
+  incoming = store.access(slot)
+  name_new_owner(store, step, due, incoming)
   store.swap(intent.folder, step) catch e {
     // The swap fails if the file has just been created or removed.
     again = look_at_step(store, intent, step)
@@ -292,6 +302,16 @@ fn advance(store: Store, record: Journal, intent: Intent, step: Step) {
     store.swap(intent.folder, Step { ..step, outgoing: step.incoming, incoming: displaced })
     store.sync_swaps(intent)
     fail Conflict { record, edited: [look_at_step(store, intent, step)] }
+  }
+
+  // A chown can come between the look and the swap too.
+  outgoing = store.access(slot)
+  if outgoing != due { name_new_owner(store, step, outgoing, incoming) }
+}
+
+fn name_new_owner(store: Store, step: Step, due: Access?, incoming: Access?) {
+  if due is some(before) and incoming is some(after) and before.changes_hands(after) {
+    io.print_error("switchset: {report.new_owner(store.path_of(step.entry.name), before, after)}")
   }
 }
 

@@ -3,7 +3,9 @@
 // The command that drives the engine.
 import cli
 import file_changes
+import file_details
 import io
+import unix { FileControl }
 import ./change { Version }
 import ./engine
 import ./journal { Intent }
@@ -59,7 +61,7 @@ claim before Store.save(_, record) {
 claim before Store.save(_, record) {
   match record.phase {
     :prepared(entries) => last Store.save_copies(_, _, _) returned entries
-    :swapping(intent) => last Store.fill_slots(_, entries, version) returned intent.folder
+    :swapping(intent) => last Store.fill_slots(_, entries, version, _) returned intent.folder
       and entries == record.entries()
       and version == intent.target
     :finished(_) | :discarded => true
@@ -111,7 +113,7 @@ claim before report.outcome(record) {
 }
 
 // These are the only ways in which the program changes the disk. Most can't destroy a file, and the
-// claims below confine the four that can.
+// claims below confine those that can, or that change who may use one.
 claim never uses files except [
   files.read,
   io.Folder.open_to_edit,
@@ -127,6 +129,9 @@ claim never uses files except [
   io.Folder.rename,
   io.Folder.remove_tree,
   io.Folder.remove,
+  file_details.set_metadata,
+  io.Folder.open_to_write,
+  FileControl.set_attribute,
 ]
 
 claim before io.Folder.save(_, name) { name == ".switchset/journal" }
@@ -145,6 +150,17 @@ claim before io.Folder.remove_tree(_, name) {
 }
 
 claim before io.Folder.remove(_, name) { last Store.is_second_name(_, name, _) returned true }
+
+claim before Store.give_access(_, name, _) { name.starts_with(".switchset/draft/") }
+claim before io.Folder.open_to_write(_, name) { name.starts_with(".switchset/draft/") }
+
+claim never uses FileControl.set_attribute except [
+  Store.give_access,
+  io.Folder.stage,
+  io.Folder.save,
+]
+
+claim never uses file_details.set_metadata except [Store.give_access]
 
 // Replaces a folder's network configuration files as one set.
 data Options {
@@ -210,6 +226,7 @@ fn main() -> u8 {
       engine.Refusal(refusal) => stop(:refused, report.refused(refusal))
       store.NotAFile(file) => stop(:refused, "{report.shown(file.path)}: not a regular file")
       store.Blocked(file) => stop(:refused, "{report.shown(file.path)}: {file.obstacle.reason}")
+      store.Lockout(lockout) => stop(:refused, report.lockout(lockout))
       store.Damaged(file) => stop(:failed, "{report.shown(file.path)}: missing or damaged")
       io.Error(e) | engine.Stuck { cause: e } =>
         stop(:failed, e.unquoted() + advice_after_failure(options.command))

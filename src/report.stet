@@ -1,9 +1,10 @@
 // What the technician reads.
 import printf
+import ./access { Access }
 import ./change { Entry, Finding }
 import ./engine { Conflict, Recovery, Refusal }
 import ./journal { Journal, Number }
-import ./store { slot_name, swap_folder }
+import ./store { Lockout, slot_name, swap_folder }
 
 pub const no_change = "no change has been prepared\n"
 const resolve_hint = "To set the edits aside, run resolve old or resolve new with these names."
@@ -69,6 +70,20 @@ pub fn conflict(found: Conflict) -> Text {
     }
     :discarded => panic("a discarded change has no files")
   }
+}
+
+pub fn lockout(found: Lockout) -> Text {
+  var text = "refused, because these files would lose a group that matters\n"
+  for file in found.files {
+    text.add("  {shown(file.path)}: it needs group {file.group}\n")
+  }
+
+  text + "The change is still prepared. Run this again as a member of each group, or as root."
+}
+
+pub fn new_owner(path: Str, before: Access, after: Access) -> Text {
+  "{shown(path)}: its swap gives it owner:group {after.user}:{after.group}"
+    + " in place of {before.user}:{before.group}"
 }
 
 pub fn status(record: Journal, files: [Finding]) -> Text {

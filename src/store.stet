@@ -11,7 +11,8 @@
 import file_changes
 import file_details
 import io
-import unix { FileInfo }
+import unix { FileControl, FileInfo }
+import ./access { Access, Id }
 import ./change { Content, Entry, Step, Version, content_of, digest_of }
 import ./journal { Intent, Journal, Number }
 
@@ -21,6 +22,11 @@ const saved_folder = ".switchset/saved"
 const pending_folder = ".switchset/pending"
 const swaps_folder = ".switchset/swaps"
 const draft_folder = ".switchset/draft"
+
+const acl_attribute = "system.posix_acl_access"
+
+// Setting an ACL with no entries removes the one that's there.
+const no_acl: List<u8> = [2, 0, 0, 0]
 
 // One of the engine's own files is missing, or isn't as the engine wrote it.
 pub data Damaged { path: Text }
@@ -39,6 +45,11 @@ pub table Obstacle | reason: Str {
 
 pub data Blocked { path: Text, obstacle: Obstacle }
 
+// A file that would lose a group that matters, and that group.
+pub data LostGroup { path: Text, group: Id }
+
+pub data Lockout { files: List<LostGroup> }
+
 // Other runs wait for as long as a Store is open.
 pub type Store { path: Path, folder: io.Folder, lock: io.Lock }
 
@@ -47,6 +58,9 @@ pub fn Store.open(path: Path) -> Store {
   lock = folder.lock()
   Store { path, folder, lock }
 }
+
+// Returns a file's path as the technician would write it.
+pub fn Store.path_of(self, name: Str) -> Text { @folder.name_of(name) }
 
 // Returns none if no change has ever been prepared.
 pub fn Store.load(self) -> Journal? {
@@ -188,7 +202,12 @@ fn Store.draft_copies(self, source: io.Folder, name: Str) -> Entry {
 
   @write_draft(copy_name(draft_folder, :old, name), original, like: name)
   @write_draft(new_copy, replacement, like: name)
-  Entry { name, original: content_of(original), replacement: content_of(replacement) }
+  Entry {
+    name,
+    original: content_of(original),
+    replacement: content_of(replacement),
+    access: @access(name),
+  }
 }
 
 spec fn was_read(folder: io.Folder, name: Str, content: Content) -> Bool {
@@ -249,8 +268,9 @@ fn Store.obstacle(self, name: Str) -> Obstacle? {
   none
 }
 
-// Durably fills a new swap folder with one version of these files, and returns its number.
-pub fn Store.fill_slots(self, entries: [Entry], version: Version) -> Number {
+// Durably fills a new swap folder with one version of these files, and returns its number. It makes
+// none if one of the `guarded` files would lose a group that matters.
+pub fn Store.fill_slots(self, entries: [Entry], version: Version, guarded: [Entry]) -> Number {
   claim before io.Folder.rename_new(_, from, _) {
     from == draft_folder and last Store.draft_slots(_, entries, version) returned _
   }
@@ -260,10 +280,21 @@ pub fn Store.fill_slots(self, entries: [Entry], version: Version) -> Number {
   }
 
   @draft_slots(entries, version)
+  lost = guarded.filter_map(entry => @lost_group(entry))
+  if not lost.is_empty() { fail Lockout { files: lost } }
+
   @folder.make_folders(swaps_folder)
   number = @folder.list_names(swaps_folder).filter_map(name => number_after(name)).max() else 1
   @folder.rename_new(draft_folder, swap_folder(number))
   number
+}
+
+// Only the system knows which groups this user can give a file, so this looks at the draft.
+fn Store.lost_group(self, entry: Entry) -> LostGroup? {
+  drafted = try @access(draft_name(entry.name))
+  due = try @due_access(entry)
+  if not due.loses_group(drafted) { return none }
+  LostGroup { path: @path_of(entry.name), group: due.group }
 }
 
 // Returns none for a name that the engine wouldn't give a swap folder.
@@ -272,17 +303,23 @@ fn number_after(name: Str) -> Number? {
   Number.of(try number.checked_add(1))
 }
 
-// Returns whether a live file and its slot are regular files with different modes, owners or ACLs.
-pub fn Store.permissions_differ(self, folder: Number, name: Str) -> Bool {
-  live = @permissions(name) else return false
-  in_slot = @permissions(slot_name(folder, name)) else return false
-  live != in_slot
+// Returns whether a file's slot holds a regular file without the access that it's due.
+pub fn Store.permissions_differ(self, folder: Number, entry: Entry) -> Bool {
+  due = @due_access(entry) else return false
+  in_slot = @access(slot_name(folder, entry.name)) else return false
+  due != in_slot
 }
 
-fn Store.permissions(self, name: Str) -> (Int, Int, Int, List<u8>?)? {
+// Returns the access that a file should have once it's swapped in. That's the live file's, or what
+// the live file had if it has been deleted.
+pub fn Store.due_access(self, entry: Entry) -> Access? { @access(entry.name) else entry.access }
+
+// Returns none unless there's a regular file of that name.
+pub fn Store.access(self, name: Str) -> Access? {
   found =
     try (file_details.metadata_in(@folder, name) catch io.Error { reason: :link, .. } { none })
-  if found.kind is :file { (found.mode, found.user, found.group, @acl(name)) } else { none }
+  if found.kind is not :file { return none }
+  Access { mode: found.mode, user: found.user, group: found.group, acl: @acl(name) }
 }
 
 // Returns none if the file has no ACL, or is no longer a regular file. Its next look names that.
@@ -292,7 +329,7 @@ fn Store.acl(self, name: Str) -> List<u8>? {
     fail e
   }
 
-  match FileInfo.get_attribute(file.handle, "system.posix_acl_access") {
+  match FileInfo.get_attribute(file.handle, acl_attribute) {
     :ok(acl) => acl
     :failed(:missing | :unsupported) => none
     :failed(reason) => fail file.error(reason)
@@ -347,9 +384,41 @@ fn Store.draft_slot(self, entry: Entry, version: Version) {
   bytes = @read_regular(saved) else fail @damaged(saved)
   if content_of(bytes) != entry.content(version) { fail @damaged(saved) }
 
-  // The live file's permissions may have changed since the copy was saved.
-  like = if @content(entry.name) is :file(_) { entry.name } else { saved }
-  @write_draft(slot, bytes, like: like)
+  // The live file's permissions may have changed since the copy was saved. A file that stays where
+  // it is doesn't need them, and the library would warn of any that it couldn't copy.
+  live = @content(entry.name)
+  is_replaced = live is :file(_) and live != entry.content(version)
+  @write_draft(slot, bytes, like: if is_replaced { entry.name } else { saved })
+  if live is not :file(_) and @due_access(entry) is some(due) { @give_access(slot, due) }
+}
+
+// Gives a draft as much of this access as this user can. If it can't have a group that matters, it
+// stays private, so that its own group doesn't get the other's rights.
+fn Store.give_access(self, name: Str, due: Access) {
+  file_details.set_metadata(@folder, name, mode: 0o600)
+  keeps_rights = @try_chown(name, group: due.group) or not due.group_matters()
+  acl = if keeps_rights { due.acl } else { none }
+  if @acl(name) != acl { @set_acl(name, acl) }
+  mask = if keeps_rights { 0o777 } else { 0o700 }
+  file_details.set_metadata(@folder, name, mode: due.mode & mask)
+  _ = @try_chown(name, user: due.user)
+}
+
+// Returns false if this user may not make that change.
+fn Store.try_chown(self, name: Str, user: Id? = none, group: Id? = none) -> Bool {
+  file_details.set_metadata(@folder, name, user: user, group: group) catch e {
+    if e.reason is :denied { return false }
+    fail e
+  }
+
+  true
+}
+
+fn Store.set_acl(self, name: Str, acl: List<u8>?) {
+  file = @folder.open_to_write(name, create: false, durable: false)
+  if FileControl.set_attribute(file.handle, acl_attribute, acl else no_acl) is :failed(reason) {
+    fail file.error(reason)
+  }
 }
 
 // Makes the folders that new files need. Each is durable before anything goes in it, or a power cut
