@@ -1,0 +1,68 @@
+# A small venue on a real disk, for the scripts that need root to set one up.
+import os
+import shutil
+import struct
+import subprocess
+import sys
+from collections import namedtuple
+from pathlib import Path
+
+PROGRAM = os.environ["PROGRAM"]
+ACL = "system.posix_acl_access"
+DEFAULT_ACL = "system.posix_acl_default"
+SERVER = 50  # the server's group
+
+Access = namedtuple("Access", "mode user group acl default_acl")
+
+
+def skip(reason):
+    Path(os.environ["SKIP_FILE"]).write_text(reason)
+    sys.exit(0)
+
+
+if os.geteuid() != 0 or not shutil.which("setpriv"):
+    skip("it needs root and setpriv")
+os.umask(0o022)
+
+
+# The change in next/ replaces aps/gate.conf and core.conf.
+def fresh_venue():
+    for folder, text in [("net", "old"), ("next", "new")]:
+        shutil.rmtree(folder, ignore_errors=True)
+        Path(folder, "aps").mkdir(parents=True)
+        Path(folder, "aps/gate.conf").write_text(text)
+        Path(folder, "core.conf").write_text(text)
+
+
+def add(name, mode):
+    path = Path("next", name)
+    path.parent.mkdir(parents=True, exist_ok=True)
+    path.write_text("new")
+    path.chmod(mode)
+
+
+def set_access(path, mode, group):
+    os.chown(path, -1, group)
+    os.chmod(path, mode)
+
+
+def access(path):
+    stat, names = os.stat(path), os.listxattr(path)
+    acls = [os.getxattr(path, name) if name in names else None for name in (ACL, DEFAULT_ACL)]
+    return Access(stat.st_mode & 0o7777, stat.st_uid, stat.st_gid, *acls)
+
+
+# The reader is user 3000.
+def acl(owner, group, other, reader=None, mask=None):
+    entries = [(1, owner, -1), (2, reader, 3000), (4, group, -1), (16, mask, -1), (32, other, -1)]
+    encoded = [struct.pack("<HHi", *entry) for entry in entries if entry[1] is not None]
+    return struct.pack("<I", 2) + b"".join(encoded)
+
+
+# The technician is this same user without root's capabilities, whom Linux treats like anyone else.
+def run(exit_code, arguments, as_technician=False, umask=0o022):
+    prefix = ["setpriv", "--bounding-set=-all"] if as_technician else []
+    command = [*prefix, PROGRAM, "net", *arguments.split()]
+    result = subprocess.run(command, capture_output=True, text=True, umask=umask)
+    assert result.returncode == exit_code, result
+    return result
