@@ -53,6 +53,25 @@ test "whatever fails in a commit and its recovery, each file keeps its permissio
   })
 }
 
+test "whatever fails in a commit and its recovery, an added folder gets its mode and group"
+    with scenarios {
+  set_time_limit(120s)
+  scenarios.run(main.main, autostart: false, files: starting_files, () => {
+    scenarios.write_file("next/aps/west.conf", "west 2")
+    set_access("next/aps/west.conf", Access { mode: 0o640 })
+    set_access("next/aps/east", Access { mode: 0o750 })
+    set_access("net/aps", Access { mode: 0o2750, group: 50 })
+    prepare()
+    for command in ["commit", "recover"] { _ = simulate(() => switchset(command)) }
+    if recover() == "old" { expect switchset("commit").exit_code == 0 }
+    power_loss()
+    expect access_at("net/aps/west.conf") == Access { mode: 0o640, group: 50 }
+
+    // The simulated disk doesn't hand the set-group-ID bit down, so test/added.py checks that.
+    expect access_at("net/aps/east") == Access { mode: 0o750, group: 50 }
+  })
+}
+
 test "whatever fails in going back, each file keeps its permissions" with scenarios {
   set_time_limit(120s)
   with_prepared_venue(() => {

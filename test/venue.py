@@ -1,4 +1,5 @@
 # A small venue on a real disk, for the scripts that need root to set one up.
+import itertools
 import os
 import shutil
 import struct
@@ -20,8 +21,8 @@ def skip(reason):
     sys.exit(0)
 
 
-if os.geteuid() != 0 or not shutil.which("setpriv"):
-    skip("it needs root and setpriv")
+if os.geteuid() != 0 or not shutil.which("setpriv") or not shutil.which("strace"):
+    skip("it needs root, setpriv and strace")
 os.umask(0o022)
 
 
@@ -60,9 +61,37 @@ def acl(owner, group, other, reader=None, mask=None):
 
 
 # The technician is this same user without root's capabilities, whom Linux treats like anyone else.
-def run(exit_code, arguments, as_technician=False, umask=0o022):
+def command(arguments, as_technician):
     prefix = ["setpriv", "--bounding-set=-all"] if as_technician else []
-    command = [*prefix, PROGRAM, "net", *arguments.split()]
-    result = subprocess.run(command, capture_output=True, text=True, umask=umask)
+    return [*prefix, PROGRAM, "net", *arguments.split()]
+
+
+def run(exit_code, arguments, as_technician=False, umask=0o022):
+    words = command(arguments, as_technician)
+    result = subprocess.run(words, capture_output=True, text=True, umask=umask)
     assert result.returncode == exit_code, result
     return result
+
+
+# Kills a commit just before its nth use of a system call. Returns false if it had ended by then.
+def kill_commit(call, n, as_technician=False, umask=0o022):
+    tracer = ["strace", "-f", f"--trace={call}", f"--inject={call}:signal=KILL:when={n}"]
+    words = tracer + command("commit", as_technician)
+    result = subprocess.run(words, capture_output=True, umask=umask)
+    assert result.returncode in (0, -9), result
+    return result.returncode != 0
+
+
+def is_interrupted():
+    return "swapping" in Path("net/.switchset/journal").read_text()
+
+
+# Prepares a change and interrupts its commit, before each change to the disk after its journal.
+def each_interruption(prepare, **options):
+    for call in ["/^mkdir", "/^rename", "/chmod", "/chown", "fsync"]:
+        for n in itertools.count(1):
+            prepare()
+            if not kill_commit(call, n, **options):
+                break
+            if is_interrupted():
+                yield call, n
