@@ -1,8 +1,7 @@
 # Notes
 
 ## Open questions
-- **Should an added file get its folder's group and default ACL,** as one that's created there does?
-  Taken as no: it gets those of `.switchset`. Added folders don't get their replacements' modes.
+None.
 
 ## Rules that must always hold
 1. Whenever the process is killed or the power fails, even during a recovery, the next recovery
@@ -54,7 +53,13 @@
   that matters is then left to its owner alone, so that no other group gets those rights.
 - A file whose owner or group changes is named on standard error just before its swap, so a run
   that stops at that swap may have named a file that it didn't change.
-- An added file has its replacement's mode, less the umask.
+- An added file or folder gets the group, mode and ACL that it would get if it were created in its
+  place with the mode that its replacement had at preparation. The creator is whoever ran the
+  `commit` or `resolve`, with that run's umask, even if `recover` finishes it. An added file that
+  can't be given that group is treated like a replaced one. Folders that exist are left as they are.
+- An added folder gives its owner full access, and an added file's replacement counts as readable by
+  its owner, since the engine has to read it back.
+- A change that an earlier release prepared didn't note its folders' modes, so they count as 777.
 - `.switchset` is made private to its first user, since configurations hold passwords. To share it,
   create it beforehand with the access that you want.
 - A commit doesn't begin if a file that has to move is open for writing, in a folder that can't be

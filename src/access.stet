@@ -18,3 +18,51 @@ pub fn Access.loses_group(self, successor: Access) -> Bool {
 pub fn Access.changes_hands(self, successor: Access) -> Bool {
   successor.user != @user or successor.group != @group
 }
+
+pub type Umask = Int where 0 <= it <= 0o777
+
+// What a process brings to the files that it creates.
+pub data Creator { user: Id, group: Id, umask: Umask }
+
+// What a folder hands down to the files that are created in it, or in new folders below it. It only
+// hands down its group if it's set-group-ID.
+pub data Inheritance { group: Id?, default_acl: List<u8>? }
+
+// Returns the access that Linux gives a file that's created with this mode, without set-ID bits.
+pub fn Inheritance.new_access(self, creator: Creator, mode: Mode) -> Access {
+  // A default ACL takes the place of the umask.
+  (allowed, acl) = if @default_acl is some(default_acl) {
+    inherit_acl(default_acl, mode)
+  } else {
+    (0o777 - creator.umask, none)
+  }
+
+  Access { mode: mode & allowed & 0o777, user: creator.user, group: @group else creator.group, acl }
+}
+
+// An ACL has a header, and then its entries. Each has a tag in byte 0, and its rights in byte 2.
+const header_size = 4
+const entry_size = 8
+
+// Where a mode shows an entry's rights, if it does.
+table shift_in_mode(tag: u8, has_mask: Bool) -> Int? {
+  0x01 | _     => 6  // the owner
+  0x04 | false => 3  // the file's group
+  0x10 | _     => 3  // the mask
+  0x20 | _     => 0  // everyone else
+  _    | _     => none
+}
+
+// Returns the mode bits that a default ACL allows, and the ACL of a file that's created with
+// `mode`. An ACL with no mask has just the three entries that a mode has, so the file needs none.
+fn inherit_acl(take acl: List<u8>, mode: Mode) -> (Int, List<u8>?) {
+  has_mask = acl.size > header_size + 3 * entry_size
+  var allowed = 0
+  for at in header_size..acl.size - 2 by entry_size {
+    shift = shift_in_mode(acl[at], has_mask) else continue
+    allowed |= Int(acl[at + 2]) << shift
+    acl[at + 2] &= u8((mode >> shift) & 7)
+  }
+
+  (allowed, if has_mask { acl } else { none })
+}

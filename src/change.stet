@@ -1,7 +1,7 @@
 // What a change is, and how to tell how far it has got. Nothing here touches the disk.
 import codec
 import sha256
-import ./access { Access }
+import ./access { Access, Mode }
 
 // A SHA-256 digest in hex, as sha256sum prints it.
 pub type Digest = Text where it.size == 64
@@ -23,6 +23,8 @@ pub data Entry {
   replacement: Content,
   // The original's, which its saved copy may not have been able to keep. Older journals lack it.
   access: Access? = none,
+  // For an added file, the modes of the folders above its replacement, from the top down.
+  folder_modes: List<Mode> = [],
 }
 
 pub fn Entry.content(self, version: Version) -> Content {

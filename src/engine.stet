@@ -4,7 +4,7 @@ import ./access { Access }
 import ./change { Entry, Finding, Step, Version }
 import ./journal { Intent, Journal, Number }
 import ./report
-import ./store { Blocked, NotAFile, Store, slot_name }
+import ./store { Blocked, NotAFile, Store, creator_of, slot_name, this_creator }
 import ./survey { look_at_step, survey }
 
 // A request that makes no sense as things stand. Nothing has been changed.
@@ -38,10 +38,12 @@ pub fn prepare(store: Store, replacements: Path) -> (Number, List<Entry>) {
 }
 
 // Loads the journal, and finishes a preparation that stopped after saving it. In any other phase,
-// pending copies are from one that stopped before that, and belong to no change.
+// pending copies are from one that stopped before that, and belong to no change. It also finishes a
+// folder that a commit was adding, which its owner may not be able to look into yet.
 fn resume(store: Store) -> Journal? {
   record = try store.load()
   if record.phase is :prepared(_) { store.adopt_copies() }
+  if record.phase is :swapping(intent) { store.finish_folders(intent) }
   record
 }
 
@@ -149,7 +151,7 @@ fn finish_or_undo(store: Store, record: Journal, intent: Intent) -> Recovery {
 // A slot has the permissions that its live file had before the crash, which may be long ago.
 fn renew_permissions(store: Store, intent: Intent) {
   // Only a slot that was found still waiting is refilled, and with the same version.
-  claim before Store.refill_slots(_, folder, entries, version) {
+  claim before Store.refill_slots(_, folder, entries, version, _) {
     folder == intent.folder and version == intent.target and every entry in entries {
       any look_at_step(_, _, step) returned file {
         step.entry == entry and intent.steps.has(step) and file.progress is :waiting
@@ -157,14 +159,15 @@ fn renew_permissions(store: Store, intent: Intent) {
     }
   }
 
+  creator = creator_of(intent)
   var stale = List<Entry>()
   for step in intent.steps {
-    if not store.permissions_differ(intent.folder, step.entry) { continue }
+    if not store.permissions_differ(intent.folder, step.entry, creator) { continue }
     if look_at_step(store, intent, step).progress is :waiting { stale.push(step.entry) }
   }
 
   if stale.is_empty() { return }
-  store.refill_slots(intent.folder, stale, intent.target)
+  store.refill_slots(intent.folder, stale, intent.target, creator)
   store.sync_swaps(intent)
 }
 
@@ -206,14 +209,16 @@ fn write_intent(store: Store, record: Journal, target: Version, found: [Finding]
   }
 
   moving = found.filter(file => file.live != file.entry.content(target))
-  store.check_swappable(moving.map(file => file.entry.name))
+  names = moving.map(file => file.entry.name)
+  store.check_swappable(names)
   entries = found.map(file => file.entry)
 
   // An interrupted change has to be ended, whatever that costs a file.
   guarded = if record.phase is :prepared(_) { moving.map(file => file.entry) } else { [] }
-  folder = store.fill_slots(entries, target, guarded)
+  creator = this_creator()
+  folder = store.fill_slots(entries, target, creator, guarded)
   store.sync_files(entries)
-  intent = Intent.new(target, folder, found)
+  intent = Intent.new(target, folder, found, creator, store.missing_folders(names))
   store.save(Journal { change: record.change, phase: :swapping(intent) })
   intent
 }
@@ -286,7 +291,7 @@ fn advance(store: Store, record: Journal, intent: Intent, step: Step) {
 
   // A new owner is named before the swap, or a kill could leave it unsaid.
   slot = slot_name(intent.folder, step.entry.name)
-  due = store.due_access(step.entry)
+  due = store.due_access(step.entry, creator_of(intent))
   incoming = store.access(slot)
   name_new_owner(store, step, due, incoming)
   store.swap(intent.folder, step) catch e {

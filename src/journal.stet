@@ -1,6 +1,7 @@
 // The engine's one record, and its layout on disk: a line with the SHA-256 of the rest, and then
 // JSON. It's always replaced whole, so each change of phase is atomic.
 import json { Json }
+import ./access { Creator }
 import ./change { Entry, Finding, Step, Version, digest_of }
 
 // Changes and swap folders are both numbered from 1.
@@ -11,12 +12,21 @@ pub type Intent {
   pub readonly target: Version,
   pub readonly folder: Number,
   pub readonly steps: List<Step>,
+  // With these, a recovery adds things just as the commit would have. Older journals lack them.
+  pub readonly creator: Creator? = none,
+  pub readonly missing_folders: List<Text> = [],
 }
   // Every file is headed for the same set.
   claim every step in @steps { step.incoming == step.entry.content(@target) }
 
 // Plans a step for each file, from what it was found to hold to the target set.
-pub fn Intent.new(target: Version, folder: Number, found: [Finding]) -> Intent {
+pub fn Intent.new(
+  target: Version,
+  folder: Number,
+  found: [Finding],
+  creator: Creator? = none,
+  missing_folders: [Text] = [],
+) -> Intent {
   claim result.target == target and result.folder == folder and result.steps.size == found.size
   claim every i in 0..found.size {
     result.steps[i].entry == found[i].entry and result.steps[i].outgoing == found[i].live
@@ -26,7 +36,7 @@ pub fn Intent.new(target: Version, folder: Number, found: [Finding]) -> Intent {
     Step { entry: file.entry, outgoing: file.live, incoming: file.entry.content(target) }
   })
 
-  Intent { target, folder, steps }
+  Intent { target, folder, steps, creator, missing_folders }
 }
 
 pub type Phase =

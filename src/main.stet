@@ -5,7 +5,7 @@ import cli
 import file_changes
 import file_details
 import io
-import unix { FileControl }
+import unix { FileControl, ProcessControl }
 import ./change { Version }
 import ./engine
 import ./journal { Intent }
@@ -61,7 +61,7 @@ claim before Store.save(_, record) {
 claim before Store.save(_, record) {
   match record.phase {
     :prepared(entries) => last Store.save_copies(_, _, _) returned entries
-    :swapping(intent) => last Store.fill_slots(_, entries, version, _) returned intent.folder
+    :swapping(intent) => last Store.fill_slots(_, entries, version, _, _) returned intent.folder
       and entries == record.entries()
       and version == intent.target
     :finished(_) | :discarded => true
@@ -119,6 +119,7 @@ claim never uses files except [
   io.Folder.open_to_edit,
   io.Folder.lock,
   io.Folder.make_folders,
+  file_details.make_folder,
   io.Folder.stage,
   io.Folder.sync,
   io.Folder.sync_tree,
@@ -152,6 +153,7 @@ claim before io.Folder.remove_tree(_, name) {
 claim before io.Folder.remove(_, name) { last Store.is_second_name(_, name, _) returned true }
 
 claim before Store.give_access(_, name, _) { name.starts_with(".switchset/draft/") }
+claim before Store.set_draft_mode(_, name, _) { name.starts_with(".switchset/draft/") }
 claim before io.Folder.open_to_write(_, name) { name.starts_with(".switchset/draft/") }
 
 claim never uses FileControl.set_attribute except [
@@ -160,7 +162,14 @@ claim never uses FileControl.set_attribute except [
   io.Folder.save,
 ]
 
-claim never uses file_details.set_metadata except [Store.give_access]
+claim never uses file_details.set_metadata except [
+  Store.give_access,
+  Store.set_draft_mode,
+  Store.add_folder,
+  Store.finish_folders,
+]
+
+claim never uses ProcessControl.umask except [store.this_creator, Store.add_folder]
 
 // Replaces a folder's network configuration files as one set.
 data Options {

@@ -11,8 +11,9 @@
 import file_changes
 import file_details
 import io
-import unix { FileControl, FileInfo }
-import ./access { Access, Id }
+import system { OpenFile }
+import unix { FileControl, FileInfo, Process, ProcessControl }
+import ./access { Access, Creator, Id, Inheritance, Mode }
 import ./change { Content, Entry, Step, Version, content_of, digest_of }
 import ./journal { Intent, Journal, Number }
 
@@ -24,6 +25,7 @@ const swaps_folder = ".switchset/swaps"
 const draft_folder = ".switchset/draft"
 
 const acl_attribute = "system.posix_acl_access"
+const default_acl_attribute = "system.posix_acl_default"
 
 // Setting an ACL with no entries removes the one that's there.
 const no_acl: List<u8> = [2, 0, 0, 0]
@@ -195,9 +197,10 @@ fn Store.draft_copies(self, source: io.Folder, name: Str) -> Entry {
   if @content(name) is :other { fail NotAFile { path: @folder.name_of(name) } }
 
   original = @read_regular(name) else {
-    mode = file_details.metadata_of(source.open(name)).mode
-    @write_draft(new_copy, replacement, like: new_copy, mode: (mode & 0o777) | 0o400)
-    return Entry { name, original: :absent, replacement: content_of(replacement) }
+    @write_draft(new_copy, replacement, like: new_copy, mode: 0o600)
+    @set_draft_mode(new_copy, (mode_in(source, name) & 0o777) | 0o400)
+    folder_modes = @copy_folder_modes(source, name)
+    return Entry { name, original: :absent, replacement: content_of(replacement), folder_modes }
   }
 
   @write_draft(copy_name(draft_folder, :old, name), original, like: name)
@@ -208,6 +211,29 @@ fn Store.draft_copies(self, source: io.Folder, name: Str) -> Entry {
     replacement: content_of(replacement),
     access: @access(name),
   }
+}
+
+// Returns the modes of the folders above a replacement. Their copies get them too, for when the
+// change is prepared again from there, unless .switchset is shared and others have to be able to
+// remove them.
+fn Store.copy_folder_modes(self, source: io.Folder, name: Str) -> List<Mode> {
+  is_shared = (mode_in(@folder, state_folder) & 0o022) != 0
+  var modes = List<Mode>()
+  for folder in folders_above(name) {
+    mode = mode_in(source, folder)
+    if not is_shared {
+      @set_draft_mode(copy_name(draft_folder, :new, folder), mode | 0o700)
+    }
+
+    modes.push(mode)
+  }
+
+  modes
+}
+
+fn mode_in(folder: io.Folder, name: Str) -> Mode {
+  found = file_details.metadata_in(folder, name) else fail folder.error(name, :missing)
+  found.mode
 }
 
 spec fn was_read(folder: io.Folder, name: Str, content: Content) -> Bool {
@@ -252,13 +278,7 @@ fn Store.try_swap(self) -> Bool {
 
 fn Store.obstacle(self, name: Str) -> Obstacle? {
   // Missing folders will be made in the deepest one that exists.
-  var parent = ""
-  for next in folders_above(name) {
-    stat = @folder.stat(next) else break
-    if stat.kind is not :folder { return :no_folder }
-    parent = next
-  }
-
+  parent = @deepest_folder(name) else return :no_folder
   if @folder.stat(parent)?.device != @folder.stat(state_folder)?.device { return :other_disk }
   if FileInfo.check_access(@path.inside(parent) else @path, :write) is :failed(_) {
     return :protected
@@ -268,19 +288,37 @@ fn Store.obstacle(self, name: Str) -> Obstacle? {
   none
 }
 
+// Returns the deepest folder above a name that exists, or none if something else is in one's place.
+fn Store.deepest_folder(self, name: Str) -> Text? {
+  var parent = ""
+  for next in folders_above(name) {
+    stat = @folder.stat(next) else break
+    if stat.kind is not :folder { return none }
+    parent = next
+  }
+
+  parent
+}
+
 // Durably fills a new swap folder with one version of these files, and returns its number. It makes
 // none if one of the `guarded` files would lose a group that matters.
-pub fn Store.fill_slots(self, entries: [Entry], version: Version, guarded: [Entry]) -> Number {
+pub fn Store.fill_slots(
+  self,
+  entries: [Entry],
+  version: Version,
+  creator: Creator,
+  guarded: [Entry],
+) -> Number {
   claim before io.Folder.rename_new(_, from, _) {
-    from == draft_folder and last Store.draft_slots(_, entries, version) returned _
+    from == draft_folder and last Store.draft_slots(_, entries, version, _) returned _
   }
 
   claim if succeeds {
     io.Folder.rename_new(_, draft_folder, swap_folder(result), durable: true) returned _
   }
 
-  @draft_slots(entries, version)
-  lost = guarded.filter_map(entry => @lost_group(entry))
+  @draft_slots(entries, version, creator)
+  lost = guarded.filter_map(entry => @lost_group(entry, creator))
   if not lost.is_empty() { fail Lockout { files: lost } }
 
   @folder.make_folders(swaps_folder)
@@ -290,9 +328,9 @@ pub fn Store.fill_slots(self, entries: [Entry], version: Version, guarded: [Entr
 }
 
 // Only the system knows which groups this user can give a file, so this looks at the draft.
-fn Store.lost_group(self, entry: Entry) -> LostGroup? {
+fn Store.lost_group(self, entry: Entry, creator: Creator) -> LostGroup? {
   drafted = try @access(draft_name(entry.name))
-  due = try @due_access(entry)
+  due = try @due_access(entry, creator)
   if not due.loses_group(drafted) { return none }
   LostGroup { path: @path_of(entry.name), group: due.group }
 }
@@ -304,15 +342,39 @@ fn number_after(name: Str) -> Number? {
 }
 
 // Returns whether a file's slot holds a regular file without the access that it's due.
-pub fn Store.permissions_differ(self, folder: Number, entry: Entry) -> Bool {
-  due = @due_access(entry) else return false
+pub fn Store.permissions_differ(self, folder: Number, entry: Entry, creator: Creator) -> Bool {
+  due = @due_access(entry, creator) else return false
   in_slot = @access(slot_name(folder, entry.name)) else return false
   due != in_slot
 }
 
 // Returns the access that a file should have once it's swapped in. That's the live file's, or what
-// the live file had if it has been deleted.
-pub fn Store.due_access(self, entry: Entry) -> Access? { @access(entry.name) else entry.access }
+// that had if it has been deleted, or what an added one would get if it were created in its place.
+pub fn Store.due_access(self, entry: Entry, creator: Creator) -> Access? {
+  if @access(entry.name) is some(live) { return live }
+  if entry.original is not :absent { return entry.access }
+  replacement = try @access(copy_name(saved_folder, :new, entry.name))
+  inheritance = try @inheritance(entry.name)
+  inheritance.new_access(creator, replacement.mode)
+}
+
+// Returns what's handed down to a new file or folder of that name, or none if there can't be one.
+fn Store.inheritance(self, name: Str) -> Inheritance? {
+  parent = try @deepest_folder(name)
+  if parent.is_empty() {
+    inheritance_in(@folder)
+  } else {
+    inheritance_in(@folder.subfolder(parent))
+  }
+}
+
+fn inheritance_in(folder: io.Folder) -> Inheritance {
+  found = file_details.metadata_of(folder)
+  Inheritance {
+    group: if (found.mode & 0o2000) != 0 { found.group } else { none },
+    default_acl: attribute(folder.handle, folder.name_of(""), default_acl_attribute),
+  }
+}
 
 // Returns none unless there's a regular file of that name.
 pub fn Store.access(self, name: Str) -> Access? {
@@ -329,22 +391,32 @@ fn Store.acl(self, name: Str) -> List<u8>? {
     fail e
   }
 
-  match FileInfo.get_attribute(file.handle, acl_attribute) {
-    :ok(acl) => acl
+  attribute(file.handle, file.name, acl_attribute)
+}
+
+fn attribute(handle: OpenFile, path: Str, key: Str) -> List<u8>? {
+  match FileInfo.get_attribute(handle, key) {
+    :ok(bytes) => bytes
     :failed(:missing | :unsupported) => none
-    :failed(reason) => fail file.error(reason)
+    :failed(reason) => fail io.Error { path, reason }
   }
 }
 
 // Fills these files' slots again, each in one atomic call. It isn't durable until `sync_swaps`.
-pub fn Store.refill_slots(self, folder: Number, entries: [Entry], version: Version) {
+pub fn Store.refill_slots(
+  self,
+  folder: Number,
+  entries: [Entry],
+  version: Version,
+  creator: Creator,
+) {
   claim before io.Folder.swap(_, from, to) {
-    last Store.draft_slots(_, entries, version) returned _ and any entry in entries {
+    last Store.draft_slots(_, entries, version, _) returned _ and any entry in entries {
       from == draft_name(entry.name) and to == slot_name(folder, entry.name)
     }
   }
 
-  @draft_slots(entries, version)
+  @draft_slots(entries, version, creator)
   for entry in entries {
     slot = slot_name(folder, entry.name)
     if not @folder.swap(draft_name(entry.name), slot, durable: false) {
@@ -353,7 +425,7 @@ pub fn Store.refill_slots(self, folder: Number, entries: [Entry], version: Versi
   }
 }
 
-fn Store.draft_slots(self, entries: [Entry], version: Version) {
+fn Store.draft_slots(self, entries: [Entry], version: Version, creator: Creator) {
   // Nothing goes in a slot but bytes with the digest that was prepared for that file and version.
   claim before io.Folder.stage(_, _, bytes, at) {
     any entry in entries {
@@ -370,11 +442,11 @@ fn Store.draft_slots(self, entries: [Entry], version: Version) {
   }
 
   @start_draft()
-  for entry in entries { @draft_slot(entry, version) }
+  for entry in entries { @draft_slot(entry, version, creator) }
   @folder.sync_tree(draft_folder)
 }
 
-fn Store.draft_slot(self, entry: Entry, version: Version) {
+fn Store.draft_slot(self, entry: Entry, version: Version, creator: Creator) {
   slot = draft_name(entry.name)
   if entry.content(version) is :absent {
     return @folder.make_folders(parent_of(slot), durable: false)
@@ -389,19 +461,23 @@ fn Store.draft_slot(self, entry: Entry, version: Version) {
   live = @content(entry.name)
   is_replaced = live is :file(_) and live != entry.content(version)
   @write_draft(slot, bytes, like: if is_replaced { entry.name } else { saved })
-  if live is not :file(_) and @due_access(entry) is some(due) { @give_access(slot, due) }
+  if live is not :file(_) and @due_access(entry, creator) is some(due) { @give_access(slot, due) }
 }
 
 // Gives a draft as much of this access as this user can. If it can't have a group that matters, it
 // stays private, so that its own group doesn't get the other's rights.
 fn Store.give_access(self, name: Str, due: Access) {
-  file_details.set_metadata(@folder, name, mode: 0o600)
+  @set_draft_mode(name, 0o600)
   keeps_rights = @try_chown(name, group: due.group) or not due.group_matters()
   acl = if keeps_rights { due.acl } else { none }
   if @acl(name) != acl { @set_acl(name, acl) }
   mask = if keeps_rights { 0o777 } else { 0o700 }
-  file_details.set_metadata(@folder, name, mode: due.mode & mask)
+  @set_draft_mode(name, due.mode & mask)
   _ = @try_chown(name, user: due.user)
+}
+
+fn Store.set_draft_mode(self, name: Str, mode: Mode) {
+  file_details.set_metadata(@folder, name, mode: mode)
 }
 
 // Returns false if this user may not make that change.
@@ -421,17 +497,64 @@ fn Store.set_acl(self, name: Str, acl: List<u8>?) {
   }
 }
 
+// Returns the folders that would have to be made for these files.
+pub fn Store.missing_folders(self, names: [Text]) -> List<Text> {
+  folders_above_any(names).filter(name => not @folder.exists(name))
+}
+
 // Makes the folders that new files need. Each is durable before anything goes in it, or a power cut
 // could take the folder away with the file after the file had left its slot.
 pub fn Store.make_parents(self, intent: Intent) {
-  var folders = Set<Text>()
+  var modes = Map<Text, Mode>()
   for step in intent.steps {
-    if step.outgoing is :absent and step.incoming is not :absent {
-      folders.extend(folders_above(step.entry.name))
+    if step.outgoing is not :absent or step.incoming is :absent { continue }
+    for depth, name in folders_above(step.entry.name) {
+      edit mode = modes.get_or_insert(name, 0o777)
+      if step.entry.folder_modes.get(depth) is some(noted) { mode = noted }
     }
   }
 
-  for name in folders { @folder.make_folders(name) }
+  for name, mode in modes {
+    if not @folder.exists(name) { @add_folder(name, mode, creator_of(intent)) }
+    @folder.make_folders(name)  // This syncs it, whoever made it.
+  }
+}
+
+// A folder is created in its place, so the system gives it its group and ACL. Its mode is set by
+// the umask and not by a chmod, which drops the set-group-ID bit unless this user is in that group.
+fn Store.add_folder(self, name: Str, mode: Mode, creator: Creator) {
+  path = @path.inside(name) else fail @folder.error(name, :invalid)
+  own = this_creator()
+  _ = ProcessControl.umask(creator.umask & 0o077)
+  file_details.make_folder(path, (mode & 0o1777) | 0o700, durable: false) catch e {
+    _ = ProcessControl.umask(own.umask)
+    if e.reason is :exists { return }
+    fail @folder.error(name, e.reason)
+  }
+
+  _ = ProcessControl.umask(own.umask)
+  @let_owner_in(name, creator)
+  if own.user != creator.user or own.group != creator.group {
+    _ = @try_chown(name, user: creator.user, group: @inheritance(name)?.group else creator.group)
+    @folder.sync(name)
+  }
+}
+
+// Finishes any added folder that a crash left as the system made it.
+pub fn Store.finish_folders(self, intent: Intent) {
+  for name in intent.missing_folders { @let_owner_in(name, creator_of(intent)) }
+}
+
+// Gives an added folder's owner the rights that its parent's default ACL held back. If it has any
+// others, then someone chose them.
+fn Store.let_owner_in(self, name: Str, creator: Creator) {
+  inheritance = @inheritance(name) else return
+  given = inheritance.new_access(Creator { ..creator, umask: 0 }, 0o700).mode
+  if given == 0o700 { return }
+  found = file_details.metadata_in(@folder, name) else return
+  if found.kind is not :folder or (found.mode & 0o700) != given { return }
+  file_details.set_metadata(@folder, name, mode: found.mode | 0o700)
+  @folder.sync(name)
 }
 
 // Makes the live file and its slot trade places, in one atomic call that destroys neither. It isn't
@@ -500,6 +623,15 @@ fn Store.read_regular(self, name: Str) -> List<u8>? {
 }
 
 fn Store.damaged(self, name: Str) -> Damaged { Damaged { path: @folder.name_of(name) } }
+
+pub fn this_creator() -> Creator {
+  // The umask can only be read by setting it.
+  umask = ProcessControl.umask(0o777)
+  _ = ProcessControl.umask(umask)
+  Creator { user: Process.user(), group: Process.group(), umask }
+}
+
+pub fn creator_of(intent: Intent) -> Creator { intent.creator else this_creator() }
 
 pub fn swap_folder(number: Number) -> Text { "{swaps_folder}/{number}" }
 

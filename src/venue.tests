@@ -124,7 +124,7 @@ pub fn recover() -> Text {
 }
 
 // More than any command of the venue makes. Each test that uses it checks that.
-pub const max_operations = 400
+pub const max_operations = 500
 
 pub type Edit = append | remove | write_other_version
 
