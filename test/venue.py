@@ -21,8 +21,8 @@ def skip(reason):
     sys.exit(0)
 
 
-if os.geteuid() != 0 or not shutil.which("setpriv") or not shutil.which("strace"):
-    skip("it needs root, setpriv and strace")
+if os.geteuid() != 0 or not all(map(shutil.which, ["chattr", "setpriv", "strace"])):
+    skip("it needs root, chattr, setpriv and strace")
 os.umask(0o022)
 
 
