@@ -1,11 +1,12 @@
-// Recoveries that meet a file which hasn't been edited, but can't be moved.
+// Commands that meet a file which hasn't been edited, but can't be moved.
 import file_details
 import io
+import sim
 import server/scenarios { CommandResult, power_loss }
 import server/scenarios
 import ./main
 import ./venue {
-  is_new_set, kill_at, kill_commit_halfway, max_operations, on_host, prepare, recover,
+  is_new_set, is_old_set, kill_at, kill_commit_halfway, max_operations, on_host, prepare, recover,
   starting_files, switchset,
 }
 
@@ -63,17 +64,20 @@ table Pin        | path: Str {
   read_only_top  | ""
 }
 
+// Returns an open file, if that's what the pin needs.
+fn Pin.apply(self) -> io.File? {
+  path = Path.inside("net", @path) else "net"
+  found = try io.stat(path)
+  if found.kind is not :folder { return io.open_to_write(path) }
+  file_details.chmod(path, 0o555)
+  none
+}
+
 fn while_pinned(pin: Pin, scene: fn()) {
   on_host(() => {
-    path = Path.inside("net", pin.path) else "net"
-    found = io.stat(path) else return
-    if found.kind is :folder {
-      file_details.chmod(path, 0o555)
-      scene()
-    } else {
-      _editor = io.open_to_write(path)
-      scene()
-    }
+    if not io.exists(Path.inside("net", pin.path) else "net") { return }
+    _editor = pin.apply()
+    scene()
   })
 }
 
@@ -103,6 +107,39 @@ test "whatever fails in a recovery that can't move a file, the next one leaves a
     })
 
     set = recover()
+    power_loss()
+    expect recover() == set
+  })
+}
+
+test "whenever a file is pinned during a commit or a resolve, that run leaves a whole set"
+    with scenarios {
+  set_time_limit(120s)
+  with_prepared_venue(() => {
+    (command, pin) = (each("commit", "resolve new"), each(Pin.all))
+    operation = each(1..=max_operations)
+    on_host(() => {
+      (run, pinned) = sim.pause_at_file_operation(
+        operation,
+        1m,
+        () => switchset(command),
+        _ => [pin.apply() catch e { panic("{e}") }],
+      )
+
+      if operation == max_operations { expect pinned is none }
+      match run.exit_code {
+        0 => expect is_new_set()
+        2 => expect is_old_set() and run.stderr.starts_with("switchset: net/{pin.path}")
+        else => {
+          expect run.exit_code == 3 and is_old_set() and run.stderr == ""
+          expect run.stdout.starts_with("change 1: the old set is in place\n")
+          expect run.stdout.contains("couldn't be finished: net/{pin.path}")
+          expect not run.stdout.contains("net/.switchset")
+        }
+      }
+    })
+
+    set = if is_old_set() { "old" } else { "new" }
     power_loss()
     expect recover() == set
   })

@@ -66,8 +66,13 @@ def command(arguments, as_technician):
     return [*prefix, PROGRAM, "net", *arguments.split()]
 
 
-def run(exit_code, arguments, as_technician=False, umask=0o022):
+# `failing` is a system call, a name or a folder that it's given, and the error that it then gets.
+def run(exit_code, arguments, as_technician=False, umask=0o022, failing=None):
     words = command(arguments, as_technician)
+    if failing:
+        call, path, error = failing
+        words = ["strace", "-f", "--quiet=all", "-o", os.devnull, "-P", path,
+                 f"--inject={call}:error={error}", *words]
     result = subprocess.run(words, capture_output=True, text=True, umask=umask)
     assert result.returncode == exit_code, result
     return result
