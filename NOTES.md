@@ -1,7 +1,9 @@
 # Notes
 
 ## Open questions
-None.
+- **Should `resolve new` go back if it can tell beforehand that a file won't move,** when the change
+  was interrupted? Taken as no, since the ticket speaks of what's found at a swap. It refuses with 2
+  and moves nothing, so the crash's mix stays until `recover` or `resolve old`.
 
 ## Rules that must always hold
 1. Whenever the process is killed or the power fails, even during a recovery, the next recovery
@@ -15,6 +17,8 @@ None.
 7. `saved` holds both whole versions of the change that `recover` reports on, so that I can go back.
 8. No commit begins that would cost a file a group that matters, and no owner or group changes
    without the file being named.
+9. A file that won't move never leaves me with a mix while the old set is within reach, and going
+   back destroys nobody's edit.
 
 ## Other rules
 - "Any file" means the files of the change. Others in the folder are neither read nor touched. To
@@ -23,6 +27,12 @@ None.
   the conflict, and the command says so.
 - `recover` goes back to the old set when a file can't be moved, and says why. If that's out of
   reach too, it exits with 3. It never turns a `resolve old` into the new set.
+- `commit` and `resolve new` go back in the same way if they find at a swap that a file can't be
+  moved. They print the same report, but exit with 3. The change has then ended with the old set.
+- A file can't be moved if it's busy, or if Linux refuses over a permission, a read-only disk or
+  another mount, or can't swap there. So it is if an added file's folder can't be made. A full or
+  failing disk just stops the run. Either way the live file is named, and so is whatever stops the
+  way back: another such file, a damaged copy in `saved/old`, or an edit, which exits with 1.
 - A chmod during a swap is no edit. It stays with the displaced file, so the new one has the earlier
   permissions. Set-ID bits of files are dropped.
 - An edit is a difference in a file's bytes. Creating or deleting the file counts, and so does
@@ -64,8 +74,7 @@ None.
   create it beforehand with the access that you want.
 - A commit doesn't begin if a file that has to move is open for writing, in a folder that can't be
   written, or on another disk than `.switchset`. Linux only tells a file's owner and root whether
-  it's open. An immutable file, or someone else's in a sticky folder, is only found at its swap,
-  which stops the commit with the set mixed until `recover`.
+  it's open. An immutable file, or someone else's in a sticky folder, is only found at its swap.
 - A second run on the same folder waits for the first.
 - If the journal is damaged, or is missing after a commit has begun, every command stops. Check the
   files against `.switchset/saved` by hand, and move `.switchset` away.

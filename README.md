@@ -22,9 +22,9 @@ Put the replacements in a folder of their own, under the same names as the live 
 | `switchset FOLDER …` | What it does |
 |-|-|
 | `prepare REPLACEMENTS` | Saves the replacements, and notes what each live file holds. |
-| `commit` | Checks for edits, writes the intent journal, and swaps the files in. |
+| `commit` | Checks for edits, writes the intent journal, and swaps the files in. If one won't move, it goes back to the old set, says why, and exits with 3. |
 | `recover` | Says which set is in place. A commit that had written its journal is finished first, or undone if one of its files can't be moved. One that hadn't leaves the old set, still prepared. It's safe to run at any time. |
-| `resolve old\|new [FILE…]` | Ends a prepared or interrupted change with that set, and moves the named files' edits aside. |
+| `resolve old\|new [FILE…]` | Ends a prepared or interrupted change with that set, and moves the named files' edits aside. `resolve new` goes back as `commit` does. |
 | `status` | Lists each file as old, new, same or edited, and changes nothing. |
 | `discard` | Drops a change that's prepared or has ended, and leaves the files as they are. |
 

@@ -43,6 +43,10 @@ pub data Step { entry: Entry, outgoing: Content, incoming: Content }
 // A step that adds or removes a file has nothing to trade it with, so it's a plain move.
 pub fn Step.is_move(self) -> Bool { @outgoing is :absent or @incoming is :absent }
 
+pub fn Step.displaces_edit(self) -> Bool {
+  @outgoing is not :absent and @outgoing != @entry.original and @outgoing != @entry.replacement
+}
+
 pub type Progress =
   | waiting
   | done

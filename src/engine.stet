@@ -4,7 +4,7 @@ import ./access { Access }
 import ./change { Entry, Finding, Step, Version }
 import ./journal { Intent, Journal, Number }
 import ./report
-import ./store { Blocked, NotAFile, Store, creator_of, slot_name, this_creator }
+import ./store { Blocked, Damaged, NotAFile, Store, creator_of, slot_name, this_creator }
 import ./survey { look_at_step, survey }
 
 // A request that makes no sense as things stand. Nothing has been changed.
@@ -22,8 +22,14 @@ pub data Conflict { record: Journal, edited: List<Finding> }
 // The system refuses to move a file, so trying again won't help, though the disk is sound.
 pub data Stuck { cause: io.Error }
 
-// The journal that says which set is in place, and the reason if that meant giving up the new one.
-pub data Recovery { record: Journal, setback: Stuck? = none }
+// Something stopped a change that was under way, so the set may be mixed.
+pub data Midway { reason: Text }
+
+// Why the new set was given up, and the swaps that had been planned for it.
+pub data Setback { cause: io.Error, abandoned: Intent }
+
+// The journal that says which set is in place, and the setback if that isn't the one aimed for.
+pub data Ending { record: Journal, setback: Setback? = none }
 
 // Saves each file below `replacements` as the new version of the live file with the same name, and
 // notes what that holds now.
@@ -78,25 +84,39 @@ fn replacement_names(source: io.Folder) -> List<Text> {
   names
 }
 
-// Swaps in the new set, and returns the journal that says so.
-pub fn commit(store: Store) -> Journal {
-  // It only plans to displace what each file held at preparation, and never an edit.
+// Swaps in the new set, or goes back to the old one if a file won't move.
+pub fn commit(store: Store) -> Ending {
+  // It never plans to displace an edit. It displaces what each file held at preparation, and if it
+  // has to go back, the replacements.
   claim before Store.save(_, saved) {
     if saved.phase is :swapping(intent) {
-      intent.target is :new and every step in intent.steps { step.outgoing == step.entry.original }
+      if carry_out failed Stuck(_) {
+        intent.target is :old and every step in intent.steps {
+          step.outgoing == step.entry.original or step.outgoing == step.entry.replacement
+        }
+      } else {
+        intent.target is :new
+          and every step in intent.steps { step.outgoing == step.entry.original }
+      }
     }
   }
 
   record = resume(store) else fail Refusal.nothing_prepared
   if record.phase is :swapping(_) { fail Refusal.unfinished(record.change) }
   if record.phase is not :prepared(_) { fail Refusal.nothing_prepared }
-  move_to(store, record, :new, [])
+  finish_or_undo(store, record.change, begin(store, record, :new, []))
 }
 
 // Ends a prepared or interrupted change with the chosen set. Edits of the files in `set_aside` go
 // to the swap folder, and an edit of any other file is still refused.
-pub fn resolve(store: Store, target: Version, set_aside: [Text]) -> Journal {
-  claim before move_to(_, _, chosen, named) { chosen == target and named == set_aside }
+pub fn resolve(store: Store, target: Version, set_aside: [Text]) -> Ending {
+  claim before begin(_, _, chosen, named) {
+    if carry_out failed Stuck(_) {
+      chosen is :old and named.is_empty()
+    } else {
+      chosen == target and named == set_aside
+    }
+  }
 
   record = resume(store) else fail Refusal.nothing_prepared
   match record.phase {
@@ -106,12 +126,12 @@ pub fn resolve(store: Store, target: Version, set_aside: [Text]) -> Journal {
     :finished(_) | :discarded => fail Refusal.nothing_prepared
   }
 
-  move_to(store, record, target, set_aside)
+  finish_or_undo(store, record.change, begin(store, record, target, set_aside))
 }
 
 // Ends a commit that had written its journal, and otherwise only checks the files. Returns none if
 // there has never been a change.
-pub fn recover(store: Store) -> Recovery? {
+pub fn recover(store: Store) -> Ending? {
   // It never leaves a commit unfinished, or succeeds if its last look at the files found an edit.
   claim if succeeds and result is some(ended) {
     ended.record.phase is not :swapping(_)
@@ -124,28 +144,50 @@ pub fn recover(store: Store) -> Recovery? {
     // Even a refusal should leave the files where a power cut will find them.
     store.sync_swaps(intent)
     renew_permissions(store, intent)
-    return finish_or_undo(store, record, intent)
+    return finish_or_undo(store, record.change, intent)
   }
 
   refuse(record, survey(store, record.phase).filter(file => file.is_edited()))
-  Recovery { record }
+  Ending { record }
 }
 
 // A file that can't be swapped in is still old, so the old set may be within reach all the same.
-fn finish_or_undo(store: Store, record: Journal, intent: Intent) -> Recovery {
+fn finish_or_undo(store: Store, number: Number, intent: Intent) -> Ending {
   // It only gives up the new set, and only if a file was stuck.
-  claim before move_to(_, _, target, set_aside) {
+  claim before begin(_, _, target, set_aside) {
     intent.target is :new and target is :old and set_aside.is_empty() and carry_out failed Stuck(_)
   }
 
-  finished = carry_out(store, record.change, intent) catch Stuck(setback) {
-    if intent.target is :old { fail setback }
-    store.sync_swaps(intent)
-    undone = move_to(store, record, :old, []) catch Blocked(_) { fail setback }
-    return Recovery { record: undone, setback }
+  // A file that's stuck on the way to the new set never ends the run without a try at going back.
+  claim if intent.target is :new { not carry_out failed Stuck(_) or go_back called }
+
+  // It ends with the set that was aimed for, or else with the old one and a setback.
+  claim if succeeds {
+    result.record.phase is :finished(ended)
+      and ended.target == if result.setback is none { intent.target } else { Version.old }
   }
 
-  Recovery { record: finished }
+  finished = carry_out(store, number, intent) catch Stuck(stuck) {
+    if intent.target is :old { fail stuck }
+    undone = go_back(store, number, intent) catch e {
+      io.print_error("switchset: {report.shown(stuck.cause.unquoted())}")
+      match e {
+        Blocked(file) => fail Midway { reason: report.blocked(file) }
+        Damaged(file) => fail Midway { reason: report.damaged(file) }
+        else => fail e
+      }
+    }
+
+    return Ending { record: undone, setback: Setback { cause: stuck.cause, abandoned: intent } }
+  }
+
+  Ending { record: finished }
+}
+
+fn go_back(store: Store, number: Number, abandoned: Intent) -> Journal {
+  store.sync_swaps(abandoned)
+  record = Journal { change: number, phase: :swapping(abandoned) }
+  carry_out(store, number, begin(store, record, :old, []))
 }
 
 // A slot has the permissions that its live file had before the crash, which may be long ago.
@@ -175,7 +217,8 @@ fn refuse(record: Journal, edited: [Finding]) {
   if not edited.is_empty() { fail Conflict { record, edited } }
 }
 
-fn move_to(store: Store, record: Journal, target: Version, set_aside: [Text]) -> Journal {
+// Checks the files for edits, and writes the intent journal.
+fn begin(store: Store, record: Journal, target: Version, set_aside: [Text]) -> Intent {
   // It only goes ahead if each file that was found edited has been named.
   claim before write_intent(_, _, _, planned) {
     last survey(_, record.phase) returned seen and seen == planned and every file in seen {
@@ -183,9 +226,7 @@ fn move_to(store: Store, record: Journal, target: Version, set_aside: [Text]) ->
     }
   }
 
-  claim if succeeds {
-    result.phase is :finished(intent) and intent.target == target
-  }
+  claim if succeeds { result.target == target }
 
   found = survey(store, record.phase)
   for name in set_aside {
@@ -193,7 +234,7 @@ fn move_to(store: Store, record: Journal, target: Version, set_aside: [Text]) ->
   }
 
   refuse(record, found.filter(file => file.is_edited() and not set_aside.has(file.entry.name)))
-  carry_out(store, record.change, write_intent(store, record, target, found))
+  write_intent(store, record, target, found)
 }
 
 // Once the journal is saved, a recovery heads for `target`, whatever happens to this run.
@@ -320,7 +361,9 @@ fn name_new_owner(store: Store, step: Step, due: Access?, incoming: Access?) {
   }
 }
 
-fn is_refusal(error: io.Error) -> Bool { error.reason is :busy | :denied }
+fn is_refusal(error: io.Error) -> Bool {
+  error.reason is :busy | :denied | :read_only | :cross_device | :unsupported
+}
 
 // Returns the latest change and the state of its files, or none if there has never been one.
 pub fn inspect(store: Store) -> (Journal, List<Finding>)? {

@@ -31,8 +31,11 @@ claim never uses io.Folder.save except [Store.save]
 
 // Nor can it get around the check for edits that comes before an intent journal.
 claim never uses Intent.new except [engine.write_intent]
-claim never uses engine.write_intent except [engine.move_to]
-claim never uses engine.move_to except [engine.commit, engine.resolve, engine.finish_or_undo]
+claim never uses engine.write_intent except [engine.begin]
+claim never uses engine.begin except [engine.commit, engine.resolve, engine.finish_or_undo]
+
+// Nor can it leave the swaps at a file that's stuck, without the try at going back.
+claim never uses engine.carry_out except [engine.finish_or_undo]
 
 claim before Store.save(_, record) {
   if record.phase is :finished(intent) {
@@ -189,28 +192,36 @@ type Command =
 Options is cli.Cli { folder as "FOLDER", command as "COMMAND" }
 
 table Exit | code: u8 {
+  done     | 0
   conflict | 1
   refused  | 2
   failed   | 3
 }
 
 // Returns what to print, so that the folder isn't locked while a slow reader takes it.
-fn run(options: Options) -> Text {
+fn run(options: Options) -> (Text, Exit) {
   live = Store.open(options.folder.path())
-  match options.command {
+  text = match options.command {
     :prepare(replacements) => {
       (number, entries) = engine.prepare(live, replacements.path())
       report.prepared(number, entries)
     }
-    :commit => report.outcome(engine.commit(live))
-    :recover => report.recovered(engine.recover(live) else return report.no_change)
-    :resolve(set, files) => report.outcome(engine.resolve(live, set, files))
+    :commit => return answer_request(engine.commit(live))
+    :recover => report.ended(engine.recover(live) else return (report.no_change, :done))
+    :resolve(set, files) => return answer_request(engine.resolve(live, set, files))
     :status => {
-      (record, files) = engine.inspect(live) else return report.no_change
+      (record, files) = engine.inspect(live) else return (report.no_change, :done)
       report.status(record, files)
     }
     :discard => report.discarded(engine.discard(live))
   }
+
+  (text, :done)
+}
+
+// A whole set is all that `recover` is asked for, but `commit` and `resolve` are asked for one.
+fn answer_request(ending: engine.Ending) -> (Text, Exit) {
+  (report.ended(ending), if ending.setback is none { :done } else { :failed })
 }
 
 fn advice_after_failure(command: Command) -> Str {
@@ -229,19 +240,20 @@ fn stop(exit: Exit, message: Str) -> u8 {
 
 fn main() -> u8 {
   options = cli.read<Options>("switchset") catch e { return cli.report(e) }
-  output = run(options) catch failure {
+  (output, exit) = run(options) catch failure {
     return match failure {
       engine.Conflict(conflict) => stop(:conflict, report.conflict(conflict))
       engine.Refusal(refusal) => stop(:refused, report.refused(refusal))
       store.NotAFile(file) => stop(:refused, "{report.shown(file.path)}: not a regular file")
-      store.Blocked(file) => stop(:refused, "{report.shown(file.path)}: {file.obstacle.reason}")
+      store.Blocked(file) => stop(:refused, report.blocked(file))
       store.Lockout(lockout) => stop(:refused, report.lockout(lockout))
-      store.Damaged(file) => stop(:failed, "{report.shown(file.path)}: missing or damaged")
+      store.Damaged(file) => stop(:failed, report.damaged(file))
+      engine.Midway { reason } => stop(:failed, reason + advice_after_failure(options.command))
       io.Error(e) | engine.Stuck { cause: e } =>
         stop(:failed, e.unquoted() + advice_after_failure(options.command))
     }
   }
 
   io.write_stdout(output) catch e { return stop(:failed, "the report was lost: {e}") }
-  0
+  exit.code
 }

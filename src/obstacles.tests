@@ -2,12 +2,14 @@
 import file_details
 import io
 import sim
-import server/scenarios { CommandResult, power_loss }
+import server/scenarios {
+  CommandResult, HostProcess, power_loss, read_file, start_command, wait, write_file,
+}
 import server/scenarios
 import ./main
 import ./venue {
-  is_new_set, is_old_set, kill_at, kill_commit_halfway, max_operations, on_host, prepare, recover,
-  starting_files, switchset,
+  File, live, set_live, is_new_set, is_old_set, kill_at, kill_commit_halfway, max_operations,
+  on_host, prepare, recover, starting_files, switchset,
 }
 
 const busy_core = "net/core.conf (a program has it open for writing): it's busy"
@@ -47,7 +49,11 @@ test "a recovery that can reach neither set says so, and the next can finish" wi
       _editors = (io.open_to_write("net/core.conf"), io.open_to_write("net/aps/gate.conf"))
       stopped = switchset("recover")
       expect stopped.exit_code == 3
-      expect stopped.stderr.starts_with("switchset: {busy_core}\nThe set may be mixed.")
+      expect stopped.stderr.starts_with("""
+        switchset: {busy_core}
+        switchset: net/aps/gate.conf: another program has it open for writing
+        The set may be mixed.
+        """)
     })
 
     expect recover() == "new"
@@ -142,5 +148,94 @@ test "whenever a file is pinned during a commit or a resolve, that run leaves a 
     set = if is_old_set() { "old" } else { "new" }
     power_loss()
     expect recover() == set
+  })
+}
+
+// Starts a command, and holds core.conf open from when it has written its intent journal.
+fn with_core_stuck(command: Str, scene: fn(HostProcess)) {
+  run = start_command("net {command}")
+  while not (read_file("net/.switchset/journal") else "").contains("swapping") {
+    expect run.exit_code() is none
+    wait(1ms)
+  }
+
+  while_pinned(:open_core, () => scene(run))
+}
+
+test "a resolve that goes back says where it had put the edit" with scenarios {
+  with_prepared_venue(() => {
+    set_live(:gate, "edit")
+    with_core_stuck("resolve new aps/gate.conf", run => {
+      expect run.wait_for_exit(1m) == 3
+      expect run.stdout() == """
+        change 1: the old set is in place
+          the files that it displaced are in .switchset/swaps/2
+          the new set couldn't be finished: {busy_core}
+          an edit that was set aside may be in .switchset/swaps/1
+
+        """
+    })
+
+    expect is_old_set() and read_file("net/.switchset/swaps/1/aps/gate.conf") == "edit"
+  })
+}
+
+test "an edit at any moment of a commit that goes back stays in place, and is named"
+    with scenarios {
+  set_time_limit(120s)
+  with_prepared_venue(() => {
+    (file, operation) = (each(File.added, File.gate), each(1..=max_operations))
+    with_core_stuck("commit", run => {
+      (exit_code, edit_made) = sim.pause_at_file_operation(
+        operation,
+        1m,
+        () => run.wait_for_exit(1m),
+        _ => set_live(file, "edit"),
+      )
+
+      if operation == max_operations { expect edit_made is none }
+      if edit_made is none { return }
+      expect live(file) == "edit"
+      expect exit_code == 1 or (exit_code == 3 and run.stdout().contains("the old set is in place"))
+      recovery = switchset("recover")
+      expect recovery.exit_code == 1 and recovery.stderr.contains("  edited {file.path}\n")
+    })
+  })
+}
+
+test "wherever a commit is killed as it goes back, recovery leaves the old set" with scenarios {
+  set_time_limit(120s)
+  with_prepared_venue(() => {
+    operation = each(1..=max_operations)
+    with_core_stuck("commit", run => {
+      (_, killed) = sim.pause_at_file_operation(
+        operation,
+        1m,
+        () => run.wait_for_exit(1m),
+        caller => sim.kill(caller),
+      )
+
+      if operation == max_operations { expect killed is none }
+      expect recover() == "old"
+    })
+
+    power_loss()
+    expect recover() == "old"
+  })
+}
+
+test "a commit that can't go back for a damaged copy names both files" with scenarios {
+  with_prepared_venue(() => {
+    write_file("net/.switchset/saved/old/aps/gate.conf", "damaged")
+    with_core_stuck("commit", run => {
+      expect run.wait_for_exit(1m) == 3
+      expect run.stderr().starts_with("""
+        switchset: {busy_core}
+        switchset: net/.switchset/saved/old/aps/gate.conf: missing or damaged
+        The set may be mixed.
+        """)
+    })
+
+    expect recover() == "new"
   })
 }

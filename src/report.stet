@@ -2,9 +2,9 @@
 import printf
 import ./access { Access }
 import ./change { Entry, Finding }
-import ./engine { Conflict, Recovery, Refusal }
+import ./engine { Conflict, Ending, Refusal }
 import ./journal { Journal, Number }
-import ./store { Lockout, slot_name, swap_folder }
+import ./store { Blocked, Damaged, Lockout, slot_name, swap_folder }
 
 pub const no_change = "no change has been prepared\n"
 const resolve_hint = "To set the edits aside, run resolve old or resolve new with these names."
@@ -40,11 +40,20 @@ pub fn outcome(record: Journal) -> Text {
   }
 }
 
-pub fn recovered(recovery: Recovery) -> Text {
-  text = outcome(recovery.record)
-  setback = recovery.setback else return text
-  text + "  the new set couldn't be finished: {shown(setback.cause.unquoted())}\n"
+pub fn ended(ending: Ending) -> Text {
+  var text = outcome(ending.record)
+  setback = ending.setback else return text
+  text.add("  the new set couldn't be finished: {shown(setback.cause.unquoted())}\n")
+  if setback.abandoned.steps.any(step => step.displaces_edit()) {
+    text.add("  an edit that was set aside may be in {swap_folder(setback.abandoned.folder)}\n")
+  }
+
+  text
 }
+
+pub fn blocked(file: Blocked) -> Text { "{shown(file.path)}: {file.obstacle.reason}" }
+
+pub fn damaged(file: Damaged) -> Text { "{shown(file.path)}: missing or damaged" }
 
 pub fn conflict(found: Conflict) -> Text {
   var text = "change {found.record.change}: refused, because of edits since it was prepared\n"

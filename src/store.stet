@@ -502,20 +502,27 @@ pub fn Store.missing_folders(self, names: [Text]) -> List<Text> {
   folders_above_any(names).filter(name => not @folder.exists(name))
 }
 
+data Parent { needed_by: Text, mode: Mode = 0o777 }
+
 // Makes the folders that new files need. Each is durable before anything goes in it, or a power cut
 // could take the folder away with the file after the file had left its slot.
 pub fn Store.make_parents(self, intent: Intent) {
-  var modes = Map<Text, Mode>()
+  var parents = Map<Text, Parent>()
   for step in intent.steps {
     if step.outgoing is not :absent or step.incoming is :absent { continue }
     for depth, name in folders_above(step.entry.name) {
-      edit mode = modes.get_or_insert(name, 0o777)
-      if step.entry.folder_modes.get(depth) is some(noted) { mode = noted }
+      edit parent = parents.get_or_insert(name, Parent { needed_by: step.entry.name })
+      if step.entry.folder_modes.get(depth) is some(noted) { parent.mode = noted }
     }
   }
 
-  for name, mode in modes {
-    if not @folder.exists(name) { @add_folder(name, mode, creator_of(intent)) }
+  for name, parent in parents {
+    if not @folder.exists(name) {
+      @add_folder(name, parent.mode, creator_of(intent)) catch e {
+        fail io.Error { ..e, path: "{@path_of(parent.needed_by)} (its folder can't be made)" }
+      }
+    }
+
     @folder.make_folders(name)  // This syncs it, whoever made it.
   }
 }
@@ -573,13 +580,19 @@ pub fn Store.swap(self, folder: Number, step: Step) {
 
   name = step.entry.name
   slot = slot_name(folder, name)
-  if step.outgoing is :absent {
-    @folder.rename_new(slot, name, durable: false)
-  } else if step.incoming is :absent {
-    if @is_second_name(slot, name) { @folder.remove(slot) }
-    @folder.rename_new(name, slot, durable: false)
-  } else if not @folder.swap(slot, name, durable: false) {
-    fail @folder.error(name, :unsupported)
+  {
+    if step.outgoing is :absent {
+      @folder.rename_new(slot, name, durable: false)
+    } else if step.incoming is :absent {
+      if @is_second_name(slot, name) { @folder.remove(slot) }
+      @folder.rename_new(name, slot, durable: false)
+    } else if not @folder.swap(slot, name, durable: false) {
+      fail @folder.error(name, :unsupported)
+    }
+  } catch e {
+    // The library may blame the slot, which means nothing to the technician.
+    has_note = e.path.starts_with("{@path_of(name)} (")
+    fail if has_note { e } else { @folder.error(name, e.reason) }
   }
 }
 
