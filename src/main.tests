@@ -304,6 +304,20 @@ test "a commit that couldn't finish doesn't begin" with scenarios {
   })
 }
 
+test "a commit that the disk stops before its journal says that it changed nothing"
+    with scenarios {
+  with_venue(() => {
+    prepare()
+    set_disk_fault(:full)
+    stopped = switchset("commit")
+    expect stopped.exit_code == 3 and stopped.stderr.contains("the disk is full\n")
+    expect stopped.stderr.ends_with("\nThis commit changed no configuration file.\n")
+    expect is_old_set() and not stopped.stderr.contains("mixed")
+    set_disk_fault(:ok)
+    expect switchset("commit").exit_code == 0 and is_new_set()
+  })
+}
+
 test "a recovery that the disk stops says what to do next" with scenarios {
   with_venue(() => {
     prepare()
