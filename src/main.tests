@@ -304,8 +304,7 @@ test "a commit that couldn't finish doesn't begin" with scenarios {
   })
 }
 
-test "a commit that the disk stops before its journal says that it changed nothing"
-    with scenarios {
+test "a commit that the disk stops before its journal says that it changed nothing" with scenarios {
   with_venue(() => {
     prepare()
     set_disk_fault(:full)
