@@ -75,6 +75,9 @@
 - A commit doesn't begin if a file that has to move is open for writing, in a folder that can't be
   written, or on another disk than `.switchset`. Linux only tells a file's owner and root whether
   it's open. An immutable file, or someone else's in a sticky folder, is only found at its swap.
+- A `commit` that fails before it tries to write its intent journal exits with 3, and says that it
+  changed no configuration file. From then on it says that the set may be mixed, as it does if the
+  journal shows that an earlier run was interrupted. A damaged journal gets neither line.
 - A second run on the same folder waits for the first.
 - If the journal is damaged, or is missing after a commit has begun, every command stops. Check the
   files against `.switchset/saved` by hand, and move `.switchset` away.

@@ -4,7 +4,9 @@ import ./access { Access }
 import ./change { Entry, Finding, Step, Version }
 import ./journal { Intent, Journal, Number }
 import ./report
-import ./store { Blocked, Damaged, NotAFile, Store, creator_of, slot_name, this_creator }
+import ./store {
+  Blocked, DamagedCopy, Midway, NotAFile, Store, creator_of, slot_name, this_creator,
+}
 import ./survey { look_at_step, survey }
 
 // A request that makes no sense as things stand. Nothing has been changed.
@@ -21,9 +23,6 @@ pub data Conflict { record: Journal, edited: List<Finding> }
 
 // The system refuses to move a file, so trying again won't help, though the disk is sound.
 pub data Stuck { cause: io.Error }
-
-// Something stopped a change that was under way, so the set may be mixed.
-pub data Midway { reason: Text }
 
 // Why the new set was given up, and the swaps that had been planned for it.
 pub data Setback { cause: io.Error, abandoned: Intent }
@@ -49,7 +48,10 @@ pub fn prepare(store: Store, replacements: Path) -> (Number, List<Entry>) {
 fn resume(store: Store) -> Journal? {
   record = try store.load()
   if record.phase is :prepared(_) { store.adopt_copies() }
-  if record.phase is :swapping(intent) { store.finish_folders(intent) }
+  if record.phase is :swapping(intent) {
+    store.finish_folders(intent) catch e { fail Midway { reason: e.unquoted() } }
+  }
+
   record
 }
 
@@ -104,7 +106,10 @@ pub fn commit(store: Store) -> Ending {
   record = resume(store) else fail Refusal.nothing_prepared
   if record.phase is :swapping(_) { fail Refusal.unfinished(record.change) }
   if record.phase is not :prepared(_) { fail Refusal.nothing_prepared }
-  finish_or_undo(store, record.change, begin(store, record, :new, []))
+  intent = begin(store, record, :new, [])
+  finish_or_undo(store, record.change, intent) catch io.Error(e) {
+    fail Midway { reason: e.unquoted() }
+  }
 }
 
 // Ends a prepared or interrupted change with the chosen set. Edits of the files in `set_aside` go
@@ -173,7 +178,7 @@ fn finish_or_undo(store: Store, number: Number, intent: Intent) -> Ending {
       io.print_error("switchset: {report.shown(stuck.cause.unquoted())}")
       match e {
         Blocked(file) => fail Midway { reason: report.blocked(file) }
-        Damaged(file) => fail Midway { reason: report.damaged(file) }
+        DamagedCopy(file) => fail Midway { reason: report.damaged(file.path) }
         else => fail e
       }
     }
@@ -260,7 +265,12 @@ fn write_intent(store: Store, record: Journal, target: Version, found: [Finding]
   folder = store.fill_slots(entries, target, creator, guarded)
   store.sync_files(entries)
   intent = Intent.new(target, folder, found, creator, store.missing_folders(names))
-  store.save(Journal { change: record.change, phase: :swapping(intent) })
+
+  // A save that fails may still have been made.
+  store.save(Journal { change: record.change, phase: :swapping(intent) }) catch e {
+    fail Midway { reason: e.unquoted() }
+  }
+
   intent
 }
 

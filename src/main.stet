@@ -115,6 +115,9 @@ claim before report.outcome(record) {
   }
 }
 
+// A run only says that it changed no file if it hasn't swapped one, or tried to save a journal.
+claim before report.unchanged(_) { Store.swap never called and Store.save never called }
+
 // These are the only ways in which the program changes the disk. Most can't destroy a file, and the
 // claims below confine those that can, or that change who may use one.
 claim never uses files except [
@@ -224,13 +227,8 @@ fn answer_request(ending: engine.Ending) -> (Text, Exit) {
   (report.ended(ending), if ending.setback is none { :done } else { :failed })
 }
 
-fn advice_after_failure(command: Command) -> Str {
-  match command {
-    :commit | :recover | :resolve(_, _) => {
-      "\nThe set may be mixed. Fix the cause and run recover, or go back with resolve old."
-    }
-    :prepare(_) | :status | :discard => ""
-  }
+fn with_warning(command: Command, reason: Str) -> Text {
+  if command is :commit | :recover | :resolve(_, _) { report.may_be_mixed(reason) } else { reason }
 }
 
 fn stop(exit: Exit, message: Str) -> u8 {
@@ -240,6 +238,7 @@ fn stop(exit: Exit, message: Str) -> u8 {
 
 fn main() -> u8 {
   options = cli.read<Options>("switchset") catch e { return cli.report(e) }
+  is_commit = options.command is :commit
   (output, exit) = run(options) catch failure {
     return match failure {
       engine.Conflict(conflict) => stop(:conflict, report.conflict(conflict))
@@ -247,10 +246,14 @@ fn main() -> u8 {
       store.NotAFile(file) => stop(:refused, "{report.shown(file.path)}: not a regular file")
       store.Blocked(file) => stop(:refused, report.blocked(file))
       store.Lockout(lockout) => stop(:refused, report.lockout(lockout))
-      store.Damaged(file) => stop(:failed, report.damaged(file))
-      engine.Midway { reason } => stop(:failed, reason + advice_after_failure(options.command))
+      store.DamagedJournal(file) => stop(:failed, report.damaged(file.path))
+      store.DamagedCopy(file) if is_commit =>
+        stop(:failed, report.unchanged(report.damaged(file.path)))
+      store.DamagedCopy(file) => stop(:failed, report.damaged(file.path))
+      io.Error(e) if is_commit => stop(:failed, report.unchanged(e.unquoted()))
       io.Error(e) | engine.Stuck { cause: e } =>
-        stop(:failed, e.unquoted() + advice_after_failure(options.command))
+        stop(:failed, with_warning(options.command, e.unquoted()))
+      store.Midway { reason } => stop(:failed, with_warning(options.command, reason))
     }
   }
 

@@ -181,8 +181,10 @@ test "a damaged replacement is never committed" with scenarios {
   with_venue(() => {
     prepare()
     write_file("net/.switchset/saved/new/core.conf", "core 3")
-    expect switchset("commit")
-      == failure(3, "net/.switchset/saved/new/core.conf: missing or damaged")
+    expect switchset("commit") == failure(3, """
+      net/.switchset/saved/new/core.conf: missing or damaged
+      This commit changed no configuration file.
+      """)
     expect is_old_set()
   })
 }

@@ -4,7 +4,7 @@ import ./access { Access }
 import ./change { Entry, Finding }
 import ./engine { Conflict, Ending, Refusal }
 import ./journal { Journal, Number }
-import ./store { Blocked, Damaged, Lockout, slot_name, swap_folder }
+import ./store { Blocked, Lockout, slot_name, swap_folder }
 
 pub const no_change = "no change has been prepared\n"
 const resolve_hint = "To set the edits aside, run resolve old or resolve new with these names."
@@ -53,7 +53,13 @@ pub fn ended(ending: Ending) -> Text {
 
 pub fn blocked(file: Blocked) -> Text { "{shown(file.path)}: {file.obstacle.reason}" }
 
-pub fn damaged(file: Damaged) -> Text { "{shown(file.path)}: missing or damaged" }
+pub fn damaged(path: Str) -> Text { "{shown(path)}: missing or damaged" }
+
+pub fn unchanged(reason: Str) -> Text { "{reason}\nThis commit changed no configuration file." }
+
+pub fn may_be_mixed(reason: Str) -> Text {
+  "{reason}\nThe set may be mixed. Fix the cause and run recover, or go back with resolve old."
+}
 
 pub fn conflict(found: Conflict) -> Text {
   var text = "change {found.record.change}: refused, because of edits since it was prepared\n"

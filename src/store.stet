@@ -30,8 +30,12 @@ const default_acl_attribute = "system.posix_acl_default"
 // Setting an ACL with no entries removes the one that's there.
 const no_acl: List<u8> = [2, 0, 0, 0]
 
-// One of the engine's own files is missing, or isn't as the engine wrote it.
-pub data Damaged { path: Text }
+// A saved copy, or the journal, is missing or isn't as the engine wrote it.
+pub data DamagedCopy { path: Text }
+pub data DamagedJournal { path: Text }
+
+// Something failed while a change was under way, so the set may be mixed.
+pub data Midway { reason: Text }
 
 // Something that a change needs to be a regular file is a link, a folder or a device.
 pub data NotAFile { path: Text }
@@ -78,15 +82,18 @@ pub fn Store.load(self) -> Journal? {
   }
 
   saved = @read_regular(journal_file) else {
-    if @folder.exists(swaps_folder) { fail @damaged(journal_file) }
+    if @folder.exists(swaps_folder) { fail DamagedJournal { path: @path_of(journal_file) } }
     return none
   }
 
-  loaded = journal.decode(saved) else fail @damaged(journal_file)
+  loaded = journal.decode(saved) else fail DamagedJournal { path: @path_of(journal_file) }
 
   // The last run may have been killed before it synced this journal. If we acted on it, a power cut
   // could then bring the previous one back.
-  @folder.sync(state_folder)
+  @folder.sync(state_folder) catch e {
+    if loaded.phase is :swapping(_) { fail Midway { reason: e.unquoted() } } else { fail e }
+  }
+
   loaded
 }
 
@@ -280,8 +287,9 @@ fn Store.obstacle(self, name: Str) -> Obstacle? {
   // Missing folders will be made in the deepest one that exists.
   parent = @deepest_folder(name) else return :no_folder
   if @folder.stat(parent)?.device != @folder.stat(state_folder)?.device { return :other_disk }
-  if FileInfo.check_access(@path.inside(parent) else @path, :write) is :failed(_) {
-    return :protected
+  if FileInfo.check_access(@path.inside(parent) else @path, :write) is :failed(reason) {
+    if reason is :denied | :read_only { return :protected }
+    fail @folder.error(parent, reason)
   }
 
   if @folder.is_open_for_writing(name) == true { return :being_written }
@@ -635,7 +643,7 @@ fn Store.read_regular(self, name: Str) -> List<u8>? {
   @folder.read(name) catch io.Error { reason: :missing, .. } { none }
 }
 
-fn Store.damaged(self, name: Str) -> Damaged { Damaged { path: @folder.name_of(name) } }
+fn Store.damaged(self, name: Str) -> DamagedCopy { DamagedCopy { path: @path_of(name) } }
 
 pub fn this_creator() -> Creator {
   // The umask can only be read by setting it.
