@@ -69,7 +69,13 @@
   can't be given that group is treated like a replaced one. Folders that exist are left as they are.
 - An added folder gives its owner full access, and an added file's replacement counts as readable by
   its owner, since the engine has to read it back.
-- A change that an earlier release prepared didn't note its folders' modes, so they count as 777.
+- A change that an earlier release prepared didn't note its folders' modes, so they count as 777,
+  and its added files' modes have already lost the umask of that `prepare`. If that release was
+  interrupted, whoever runs `recover` is the creator.
+- If someone else recovers the commit, an added folder is handed to its creator where that's
+  allowed. A kill just after the folder is made leaves it with whoever was recovering.
+- Going back swaps in fresh copies of the old files, with the access that the new ones have. So a
+  file that changed hands on the way doesn't change back.
 - `.switchset` is made private to its first user, since configurations hold passwords. To share it,
   create it beforehand with the access that you want.
 - A commit doesn't begin if a file that has to move is open for writing, in a folder that can't be

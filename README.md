@@ -32,6 +32,11 @@ It exits with 0 on success, 1 if a file has been edited, 2 if it can't do what w
 file operation failed or its own files are damaged. Each file is swapped atomically, but one at a
 time, so have the devices load them only after `commit`, `recover` or `resolve` has exited with 0.
 
+A replaced file keeps its mode, group and ACL, and an added file or folder gets those that it would
+get if you created it in its place. If you can't give a file a group that matters, `commit` refuses
+with 2 and names it: run it again as a member of that group, or as root. Any file whose owner or
+group does change is named on standard error. NOTES.md has the exact rules.
+
 ## Clearing a conflict
 
 The refusal names each edited file. Then do one of these:
@@ -43,7 +48,7 @@ The refusal names each edited file. Then do one of these:
 - **Set the edit aside,** as in `switchset net resolve old core.conf`. The edited file goes to the
   folder that the command prints, from where you can merge it into a new change. But if the refusal
   said `(see …)`, the edit had been swapped out already, and it stays at that path. If an earlier
-  `resolve` was interrupted, the edit may be in that run's folder, which has a lower number.
+  `resolve` was interrupted or went back, the edit may be in a folder with a lower number.
 
 ## On disk
 
@@ -51,9 +56,9 @@ The engine's files are in `FOLDER/.switchset`.
 
 | | |
 |-|-|
-| `journal` | A SHA-256 line, and then JSON with the latest change's phase and its files' digests. It goes from prepared to swapping, which is the intent, and then to finished. |
+| `journal` | A SHA-256 line, and then JSON with the latest change's phase, and its files' digests and access. It goes from prepared to swapping, which is the intent, and then to finished. |
 | `saved/old`, `saved/new` | Both versions of each file, until the next `prepare`. To change the files back, prepare `saved/old`, which leaves any that the change added. To try a change again, prepare `saved/new`. |
-| `swaps/N` | A slot for each file of a commit or a `resolve`. The incoming file waits there, and trades places with the live one. So a slot shows whether its swap was made, and keeps the file that it displaced. Delete these folders when you like, unless a change is interrupted. |
+| `swaps/N` | A slot for each file of a commit, a `resolve` or a way back. The incoming file waits there, and trades places with the live one. So a slot shows whether its swap was made, and keeps the file that it displaced. Delete these folders when you like, unless a change is interrupted. |
 | `pending`, `draft` | The copies that a `prepare` is about to make the saved ones, and scratch space. |
 
 ## What's proved, and what's tested
@@ -67,11 +72,15 @@ Proved, for any one run of any command:
 - **Swapping.** No file is swapped unless the run has saved or loaded an intent journal for those
   slots, and has looked at every file of the change and found no edit. Each file and its slot are
   looked at again just before their swap, and the only other swap puts back what that one caught.
-  `commit` only plans to displace what the files held at preparation. `resolve` only writes its
-  journal if each file that it found edited has been named.
+  `commit` only plans to displace what the files held at preparation, or on its way back their
+  replacements. `resolve` only writes its journal if each file that it found edited has been named.
+- **Going back.** Once a file has been found stuck on the way to the new set, the same run tries to
+  go back, and nothing else makes a run give up the set that it was headed for. Which errors count
+  as stuck, and that the try succeeds, are only tested.
 - **Reporting.** A change is only recorded as finished after a sync of its swaps. A set is only
   reported if the latest look found every file of the change holding it. `recover` never succeeds
-  with a commit unfinished, or having found an edit.
+  with a commit unfinished, or having found an edit. A run only says that it changed no
+  configuration file if it has tried no swap, and hasn't tried to save a journal.
 - **The journal.** An interrupted change is never discarded or prepared over, and a prepared one is
   never prepared over. A change keeps its files and their digests until it has ended, and every file
   in an intent journal is headed for the same set. Before a prepared or an intent journal is saved,
@@ -96,10 +105,19 @@ Only tested:
   the real command on a simulated disk, with a kill, a power cut or a disk error at each file
   operation, in a first change and in a later one. They also kill the built program as it swaps
   3,000 real files.
-- That recovery goes back to the old set when a file is held open or its folder is read-only.
+- That `commit`, `resolve new` and `recover` get back to the old set, and name the live file, when
+  it's held open, immutable, or in a read-only or sticky folder.
+- That a commit which fails before its journal does say that it changed nothing, whichever call
+  fails.
 - That an edit at any moment of `commit`, `recover` or `resolve` is kept and named, even if a swap
   catches it and the run then dies.
 - That files keep their modes and owners through all of those faults. ACLs are only tested
   across kills on a real disk.
+- That a commit which would cost a file a group that matters is refused, and that each change of
+  owner or group is named.
+- That an added file or folder gets what Linux gives one that's created beside it, even across a
+  kill. Those scripts, and the one for immutable files, need root, chattr, setpriv and strace, and
+  are skipped otherwise. slow/twins.sh tries more kills than the gate does.
+- That changes from the earlier release still commit and recover.
 - That two runs take turns, and that generated histories of commands, edits and kills lose no edit.
 - Which files `prepare` lists, which folders a sync covers, and the wording and exit codes.
