@@ -1,9 +1,10 @@
 # Notes
 
 ## Open questions
-- **Should `resolve new` go back if it can tell beforehand that a file won't move,** when the change
-  was interrupted? Taken as no, since the ticket speaks of what's found at a swap. It refuses with 2
-  and moves nothing, so the crash's mix stays until `recover` or `resolve old`.
+- **Should an undo take out the folders that the change added?** Taken as no: a set is its files,
+  and a removed file's folders stay. So "nothing added left over" can leave an empty folder.
+- **Should `resolve old` of an interrupted change also say that the set may be mixed,** when it
+  refuses with 2 over a file that won't move? Taken as no, since the ticket only names `resolve new`.
 
 ## Rules that must always hold
 1. Whenever the process is killed or the power fails, even during a recovery, the next recovery
@@ -19,6 +20,11 @@
    without the file being named.
 9. A file that won't move never leaves me with a mix while the old set is within reach, and going
    back destroys nobody's edit.
+10. A committed undo leaves exactly the set from before that change, byte for byte, with nothing
+    added left over.
+11. An undo never displaces a later edit unless I name the file.
+12. Whenever the process is killed or the power fails, history agrees with `recover`, loses no
+    change, and every change that could be undone still can be.
 
 ## Other rules
 - "Any file" means the files of the change. Others in the folder are neither read nor touched. To
@@ -29,6 +35,8 @@
   reach too, it exits with 3. It never turns a `resolve old` into the new set.
 - `commit` and `resolve new` go back in the same way if they find at a swap that a file can't be
   moved. They print the same report, but exit with 3. The change has then ended with the old set.
+- `resolve new` of an interrupted change refuses with 2 if it can tell beforehand that a file won't
+  move. It moves nothing, and says that the set may be mixed.
 - A file can't be moved if it's busy, or if Linux refuses over a permission, a read-only disk or
   another mount, or can't swap there. So it is if an added file's folder can't be made. A full or
   failing disk just stops the run. Either way the live file is named, and so is whatever stops the
@@ -48,8 +56,23 @@
   killed, `recover` may report on the change before, whose copies are then still in `saved`. If it
   got as far as its journal, the next command other than `status` brings `saved` up to date.
 - Every file below the replacements' folder is in the change, even a hidden one. One with no live
-  file is added, along with any folders that it needs. A change never deletes a file, but
-  `resolve old` takes an added one out again, and leaves its folders.
+  file is added, along with any folders that it needs. `resolve old` takes an added one out again,
+  and leaves its folders.
+- A removed file goes to the swap folder, like a replaced one. On the way back it's due the access
+  that it had when it was removed. If a fresh copy can't have that, the file itself comes back,
+  unless it was an edit that `resolve` set aside.
+- A name for `--remove` or `undo` is relative to FOLDER, with no `.`, `..` or extra slash. Where
+  `status` prints U+FFFD for a control character or an invalid byte, give the real one.
+- `history` shows a change that was discarded while it was only prepared as `discarded`. It has no
+  files to list for one that an earlier release discarded. If a change's record is missing or
+  damaged, `history` lists the others, names that record and exits with 3.
+- `undo` looks for edits before it refuses a named link or folder, or reads a copy. It needs no copy
+  of a file that already holds its old bytes. A named file that's absent, as it was before the
+  change, is listed as `keep`, and has to stay absent.
+- If a file was deleted by anything but change N, `undo N` gives it the access that it had when N
+  was prepared. If N took out more than one file of that name, the first one's access counts.
+- If a removed file's folder has since been deleted, it's added again with the mode that it had when
+  the removal was prepared. Any other missing folder of a file that returns counts as 777.
 - Links and other special files can't be replaced or be replacements, and no name in a change may
   include `.switchset`.
 - A replaced file keeps the mode, owner, group and ACL that it has when the run that swaps it
@@ -85,6 +108,8 @@
   changed no configuration file. From then on it says that the set may be mixed, as it does if the
   journal shows that an earlier run was interrupted. A damaged journal gets neither line.
 - A second run on the same folder waits for the first.
-- If the journal is damaged, or is missing after a commit has begun, every command stops. Check the
-  files against `.switchset/saved` by hand, and move `.switchset` away.
-- There's no limit on sizes. A run needs memory for about twice the largest file.
+- If the journal is damaged, or is missing after a commit has begun or a second change has been
+  prepared, every command stops. Check the files against `.switchset/saved` by hand, and move
+  `.switchset` away.
+- There's no limit on sizes. A run needs memory for about twice the largest file. History is never
+  pruned, and keeps both versions of every change's files.
