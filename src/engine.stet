@@ -24,6 +24,9 @@ pub data Conflict { record: Journal, edited: List<Finding> }
 // The system refuses to move a file, so trying again won't help, though the disk is sound.
 pub data Stuck { cause: io.Error }
 
+// A file won't move, so an interrupted change has been left as it was.
+pub data StillInterrupted { file: Blocked }
+
 // Why the new set was given up, and the swaps that had been planned for it.
 pub data Setback { cause: io.Error, abandoned: Intent }
 
@@ -131,7 +134,12 @@ pub fn resolve(store: Store, target: Version, set_aside: [Text]) -> Ending {
     :finished(_) | :discarded => fail Refusal.nothing_prepared
   }
 
-  finish_or_undo(store, record.change, begin(store, record, target, set_aside))
+  intent = begin(store, record, target, set_aside) catch Blocked(file) {
+    if target is :new and record.phase is :swapping(_) { fail StillInterrupted { file } }
+    fail file
+  }
+
+  finish_or_undo(store, record.change, intent)
 }
 
 // Ends a commit that had written its journal, and otherwise only checks the files. Returns none if

@@ -245,6 +245,7 @@ fn main() -> u8 {
       engine.Refusal(refusal) => stop(:refused, report.refused(refusal))
       store.NotAFile(file) => stop(:refused, "{report.shown(file.path)}: not a regular file")
       store.Blocked(file) => stop(:refused, report.blocked(file))
+      engine.StillInterrupted { file } => stop(:refused, report.may_be_mixed(report.blocked(file)))
       store.Lockout(lockout) => stop(:refused, report.lockout(lockout))
       store.DamagedJournal(file) => stop(:failed, report.damaged(file.path))
       store.DamagedCopy(file) if is_commit =>

@@ -8,8 +8,8 @@ import server/scenarios {
 import server/scenarios
 import ./main
 import ./venue {
-  File, live, set_live, is_new_set, is_old_set, kill_at, kill_commit_halfway, max_operations,
-  on_host, prepare, recover, starting_files, switchset,
+  File, files_in, live, set_live, is_new_set, is_old_set, kill_at, kill_commit_halfway,
+  max_operations, on_host, prepare, recover, starting_files, switchset,
 }
 
 const busy_core = "net/core.conf (a program has it open for writing): it's busy"
@@ -57,6 +57,26 @@ test "a recovery that can reach neither set says so, and the next can finish" wi
     })
 
     expect recover() == "new"
+  })
+}
+
+test "resolve new warns of a mix when it refuses an interrupted change, and only then"
+    with scenarios {
+  with_prepared_venue(() => {
+    is_interrupted = each(true, false)
+    if is_interrupted { kill_commit_halfway() }
+    (files, status) = (files_in("net"), switchset("status"))
+    on_host(() => {
+      _editor = io.open_to_write("net/core.conf")
+      refusal = switchset("resolve new")
+      expect refusal.exit_code == 2
+      expect refusal.stderr.starts_with(
+        "switchset: net/core.conf: another program has it open for writing\n"
+      )
+      expect refusal.stderr.contains("\nThe set may be mixed.") == is_interrupted
+    })
+
+    expect files_in("net") == files and switchset("status") == status
   })
 }
 
