@@ -16,6 +16,7 @@ pub type Refusal =
   | unfinished(Number)
   | no_replacements
   | reserved_name(Text)
+  | removed_and_replaced(Text)
   | not_in_change(Text)
 
 // Files that have been edited since preparation, and the journal as it stands.
@@ -34,11 +35,15 @@ pub data Setback { cause: io.Error, abandoned: Intent }
 pub data Ending { record: Journal, setback: Setback? = none }
 
 // Saves each file below `replacements` as the new version of the live file with the same name, and
-// notes what that holds now.
-pub fn prepare(store: Store, replacements: Path) -> (Number, List<Entry>) {
+// notes what that holds now. The `removed` files have no new version.
+pub fn prepare(store: Store, replacements: Path, removed: [Text]) -> (Number, List<Entry>) {
   number = next_number(resume(store))
   source = io.Folder.open_to_read(replacements)
-  entries = store.save_copies(source, replacement_names(source))
+  replaced = Set.of(replacement_names(source))
+  for name in removed { check_removable(store, name, replaced) }
+  names = replaced.union(Set.of(removed)).keys().sorted()
+  if names.is_empty() { fail Refusal.no_replacements }
+  entries = store.save_copies(source, names, replaced)
   store.sync_files(entries)
   store.save(Journal { change: number, phase: :prepared(entries) })
   store.adopt_copies()
@@ -74,20 +79,23 @@ fn replacement_names(source: io.Folder) -> List<Text> {
   var names = List<Text>()
   for found in source.walk(enter: _ => true) {
     path = source.name_of(found.name)
-
-    // Some disks ignore case.
-    if found.name.lower_ascii().split('/').has(store.state_folder) {
-      fail Refusal.reserved_name(path)
-    }
-
+    if is_reserved(found.name) { fail Refusal.reserved_name(path) }
     if found.stat.kind is :folder { continue }
     if found.stat.kind is not :file { fail NotAFile { path } }
     names.push(found.name)
   }
 
-  if names.is_empty() { fail Refusal.no_replacements }
   names
 }
+
+fn check_removable(store: Store, name: Str, replaced: Set<Text>) {
+  if is_reserved(name) { fail Refusal.reserved_name(store.path_of(name)) }
+  if replaced.has(name) { fail Refusal.removed_and_replaced(name) }
+  if not store.has_file(name) { fail NotAFile { path: store.path_of(name) } }
+}
+
+// Some disks ignore case.
+fn is_reserved(name: Str) -> Bool { name.lower_ascii().split('/').has(store.state_folder) }
 
 // Swaps in the new set, or goes back to the old one if a file won't move.
 pub fn commit(store: Store) -> Ending {

@@ -63,7 +63,7 @@ claim before Store.save(_, record) {
 // version that it's headed for.
 claim before Store.save(_, record) {
   match record.phase {
-    :prepared(entries) => last Store.save_copies(_, _, _) returned entries
+    :prepared(entries) => last Store.save_copies(_, _, _, _) returned entries
     :swapping(intent) => last Store.fill_slots(_, entries, version, _, _) returned intent.folder
       and entries == record.entries()
       and version == intent.target
@@ -85,7 +85,7 @@ claim before Store.save(_, record) {
 
 // New copies are only made once the last change has ended, and the last change's are only given up
 // once the journal says that the next is prepared.
-claim before Store.save_copies(_, _, _) {
+claim before Store.save_copies(_, _, _, _) {
   last Store.load(_) returned found
     and if found is some(earlier) { earlier.phase is :finished(_) | :discarded }
 }
@@ -144,7 +144,7 @@ claim never uses files except [
 claim before io.Folder.save(_, name) { name == ".switchset/journal" }
 
 claim before io.Folder.stage(_, _, _, at) { at.starts_with(".switchset/draft/") }
-claim never uses io.Folder.stage except [Store.draft_copies, Store.draft_slots]
+claim never uses io.Folder.stage except [Store.draft_copies, Store.draft_removal, Store.draft_slots]
 
 claim before io.Folder.rename(_, from, to) {
   (from == ".switchset/draft" and to == ".switchset/pending")
@@ -184,15 +184,21 @@ data Options {
 }
 
 type Command =
-  | prepare(replacements: cli.File)  // save a folder of replacements, and note the current files
-  | commit                           // swap in the prepared replacements
-  | recover                          // after a crash, leave one whole set and say which
+  // save a folder of replacements, and note the current files
+  | prepare(replacements: cli.File, Prepare)
+  | commit   // swap in the prepared replacements
+  | recover  // after a crash, leave one whole set and say which
   // end with the old or new set, moving these files' edits aside
   | resolve(set: Version, files: List<Text>)
   | status   // show the latest change and each of its files
   | discard  // drop the latest change, and leave the files as they are
 
+data Prepare {
+  remove: List<Text>,  // a live file to remove as part of the change
+}
+
 Options is cli.Cli { folder as "FOLDER", command as "COMMAND" }
+Prepare is cli.Cli { remove as "--remove NAME" }
 
 table Exit | code: u8 {
   done     | 0
@@ -205,8 +211,8 @@ table Exit | code: u8 {
 fn run(options: Options) -> (Text, Exit) {
   live = Store.open(options.folder.path())
   text = match options.command {
-    :prepare(replacements) => {
-      (number, entries) = engine.prepare(live, replacements.path())
+    :prepare(replacements, flags) => {
+      (number, entries) = engine.prepare(live, replacements.path(), flags.remove)
       report.prepared(number, entries)
     }
     :commit => return answer_request(engine.commit(live))

@@ -20,6 +20,8 @@ fn action(entry: Entry) -> Str {
     "add"
   } else if entry.original == entry.replacement {
     "keep"
+  } else if entry.replacement is :absent {
+    "remove"
   } else {
     "replace"
   }
@@ -132,6 +134,7 @@ pub fn refused(refusal: Refusal) -> Text {
     :unfinished(number) => "change {number} was interrupted: run recover first"
     :no_replacements => "the folder of replacements has no files"
     :reserved_name(path) => "{shown(path)}: that name is reserved for the engine's own files"
+    :removed_and_replaced(name) => "{shown(name)}: it can't be both removed and replaced"
     :not_in_change(name) => "{shown(name)}: the change has no file of that name"
   }
 }

@@ -127,6 +127,12 @@ pub fn Store.content(self, name: Str) -> Content {
   content_of(bytes)
 }
 
+// Returns whether a name that the technician gave is that of a regular file inside the folder.
+pub fn Store.has_file(self, name: Str) -> Bool {
+  found = @folder.stat(name) catch io.Error { reason: :invalid | :link, .. } { none }
+  found?.kind is some(:file)
+}
+
 // Returns what a step's slot holds now. A power cut during a move can leave the file under both its
 // names, and it then counts as being at the live one only.
 pub fn Store.slot_content(self, folder: Number, step: Step) -> Content {
@@ -159,20 +165,33 @@ fn Store.is_second_name(self, slot: Str, name: Str) -> Bool {
   live is some(file) and file.is_same_file(in_slot)
 }
 
-// Durably saves these files of `source`, and the live files that they'll replace. The last change's
-// copies stay where they are until `adopt_copies`.
-pub fn Store.save_copies(self, source: io.Folder, names: [Text]) -> List<Entry> {
+// Durably saves these live files, and `source`'s version of each that's `replaced`. The others are
+// to be removed. The last change's copies stay where they are until `adopt_copies`.
+pub fn Store.save_copies(
+  self,
+  source: io.Folder,
+  names: [Text],
+  replaced: Set<Text>,
+) -> List<Entry> {
   claim before io.Folder.rename(_, _, to) { to == pending_folder }
   claim if succeeds {
-    result.map(entry => entry.name) == names
-      and every entry in result { Store.draft_copies(_, _, entry.name) returned entry }
+    result.map(entry => entry.name) == names and every entry in result {
+      if replaced.has(entry.name) {
+        Store.draft_copies(_, _, entry.name) returned entry
+      } else {
+        Store.draft_removal(_, entry.name) returned entry
+      }
+    }
   }
 
   // Configurations hold passwords, and a copy isn't protected by the folder that its original is
   // in.
   @folder.make_folders(state_folder, mode: 0o700)
   @start_draft()
-  entries = names.map(name => @draft_copies(source, name))
+  entries = names.map(name => {
+    if replaced.has(name) { @draft_copies(source, name) } else { @draft_removal(name) }
+  })
+
   @folder.sync_tree(draft_folder)
   @folder.remove_tree(pending_folder)
   @folder.rename(draft_folder, pending_folder)
@@ -218,6 +237,19 @@ fn Store.draft_copies(self, source: io.Folder, name: Str) -> Entry {
     replacement: content_of(replacement),
     access: @access(name),
   }
+}
+
+fn Store.draft_removal(self, name: Str) -> Entry {
+  claim if succeeds {
+    result.name == name
+      and result.replacement is :absent
+      and was_read(@folder, name, result.original)
+      and was_drafted(copy_name(draft_folder, :old, name), result.original)
+  }
+
+  original = @read_regular(name) else fail NotAFile { path: @path_of(name) }
+  @write_draft(copy_name(draft_folder, :old, name), original, like: name)
+  Entry { name, original: content_of(original), replacement: :absent, access: @access(name) }
 }
 
 // Returns the modes of the folders above a replacement. Their copies get them too, for when the
@@ -592,6 +624,14 @@ pub fn Store.swap(self, folder: Number, step: Step) {
     if step.outgoing is :absent {
       @folder.rename_new(slot, name, durable: false)
     } else if step.incoming is :absent {
+      // The library only checks this for a swap. It mustn't stop an added file on the way back.
+      if step.entry.replacement is :absent and @folder.is_open_for_writing(name) == true {
+        fail io.Error {
+          path: "{@path_of(name)} (a program has it open for writing)",
+          reason: :busy,
+        }
+      }
+
       if @is_second_name(slot, name) { @folder.remove(slot) }
       @folder.rename_new(name, slot, durable: false)
     } else if not @folder.swap(slot, name, durable: false) {

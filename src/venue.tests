@@ -85,6 +85,18 @@ pub fn kill_at(operation: Int, arguments: Str) -> Bool {
   killed is not none
 }
 
+// Kills the command as soon as it has got that far.
+pub fn kill_once(arguments: Str, is_reached: fn() -> Bool) {
+  run = start_command("net {arguments}")
+  while not is_reached() {
+    expect run.exit_code() is none
+    wait(1ms)
+  }
+
+  run.signal(:kill)
+  expect run.wait_for_exit(1s) == 137
+}
+
 // Leaves the change with gate.conf swapped and core.conf still waiting.
 pub fn kill_commit_halfway() {
   commit = start_command("net commit")
@@ -100,14 +112,8 @@ pub fn kill_commit_halfway() {
 // Kills a commit once it has written its intent journal, and before it has touched a live file.
 pub fn kill_commit_at_intent() {
   files = files_in("net")
-  commit = start_command("net commit")
-  while not (read_file("net/.switchset/journal") else "").contains("swapping") {
-    expect commit.exit_code() is none
-    wait(1ms)
-  }
-
-  commit.signal(:kill)
-  expect commit.wait_for_exit(1s) == 137 and files_in("net") == files
+  kill_once("commit", () => (read_file("net/.switchset/journal") else "").contains("swapping"))
+  expect files_in("net") == files
 }
 
 // Recovers, checks that the set that it names is wholly in place, and returns that name.

@@ -1,0 +1,145 @@
+// Changes that remove a file.
+import file_details
+import io
+import sim
+import server/scenarios { power_loss, read_file, write_file }
+import ./main
+import ./show {
+  edited_in, house_files, house_set, printed, recover_show, show_change, show_set, succeed,
+}
+import ./venue { failure, files_in, kill_once, max_operations, on_host, switchset }
+
+const old_conf = "net/aps/old.conf"
+
+fn in_house(scene: fn()) {
+  scenarios.run(main.main, autostart: false, files: house_files, scene)
+}
+
+fn kill_commit_after_removal() { kill_once("commit", () => read_file(old_conf) is none) }
+
+test "a removal is listed once among the others, and made by the commit" with scenarios {
+  in_house(() => {
+    expect switchset("{show_change} --remove aps/old.conf") == printed([
+      "change 1: prepared",
+      "  keep aps/gate.conf",
+      "  remove aps/old.conf",
+      "  add aps/stage.conf",
+      "  replace core.conf",
+    ])
+    expect files_in("net") == house_set
+    expect switchset("status").stdout.contains("  old aps/old.conf\n")
+
+    succeed(["commit"])
+    expect files_in("net") == show_set
+    expect switchset("status").stdout.contains("  new aps/old.conf\n")
+
+    write_file(old_conf, "house")
+    expect edited_in(switchset("recover")) == ["aps/old.conf"]
+  })
+}
+
+test "a change may only remove files, and leaves their folder" with scenarios {
+  in_house(() => {
+    on_host(() => io.make_folders("none"))
+    expect switchset("prepare none --remove aps/old.conf --remove aps/gate.conf")
+      == printed(["change 1: prepared", "  remove aps/gate.conf", "  remove aps/old.conf"])
+    succeed(["commit"])
+    on_host(() => expect io.list_names("net/aps").is_empty())
+  })
+}
+
+test "only a regular file inside the folder can be removed, and not a replaced one" with scenarios {
+  in_house(() => {
+    on_host(() => {
+      file_details.make_symlink("core.conf", "net/link.conf")
+      file_details.make_symlink("aps", "net/linked")
+    })
+
+    for name in [
+      "nothing.conf",
+      "aps",
+      "../show/core.conf",
+      "./core.conf",
+      "aps//old.conf",
+      "aps/old.conf/",
+      "/here/net/aps/old.conf",
+      "core.conf/a",
+      "link.conf",
+      "linked/old.conf",
+      "n".repeat(300),
+    ] {
+      refusal = switchset("prepare show --remove {name}")
+      expect refusal.exit_code == 2 and refusal.stderr.ends_with("{name}: not a regular file\n")
+    }
+
+    expect switchset("prepare show --remove .switchset/journal")
+      == failure(2, "net/.switchset/journal: that name is reserved for the engine's own files")
+    expect switchset("prepare show --remove core.conf")
+      == failure(2, "core.conf: it can't be both removed and replaced")
+    expect switchset(show_change).stdout.starts_with("change 1: prepared\n")
+  })
+}
+
+test "an edited file is only removed if I name it, and the edit is kept" with scenarios {
+  in_house(() => {
+    succeed([show_change])
+    write_file(old_conf, "tweak")
+    files = files_in("net")
+    expect edited_in(switchset("commit")) == ["aps/old.conf"] and files_in("net") == files
+
+    resolution = switchset("resolve new aps/old.conf")
+    expect resolution.exit_code == 0 and resolution.stdout.ends_with(" .switchset/swaps/1\n")
+    expect files_in("net") == show_set
+    expect read_file("net/.switchset/swaps/1/aps/old.conf") == "tweak"
+  })
+}
+
+test "a recovery goes back if a file is held open, before or after the removal" with scenarios {
+  in_house(() => {
+    succeed([show_change])
+    is_removed = each(true, false)
+    if is_removed { kill_commit_after_removal() } else { venue.kill_commit_at_intent() }
+    name = if is_removed { "core.conf" } else { "aps/old.conf" }
+    on_host(() => {
+      _editor = io.open_to_write(Path.inside("net", name) else panic("it's inside"))
+      expect switchset("recover").stdout
+        .ends_with("finished: net/{name} (a program has it open for writing): it's busy\n")
+    })
+
+    expect recover_show() == "old"
+  })
+}
+
+test "whatever fails in a removal or on its way back, a recovery leaves a whole set"
+    with scenarios {
+  set_time_limit(120s)
+  in_house(() => {
+    succeed([show_change])
+    (command, target) = each(("commit", "new"), ("resolve new", "new"), ("resolve old", "old"))
+    if command != "commit" { kill_commit_after_removal() }
+    run = simulate(() => switchset(command))
+    _ = simulate(() => switchset("recover"))
+    set = recover_show()
+    if run.exit_code == 0 { expect set == target }
+    power_loss()
+    expect recover_show() == set
+  })
+}
+
+test "an edit at any moment of a removal stays in place, and is named" with scenarios {
+  set_time_limit(120s)
+  in_house(() => {
+    succeed([show_change])
+    operation = each(1..=max_operations)
+    (_, edit_made) = sim.pause_at_file_operation(
+      operation,
+      1m,
+      () => switchset("commit"),
+      _ => write_file(old_conf, "edit"),
+    )
+
+    if operation == max_operations { expect edit_made is none }
+    if edit_made is none { return }
+    expect edited_in(switchset("recover")) == ["aps/old.conf"] and read_file(old_conf) == "edit"
+  })
+}
