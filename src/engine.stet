@@ -2,7 +2,7 @@
 import io
 import ./access { Access }
 import ./change { Entry, Finding, Step, Version }
-import ./journal { Intent, Journal, Number }
+import ./journal { Intent, Journal, Number, Removals }
 import ./report
 import ./store {
   Blocked, DamagedCopy, Midway, NotAFile, Store, creator_of, slot_name, this_creator,
@@ -118,9 +118,7 @@ pub fn commit(store: Store) -> Ending {
   if record.phase is :swapping(_) { fail Refusal.unfinished(record.change) }
   if record.phase is not :prepared(_) { fail Refusal.nothing_prepared }
   intent = begin(store, record, :new, [])
-  finish_or_undo(store, record.change, intent) catch io.Error(e) {
-    fail Midway { reason: e.unquoted() }
-  }
+  finish_or_undo(store, record, intent) catch io.Error(e) { fail Midway { reason: e.unquoted() } }
 }
 
 // Ends a prepared or interrupted change with the chosen set. Edits of the files in `set_aside` go
@@ -134,11 +132,10 @@ pub fn resolve(store: Store, target: Version, set_aside: [Text]) -> Ending {
     }
   }
 
-  record = resume(store) else fail Refusal.nothing_prepared
-  match record.phase {
-    :prepared(_) => {}
-    // The new journal will describe the files as they are, so a power cut mustn't undo a swap.
-    :swapping(intent) => store.sync_swaps(intent)
+  found = resume(store) else fail Refusal.nothing_prepared
+  record = match found.phase {
+    :prepared(_) => found
+    :swapping(abandoned) => abandon(store, found, abandoned)
     :finished(_) | :discarded => fail Refusal.nothing_prepared
   }
 
@@ -147,7 +144,15 @@ pub fn resolve(store: Store, target: Version, set_aside: [Text]) -> Ending {
     fail file
   }
 
-  finish_or_undo(store, record.change, intent)
+  finish_or_undo(store, record, intent)
+}
+
+// Returns the journal for a new intent to follow, with the files that this one has taken out.
+fn abandon(store: Store, record: Journal, intent: Intent) -> Journal {
+  // The new journal will describe the files as they are, so a power cut mustn't undo a swap.
+  store.sync_swaps(intent)
+  removals = store.removals_after(intent, record.removals)
+  Journal { ..record, phase: :swapping(intent), removals }
 }
 
 // Ends a commit that had written its journal, and otherwise only checks the files. Returns none if
@@ -164,8 +169,8 @@ pub fn recover(store: Store) -> Ending? {
   if record.phase is :swapping(intent) {
     // Even a refusal should leave the files where a power cut will find them.
     store.sync_swaps(intent)
-    renew_permissions(store, intent)
-    return finish_or_undo(store, record.change, intent)
+    renew_permissions(store, intent, record.removals)
+    return finish_or_undo(store, record, intent)
   }
 
   refuse(record, survey(store, record.phase).filter(file => file.is_edited()))
@@ -173,7 +178,7 @@ pub fn recover(store: Store) -> Ending? {
 }
 
 // A file that can't be swapped in is still old, so the old set may be within reach all the same.
-fn finish_or_undo(store: Store, number: Number, intent: Intent) -> Ending {
+fn finish_or_undo(store: Store, record: Journal, intent: Intent) -> Ending {
   // It only gives up the new set, and only if a file was stuck.
   claim before begin(_, _, target, set_aside) {
     intent.target is :new and target is :old and set_aside.is_empty() and carry_out failed Stuck(_)
@@ -188,9 +193,9 @@ fn finish_or_undo(store: Store, number: Number, intent: Intent) -> Ending {
       and ended.target == if result.setback is none { intent.target } else { Version.old }
   }
 
-  finished = carry_out(store, number, intent) catch Stuck(stuck) {
+  finished = carry_out(store, record, intent) catch Stuck(stuck) {
     if intent.target is :old { fail stuck }
-    undone = go_back(store, number, intent) catch e {
+    undone = go_back(store, record, intent) catch e {
       io.print_error("switchset: {report.shown(stuck.cause.unquoted())}")
       match e {
         Blocked(file) => fail Midway { reason: report.blocked(file) }
@@ -205,16 +210,15 @@ fn finish_or_undo(store: Store, number: Number, intent: Intent) -> Ending {
   Ending { record: finished }
 }
 
-fn go_back(store: Store, number: Number, abandoned: Intent) -> Journal {
-  store.sync_swaps(abandoned)
-  record = Journal { change: number, phase: :swapping(abandoned) }
-  carry_out(store, number, begin(store, record, :old, []))
+fn go_back(store: Store, earlier: Journal, abandoned: Intent) -> Journal {
+  record = abandon(store, earlier, abandoned)
+  carry_out(store, record, begin(store, record, :old, []))
 }
 
 // A slot has the permissions that its live file had before the crash, which may be long ago.
-fn renew_permissions(store: Store, intent: Intent) {
+fn renew_permissions(store: Store, intent: Intent, removals: Removals) {
   // Only a slot that was found still waiting is refilled, and with the same version.
-  claim before Store.refill_slots(_, folder, entries, version, _) {
+  claim before Store.refill_slots(_, folder, entries, version) {
     folder == intent.folder and version == intent.target and every entry in entries {
       any look_at_step(_, _, step) returned file {
         step.entry == entry and intent.steps.has(step) and file.progress is :waiting
@@ -225,13 +229,32 @@ fn renew_permissions(store: Store, intent: Intent) {
   creator = creator_of(intent)
   var stale = List<Entry>()
   for step in intent.steps {
-    if not store.permissions_differ(intent.folder, step.entry, creator) { continue }
+    if not store.permissions_differ(intent.folder, step.entry, creator, removals) { continue }
     if look_at_step(store, intent, step).progress is :waiting { stale.push(step.entry) }
   }
 
   if stale.is_empty() { return }
-  store.refill_slots(intent.folder, stale, intent.target, creator)
+  store.refill_slots(intent.folder, stale, intent.target, creator, removals)
   store.sync_swaps(intent)
+}
+
+// A removal is never refused over a group, so going back mustn't cost the file one.
+fn reclaim_removed(store: Store, intent: Intent, removals: Removals) {
+  // Only a slot that was just found still waiting is touched.
+  claim before Store.reclaim(_, folder, step) {
+    folder == intent.folder
+      and last look_at_step(_, intent, step) returned file
+      and file.progress is :waiting
+  }
+
+  if intent.target is :new { return }
+  for step in intent.steps {
+    removal = removals.get(step.entry.name) else continue
+    if step.outgoing is :file(_) { continue }  // A file in its place is replaced as usual.
+    if look_at_step(store, intent, step).progress is :waiting {
+      store.reclaim(intent.folder, step, removal)
+    }
+  }
 }
 
 fn refuse(record: Journal, edited: [Finding]) {
@@ -278,12 +301,12 @@ fn write_intent(store: Store, record: Journal, target: Version, found: [Finding]
   // An interrupted change has to be ended, whatever that costs a file.
   guarded = if record.phase is :prepared(_) { moving.map(file => file.entry) } else { [] }
   creator = this_creator()
-  folder = store.fill_slots(entries, target, creator, guarded)
+  folder = store.fill_slots(entries, target, creator, record.removals, guarded)
   store.sync_files(entries)
   intent = Intent.new(target, folder, found, creator, store.missing_folders(names))
 
   // A save that fails may still have been made.
-  store.save(Journal { change: record.change, phase: :swapping(intent) }) catch e {
+  store.save(Journal { ..record, phase: :swapping(intent) }) catch e {
     fail Midway { reason: e.unquoted() }
   }
 
@@ -292,7 +315,7 @@ fn write_intent(store: Store, record: Journal, target: Version, found: [Finding]
 
 // Makes the swaps that are still waiting. Each step's progress can be read from the disk, so their
 // order doesn't matter, and one sync at the end keeps the time with a mixed set short.
-fn carry_out(store: Store, number: Number, intent: Intent) -> Journal {
+fn carry_out(store: Store, earlier: Journal, intent: Intent) -> Journal {
   // No swap is made unless a look at all the files found no edit.
   claim before Store.swap(_, _, _) {
     last survey(_, :swapping(intent)) returned seen
@@ -313,16 +336,18 @@ fn carry_out(store: Store, number: Number, intent: Intent) -> Journal {
     result.phase == :finished(intent) and Store.save(_, result) returned _
   }
 
-  record = Journal { change: number, phase: :swapping(intent) }
+  record = Journal { ..earlier, phase: :swapping(intent) }
   refuse(record, survey(store, record.phase).filter(file => file.is_edited()))
   store.make_parents(intent) catch e {
     if is_refusal(e) { fail Stuck { cause: e } } else { fail e }
   }
 
+  reclaim_removed(store, intent, record.removals)
   for step in intent.steps { advance(store, record, intent, step) }
   store.sync_swaps(intent)
   refuse(record, survey(store, record.phase).filter(file => file.progress is not :done))
-  finished = Journal { change: number, phase: :finished(intent) }
+  removals = store.removals_after(intent, record.removals)
+  finished = Journal { ..record, phase: :finished(intent), removals }
   store.save(finished)
   finished
 }
@@ -358,7 +383,7 @@ fn advance(store: Store, record: Journal, intent: Intent, step: Step) {
 
   // A new owner is named before the swap, or a kill could leave it unsaid.
   slot = slot_name(intent.folder, step.entry.name)
-  due = store.due_access(step.entry, creator_of(intent))
+  due = store.due_access(step.entry, creator_of(intent), record.removals)
   incoming = store.access(slot)
   name_new_owner(store, step, due, incoming)
   store.swap(intent.folder, step) catch e {
@@ -401,6 +426,6 @@ pub fn inspect(store: Store) -> (Journal, List<Finding>)? {
 pub fn discard(store: Store) -> Number {
   record = resume(store) else fail Refusal.nothing_prepared
   if record.phase is :swapping(_) { fail Refusal.unfinished(record.change) }
-  store.save(Journal { change: record.change, phase: :discarded })
+  store.save(Journal { ..record, phase: :discarded })
   record.change
 }

@@ -1,7 +1,7 @@
 // The engine's one record, and its layout on disk: a line with the SHA-256 of the rest, and then
 // JSON. It's always replaced whole, so each change of phase is atomic.
 import json { Json }
-import ./access { Creator }
+import ./access { Access, Creator }
 import ./change { Entry, Finding, Step, Version, digest_of }
 
 // Changes and swap folders are both numbered from 1.
@@ -45,7 +45,17 @@ pub type Phase =
   | finished(Intent)       // All the steps were made, checked and synced.
   | discarded              // It was dropped while it was only prepared, or after it had finished.
 
-pub data Journal { change: Number, phase: Phase }
+// The swap folder that a removed file went to, and the access that it had then.
+pub data Removal { folder: Number, access: Access }
+
+pub type Removals = Map<Text, Removal>  // by the file's name
+
+pub data Journal {
+  change: Number,
+  phase: Phase,
+  // The files that the change had taken out when this journal was saved.
+  removals: Removals = Map(),
+}
 
 pub spec fn Journal.is_swapping_in(self, folder: Int) -> Bool {
   @phase is :swapping(intent) and intent.folder == folder

@@ -24,8 +24,16 @@ claim before Store.swap(_, folder, _) {
 // No other code can get around the checks that `carry_out` makes before it swaps or finishes.
 claim never uses Store.swap except [engine.carry_out]
 claim never uses Store.swap except [engine.advance]
-claim never uses io.Folder.swap except [Store.swap, Store.try_swap, Store.refill_slots]
+
+claim never uses io.Folder.swap except [
+  Store.swap,
+  Store.try_swap,
+  Store.refill_slots,
+  Store.reclaim,
+]
+
 claim never uses Store.refill_slots except [engine.renew_permissions]
+claim never uses Store.reclaim except [engine.reclaim_removed]
 claim never uses io.Folder.rename_new except [Store.swap, Store.fill_slots]
 claim never uses io.Folder.save except [Store.save]
 
@@ -64,7 +72,7 @@ claim before Store.save(_, record) {
 claim before Store.save(_, record) {
   match record.phase {
     :prepared(entries) => last Store.save_copies(_, _, _, _) returned entries
-    :swapping(intent) => last Store.fill_slots(_, entries, version, _, _) returned intent.folder
+    :swapping(intent) => last Store.fill_slots(_, entries, version) returned intent.folder
       and entries == record.entries()
       and version == intent.target
     :finished(_) | :discarded => true

@@ -1,9 +1,9 @@
 // A technician who isn't root can't give a file away, or put it in a group that they aren't in.
 import sim
-import server/scenarios { CommandResult, main_host, write_file }
+import server/scenarios { CommandResult, write_file }
 import ./main
 import ./venue {
-  Access, access_at, failure, files_in, kill_commit_at_intent, kill_commit_halfway, live,
+  Access, access_at, act_as, failure, files_in, kill_commit_at_intent, kill_commit_halfway, live,
   max_operations, prepare, set_access, set_live, starting_files, switchset,
 }
 
@@ -13,13 +13,6 @@ const server_group = 50
 
 const private = Access { mode: 0o640, user: technician, group: own_group }
 const served = Access { mode: 0o640, user: technician, group: server_group }
-
-fn act_as(user: Int, group: Int) {
-  main_host().edit_disk(disk => {
-    disk.user = user
-    disk.group = group
-  })
-}
 
 fn set_as_root(path: Path, access: Access) {
   act_as(0, 0)

@@ -7,7 +7,10 @@ import ./main
 import ./show {
   edited_in, house_files, house_set, printed, recover_show, show_change, show_set, succeed,
 }
-import ./venue { failure, files_in, kill_once, max_operations, on_host, switchset }
+import ./venue {
+  Access, access_at, act_as, failure, files_in, kill_at, kill_commit_at_intent, kill_once,
+  max_operations, on_host, set_access, switchset,
+}
 
 const old_conf = "net/aps/old.conf"
 
@@ -98,7 +101,7 @@ test "a recovery goes back if a file is held open, before or after the removal" 
   in_house(() => {
     succeed([show_change])
     is_removed = each(true, false)
-    if is_removed { kill_commit_after_removal() } else { venue.kill_commit_at_intent() }
+    if is_removed { kill_commit_after_removal() } else { kill_commit_at_intent() }
     name = if is_removed { "core.conf" } else { "aps/old.conf" }
     on_host(() => {
       _editor = io.open_to_write(Path.inside("net", name) else panic("it's inside"))
@@ -141,5 +144,54 @@ test "an edit at any moment of a removal stays in place, and is named" with scen
     if operation == max_operations { expect edit_made is none }
     if edit_made is none { return }
     expect edited_in(switchset("recover")) == ["aps/old.conf"] and read_file(old_conf) == "edit"
+  })
+}
+
+const served = Access { mode: 0o640, user: 5, group: 50 }
+
+// The technician isn't in the file's group, and its mode changes after the preparation.
+fn remove_served_file() {
+  set_access("net/aps/old.conf", Access { ..served, mode: 0o644 })
+  act_as(5, 6)
+  expect switchset(show_change).exit_code == 0
+  set_access("net/aps/old.conf", served)
+  kill_commit_after_removal()
+}
+
+test "wherever the way back is killed, a removed file returns with the access that it left with"
+    with scenarios {
+  set_time_limit(120s)
+  in_house(() => {
+    remove_served_file()
+    operation = each(1..=max_operations)
+    was_killed = kill_at(operation, "resolve old")
+    if operation == max_operations { expect not was_killed }
+
+    _ = switchset(each("recover", "resolve old"))
+    power_loss()
+    if recover_show() == "old" { expect access_at("net/aps/old.conf") == served }
+  })
+}
+
+test "whatever fails on the way back, a removed file returns with the access that it left with"
+    with scenarios {
+  set_time_limit(120s)
+  in_house(() => {
+    remove_served_file()
+    for command in ["resolve old", "recover"] { _ = simulate(() => switchset(command)) }
+    if recover_show() == "old" { expect access_at("net/aps/old.conf") == served }
+  })
+}
+
+test "going back brings the old bytes, and not an edit that resolve had removed" with scenarios {
+  in_house(() => {
+    set_access("net/aps/old.conf", served)
+    act_as(5, 6)
+    expect switchset(show_change).exit_code == 0
+    write_file(old_conf, "tweak")
+    kill_once("resolve new aps/old.conf", () => read_file(old_conf) is none)
+    expect switchset("resolve old").stderr.contains("{old_conf}: its swap gives it owner:group 5:6")
+    expect recover_show() == "old"
+    expect read_file("net/.switchset/swaps/1/aps/old.conf") == "tweak"
   })
 }

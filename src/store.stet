@@ -15,7 +15,7 @@ import system { OpenFile }
 import unix { FileControl, FileInfo, Process, ProcessControl }
 import ./access { Access, Creator, Id, Inheritance, Mode }
 import ./change { Content, Entry, Step, Version, content_of, digest_of }
-import ./journal { Intent, Journal, Number }
+import ./journal { Intent, Journal, Number, Removal, Removals }
 
 pub const state_folder = ".switchset"
 const journal_file = ".switchset/journal"
@@ -347,18 +347,19 @@ pub fn Store.fill_slots(
   entries: [Entry],
   version: Version,
   creator: Creator,
+  removals: Removals,
   guarded: [Entry],
 ) -> Number {
   claim before io.Folder.rename_new(_, from, _) {
-    from == draft_folder and last Store.draft_slots(_, entries, version, _) returned _
+    from == draft_folder and last Store.draft_slots(_, entries, version) returned _
   }
 
   claim if succeeds {
     io.Folder.rename_new(_, draft_folder, swap_folder(result), durable: true) returned _
   }
 
-  @draft_slots(entries, version, creator)
-  lost = guarded.filter_map(entry => @lost_group(entry, creator))
+  @draft_slots(entries, version, creator, removals)
+  lost = guarded.filter_map(entry => @lost_group(entry, creator, removals))
   if not lost.is_empty() { fail Lockout { files: lost } }
 
   @folder.make_folders(swaps_folder)
@@ -368,9 +369,9 @@ pub fn Store.fill_slots(
 }
 
 // Only the system knows which groups this user can give a file, so this looks at the draft.
-fn Store.lost_group(self, entry: Entry, creator: Creator) -> LostGroup? {
+fn Store.lost_group(self, entry: Entry, creator: Creator, removals: Removals) -> LostGroup? {
   drafted = try @access(draft_name(entry.name))
-  due = try @due_access(entry, creator)
+  due = try @due_access(entry, creator, removals)
   if not due.loses_group(drafted) { return none }
   LostGroup { path: @path_of(entry.name), group: due.group }
 }
@@ -382,20 +383,65 @@ fn number_after(name: Str) -> Number? {
 }
 
 // Returns whether a file's slot holds a regular file without the access that it's due.
-pub fn Store.permissions_differ(self, folder: Number, entry: Entry, creator: Creator) -> Bool {
-  due = @due_access(entry, creator) else return false
+pub fn Store.permissions_differ(
+  self,
+  folder: Number,
+  entry: Entry,
+  creator: Creator,
+  removals: Removals,
+) -> Bool {
+  due = @due_access(entry, creator, removals) else return false
   in_slot = @access(slot_name(folder, entry.name)) else return false
   due != in_slot
 }
 
 // Returns the access that a file should have once it's swapped in. That's the live file's, or what
-// that had if it has been deleted, or what an added one would get if it were created in its place.
-pub fn Store.due_access(self, entry: Entry, creator: Creator) -> Access? {
+// that had if it has gone, or what an added one would get if it were created in its place.
+pub fn Store.due_access(self, entry: Entry, creator: Creator, removals: Removals) -> Access? {
   if @access(entry.name) is some(live) { return live }
+  if removals.get(entry.name) is some(removal) { return removal.access }
   if entry.original is not :absent { return entry.access }
   replacement = try @access(copy_name(saved_folder, :new, entry.name))
   inheritance = try @inheritance(entry.name)
   inheritance.new_access(creator, replacement.mode)
+}
+
+// Brings the removals from before this intent up to date with the swaps that it has made.
+pub fn Store.removals_after(self, intent: Intent, take removals: Removals) -> Removals {
+  for step in intent.steps {
+    if step.entry.replacement is not :absent { continue }
+    name = step.entry.name
+    has_moved = @slot_content(intent.folder, step) != step.incoming
+    if intent.target is :old and has_moved { _ = removals.swap_remove(name) }
+
+    in_slot = @access(slot_name(intent.folder, name)) else continue
+    is_removed_file = match intent.target {
+      :new => has_moved and not removals.has(name)
+      :old => removals.get(name)?.access == in_slot  // `reclaim` may have brought it here.
+    }
+
+    if is_removed_file {
+      removals[name] = Removal { folder: intent.folder, access: in_slot }
+    }
+  }
+
+  removals
+}
+
+// Has a removed file itself wait in its slot for the way back, if this user couldn't give the fresh
+// copy there its access. The two hold the same bytes, so the step's progress doesn't change.
+pub fn Store.reclaim(self, folder: Number, step: Step, removal: Removal) {
+  claim before io.Folder.swap(_, from, to) {
+    from == slot_name(removal.folder, step.entry.name)
+      and to == slot_name(folder, step.entry.name)
+      and last Store.content(_, from) returned step.incoming
+  }
+
+  removed = slot_name(removal.folder, step.entry.name)
+  slot = slot_name(folder, step.entry.name)
+  if @access(slot) == removal.access or @access(removed) != removal.access { return }
+  if @content(removed) != step.incoming { return }
+  if not @folder.swap(removed, slot) { fail @folder.error(step.entry.name, :unsupported) }
 }
 
 // Returns what's handed down to a new file or folder of that name, or none if there can't be one.
@@ -449,14 +495,15 @@ pub fn Store.refill_slots(
   entries: [Entry],
   version: Version,
   creator: Creator,
+  removals: Removals,
 ) {
   claim before io.Folder.swap(_, from, to) {
-    last Store.draft_slots(_, entries, version, _) returned _ and any entry in entries {
+    last Store.draft_slots(_, entries, version) returned _ and any entry in entries {
       from == draft_name(entry.name) and to == slot_name(folder, entry.name)
     }
   }
 
-  @draft_slots(entries, version, creator)
+  @draft_slots(entries, version, creator, removals)
   for entry in entries {
     slot = slot_name(folder, entry.name)
     if not @folder.swap(draft_name(entry.name), slot, durable: false) {
@@ -465,7 +512,13 @@ pub fn Store.refill_slots(
   }
 }
 
-fn Store.draft_slots(self, entries: [Entry], version: Version, creator: Creator) {
+fn Store.draft_slots(
+  self,
+  entries: [Entry],
+  version: Version,
+  creator: Creator,
+  removals: Removals,
+) {
   // Nothing goes in a slot but bytes with the digest that was prepared for that file and version.
   claim before io.Folder.stage(_, _, bytes, at) {
     any entry in entries {
@@ -482,11 +535,11 @@ fn Store.draft_slots(self, entries: [Entry], version: Version, creator: Creator)
   }
 
   @start_draft()
-  for entry in entries { @draft_slot(entry, version, creator) }
+  for entry in entries { @draft_slot(entry, version, creator, removals) }
   @folder.sync_tree(draft_folder)
 }
 
-fn Store.draft_slot(self, entry: Entry, version: Version, creator: Creator) {
+fn Store.draft_slot(self, entry: Entry, version: Version, creator: Creator, removals: Removals) {
   slot = draft_name(entry.name)
   if entry.content(version) is :absent {
     return @folder.make_folders(parent_of(slot), durable: false)
@@ -501,7 +554,9 @@ fn Store.draft_slot(self, entry: Entry, version: Version, creator: Creator) {
   live = @content(entry.name)
   is_replaced = live is :file(_) and live != entry.content(version)
   @write_draft(slot, bytes, like: if is_replaced { entry.name } else { saved })
-  if live is not :file(_) and @due_access(entry, creator) is some(due) { @give_access(slot, due) }
+  if live is not :file(_) and @due_access(entry, creator, removals) is some(due) {
+    @give_access(slot, due)
+  }
 }
 
 // Gives a draft as much of this access as this user can. If it can't have a group that matters, it

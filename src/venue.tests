@@ -66,6 +66,13 @@ pub fn set_access(path: Path, wanted: Access) {
   })
 }
 
+pub fn act_as(user: Int, group: Int) {
+  main_host().edit_disk(disk => {
+    disk.user = user
+    disk.group = group
+  })
+}
+
 pub fn failure(exit_code: Int, message: Str) -> CommandResult {
   CommandResult { exit_code, stderr: "switchset: {message}\n" }
 }
