@@ -18,6 +18,7 @@ pub type Refusal =
   | reserved_name(Text)
   | removed_and_replaced(Text)
   | not_in_change(Text)
+  | unknown_change(Int)
 
 // Files that have been edited since preparation, and the journal as it stands.
 pub data Conflict { record: Journal, edited: List<Finding> }
@@ -37,7 +38,8 @@ pub data Ending { record: Journal, setback: Setback? = none }
 // Saves each file below `replacements` as the new version of the live file with the same name, and
 // notes what that holds now. The `removed` files have no new version.
 pub fn prepare(store: Store, replacements: Path, removed: [Text]) -> (Number, List<Entry>) {
-  number = next_number(resume(store))
+  latest = resume(store)
+  number = next_number(latest)
   source = io.Folder.open_to_read(replacements)
   replaced = Set.of(replacement_names(source))
   for name in removed { check_removable(store, name, replaced) }
@@ -45,7 +47,9 @@ pub fn prepare(store: Store, replacements: Path, removed: [Text]) -> (Number, Li
   if names.is_empty() { fail Refusal.no_replacements }
   entries = store.save_copies(source, names, replaced)
   store.sync_files(entries)
-  store.save(Journal { change: number, phase: :prepared(entries) })
+  if latest is some(ended) { store.archive(ended) }
+  history_from = latest?.first_in_history()
+  store.save(Journal { change: number, phase: :prepared(entries), history_from })
   store.adopt_copies()
   (number, entries)
 }
@@ -426,6 +430,6 @@ pub fn inspect(store: Store) -> (Journal, List<Finding>)? {
 pub fn discard(store: Store) -> Number {
   record = resume(store) else fail Refusal.nothing_prepared
   if record.phase is :swapping(_) { fail Refusal.unfinished(record.change) }
-  store.save(Journal { ..record, phase: :discarded })
+  store.save(Journal { ..record, phase: :discarded, discarded_in: record.reached() })
   record.change
 }

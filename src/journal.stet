@@ -1,4 +1,4 @@
-// The engine's one record, and its layout on disk: a line with the SHA-256 of the rest, and then
+// The record of one change, and its layout on disk: a line with the SHA-256 of the rest, and then
 // JSON. It's always replaced whole, so each change of phase is atomic.
 import json { Json }
 import ./access { Access, Creator }
@@ -55,6 +55,26 @@ pub data Journal {
   phase: Phase,
   // The files that the change had taken out when this journal was saved.
   removals: Removals = Map(),
+  // The phase that it was discarded in. Older journals lack it.
+  discarded_in: Phase? = none,
+  // The change that history begins with, if that's an earlier one.
+  history_from: Number? = none,
+}
+
+pub fn Journal.first_in_history(self) -> Number { @history_from else @change }
+
+// How far the change got, whether or not it was then discarded.
+pub fn Journal.reached(self) -> Phase {
+  if @phase is :discarded and @discarded_in is some(earlier) { earlier } else { @phase }
+}
+
+// The files of the change as they were listed at preparation, even if it has been discarded.
+pub fn Journal.listed(self) -> List<Entry> {
+  match @reached() {
+    :prepared(entries) => entries
+    :swapping(intent) | :finished(intent) => intent.steps.map(step => step.entry)
+    :discarded => []
+  }
 }
 
 pub spec fn Journal.is_swapping_in(self, folder: Int) -> Bool {

@@ -8,6 +8,7 @@ import io
 import unix { FileControl, ProcessControl }
 import ./change { Version }
 import ./engine
+import ./history
 import ./journal { Intent }
 import ./report
 import ./store { Store }
@@ -35,7 +36,7 @@ claim never uses io.Folder.swap except [
 claim never uses Store.refill_slots except [engine.renew_permissions]
 claim never uses Store.reclaim except [engine.reclaim_removed]
 claim never uses io.Folder.rename_new except [Store.swap, Store.fill_slots]
-claim never uses io.Folder.save except [Store.save]
+claim never uses io.Folder.save except [Store.save, Store.archive]
 
 // Nor can it get around the check for edits that comes before an intent journal.
 claim never uses Intent.new except [engine.write_intent]
@@ -149,7 +150,10 @@ claim never uses files except [
   FileControl.set_attribute,
 ]
 
-claim before io.Folder.save(_, name) { name == ".switchset/journal" }
+claim before io.Folder.save(_, name) {
+  name == ".switchset/journal"
+    or (last Store.load(_) returned some(latest) and name == store.past_journal(latest.change))
+}
 
 claim before io.Folder.stage(_, _, _, at) { at.starts_with(".switchset/draft/") }
 claim never uses io.Folder.stage except [Store.draft_copies, Store.draft_removal, Store.draft_slots]
@@ -198,8 +202,9 @@ type Command =
   | recover  // after a crash, leave one whole set and say which
   // end with the old or new set, moving these files' edits aside
   | resolve(set: Version, files: List<Text>)
-  | status   // show the latest change and each of its files
-  | discard  // drop the latest change, and leave the files as they are
+  | status                 // show the latest change and each of its files
+  | discard                // drop the latest change, and leave the files as they are
+  | history(number: Int?)  // list the changes, or one change's files
 
 data Prepare {
   remove: List<Text>,  // a live file to remove as part of the change
@@ -231,9 +236,20 @@ fn run(options: Options) -> (Text, Exit) {
       report.status(record, files)
     }
     :discard => report.discarded(engine.discard(live))
+    :history(none) => return list_history(live)
+    :history(some(number)) => report.history_of(history.find(live, live.load(), number))
   }
 
   (text, :done)
+}
+
+// One damaged record doesn't hide the others.
+fn list_history(live: Store) -> (Text, Exit) {
+  latest = live.load() else return (report.no_change, :done)
+  var text = ""
+  damaged = history.each_change(live, latest, record => text.add(report.history_line(record)))
+  for file in damaged { io.print_error("switchset: {report.damaged(file.path)}") }
+  (text, if damaged.is_empty() { :done } else { :failed })
 }
 
 // A whole set is all that `recover` is asked for, but `commit` and `resolve` are asked for one.

@@ -111,7 +111,9 @@ test "a damaged journal stops every command" with scenarios {
   with_venue(() => {
     prepare()
     write_file("net/.switchset/journal", "")
-    for command in ["prepare next", "commit", "recover", "resolve old", "status", "discard"] {
+    for command in [
+      "prepare next", "commit", "recover", "resolve old", "status", "discard", "history",
+    ] {
       expect switchset(command) == failure(3, "net/.switchset/journal: missing or damaged")
     }
   })

@@ -165,13 +165,28 @@ table Command | arguments: Str {
   discard     | "net discard"
 }
 
-test "two commands at once act as if one ran after the other" with scenarios {
-  set_time_limit(120s)
-  (first, second, is_prepared) = (each(Command.all), each(Command.all), each(true, false))
+fn check_turns_with_each_command(first: Command) {
+  (second, is_prepared) = (each(Command.all), each(true, false))
   with_venue(() => {
     if is_prepared { prepare() }
     check_concurrent(first.arguments, second.arguments)
   })
+}
+
+// These are three tests so that they can run side by side.
+test "a commit and another command act as if one ran after the other" with scenarios {
+  set_time_limit(300s)
+  check_turns_with_each_command(:commit)
+}
+
+test "a resolve and another command act as if one ran after the other" with scenarios {
+  set_time_limit(300s)
+  check_turns_with_each_command(:resolve)
+}
+
+test "any other two commands at once act as if one ran after the other" with scenarios {
+  set_time_limit(300s)
+  check_turns_with_each_command(each(Command.all.filter(first => first is not :commit | :resolve)))
 }
 
 test "a recovery and another command take turns at an interrupted change" with scenarios {

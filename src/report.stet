@@ -3,14 +3,18 @@ import printf
 import ./access { Access }
 import ./change { Entry, Finding }
 import ./engine { Conflict, Ending, Refusal }
-import ./journal { Journal, Number }
+import ./journal { Journal, Number, Phase }
 import ./store { Blocked, Lockout, slot_name, swap_folder }
 
 pub const no_change = "no change has been prepared\n"
 const resolve_hint = "To set the edits aside, run resolve old or resolve new with these names."
 
 pub fn prepared(number: Number, entries: [Entry]) -> Text {
-  var text = "change {number}: prepared\n"
+  "change {number}: prepared\n{file_list(entries)}"
+}
+
+fn file_list(entries: [Entry]) -> Text {
+  var text = ""
   for entry in entries { text.add("  {action(entry)} {shown(entry.name)}\n") }
   text
 }
@@ -103,16 +107,26 @@ pub fn new_owner(path: Str, before: Access, after: Access) -> Text {
     + " in place of {before.user}:{before.group}"
 }
 
-pub fn status(record: Journal, files: [Finding]) -> Text {
-  var text = match record.phase {
-    :prepared(_) => "change {record.change}: prepared\n"
-    :swapping(intent) => {
-      "change {record.change}: interrupted on its way to the {intent.target.name} set\n"
-    }
-    :finished(intent) => "change {record.change}: ended with the {intent.target.name} set\n"
-    :discarded => discarded(record.change)
+fn standing(phase: Phase) -> Text {
+  match phase {
+    :prepared(_) => "prepared"
+    :swapping(intent) => "interrupted on its way to the {intent.target.name} set"
+    :finished(intent) => "ended with the {intent.target.name} set"
+    :discarded => "discarded"
   }
+}
 
+// A discard doesn't hide how a change had ended.
+pub fn history_line(record: Journal) -> Text {
+  reached = record.reached()
+  phase = if reached is :finished(_) { reached } else { record.phase }
+  "change {record.change}: {standing(phase)}\n"
+}
+
+pub fn history_of(record: Journal) -> Text { history_line(record) + file_list(record.listed()) }
+
+pub fn status(record: Journal, files: [Finding]) -> Text {
+  var text = "change {record.change}: {standing(record.phase)}\n"
   for file in files { text.add("  {state(file)} {shown(file.entry.name)}\n") }
   text
 }
@@ -136,6 +150,7 @@ pub fn refused(refusal: Refusal) -> Text {
     :reserved_name(path) => "{shown(path)}: that name is reserved for the engine's own files"
     :removed_and_replaced(name) => "{shown(name)}: it can't be both removed and replaced"
     :not_in_change(name) => "{shown(name)}: the change has no file of that name"
+    :unknown_change(number) => "history has no change {number}"
   }
 }
 

@@ -6,6 +6,7 @@
 //     .switchset/pending/      the next saved/, until the journal says that its change is prepared
 //     .switchset/draft/        a folder that's being filled, which a crash may leave behind
 //     .switchset/swaps/N/      the slots of one commit (see change.Step)
+//     .switchset/history/N/    the last journal of an earlier change
 //
 // A slot ends up holding a file that was live, so only one that's still waiting is ever refilled.
 import file_changes
@@ -22,6 +23,7 @@ const journal_file = ".switchset/journal"
 const saved_folder = ".switchset/saved"
 const pending_folder = ".switchset/pending"
 const swaps_folder = ".switchset/swaps"
+const history_folder = ".switchset/history"
 const draft_folder = ".switchset/draft"
 
 const acl_attribute = "system.posix_acl_access"
@@ -82,7 +84,10 @@ pub fn Store.load(self) -> Journal? {
   }
 
   saved = @read_regular(journal_file) else {
-    if @folder.exists(swaps_folder) { fail DamagedJournal { path: @path_of(journal_file) } }
+    if @folder.exists(swaps_folder) or @folder.exists(history_folder) {
+      fail DamagedJournal { path: @path_of(journal_file) }
+    }
+
     return none
   }
 
@@ -104,6 +109,29 @@ pub fn Store.save(self, record: Journal) {
   }
 
   @folder.save(journal_file, journal.encode(record))
+}
+
+// Durably copies the latest change's journal to history. The copy isn't read until the next change
+// is prepared, so it does no harm if that never happens.
+pub fn Store.archive(self, record: Journal) {
+  claim before io.Folder.save(_, name) { name == past_journal(record.change) }
+  claim if succeeds {
+    last journal.encode(record) returned bytes
+      and io.Folder.save(_, past_journal(record.change), bytes, durable: true) returned _
+  }
+
+  @folder.make_folders(past_folder(record.change))
+  @folder.save(past_journal(record.change), journal.encode(record))
+}
+
+// Returns the last journal of a change before the latest.
+pub fn Store.load_past(self, number: Number) -> Journal {
+  claim if succeeds { result.change == number }
+
+  name = past_journal(number)
+  record = journal.decode(@read_copy(name)) else fail @damaged(name)
+  if record.change != number { fail @damaged(name) }
+  record
 }
 
 // Returns what a name in the configuration folder holds now.
@@ -738,6 +766,13 @@ fn Store.read_regular(self, name: Str) -> List<u8>? {
   @folder.read(name) catch io.Error { reason: :missing, .. } { none }
 }
 
+fn Store.read_copy(self, name: Str) -> List<u8> {
+  @folder.read(name) catch e {
+    if e.reason is :missing | :link | :is_folder | :not_file | :not_folder { fail @damaged(name) }
+    fail e
+  }
+}
+
 fn Store.damaged(self, name: Str) -> DamagedCopy { DamagedCopy { path: @path_of(name) } }
 
 pub fn this_creator() -> Creator {
@@ -752,6 +787,10 @@ pub fn creator_of(intent: Intent) -> Creator { intent.creator else this_creator(
 pub fn swap_folder(number: Number) -> Text { "{swaps_folder}/{number}" }
 
 pub fn slot_name(folder: Number, name: Str) -> Text { "{swap_folder(folder)}/{name}" }
+
+fn past_folder(number: Number) -> Text { "{history_folder}/{number}" }
+
+pub fn past_journal(number: Number) -> Text { "{past_folder(number)}/journal" }
 
 fn draft_name(name: Str) -> Text { "{draft_folder}/{name}" }
 
