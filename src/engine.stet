@@ -2,12 +2,13 @@
 import io
 import ./access { Access }
 import ./change { Entry, Finding, Step, Version }
+import ./history
 import ./journal { Intent, Journal, Number, Removals }
 import ./report
 import ./store {
-  Blocked, DamagedCopy, Midway, NotAFile, Store, creator_of, slot_name, this_creator,
+  Blocked, DamagedCopy, LaterEdits, Midway, NotAFile, Store, creator_of, slot_name, this_creator,
 }
-import ./survey { look_at_step, survey }
+import ./survey { look_at_step, survey, survey_since }
 
 // A request that makes no sense as things stand. Nothing has been changed.
 pub type Refusal =
@@ -19,6 +20,7 @@ pub type Refusal =
   | removed_and_replaced(Text)
   | not_in_change(Text)
   | unknown_change(Int)
+  | not_undoable(Number)
 
 // Files that have been edited since preparation, and the journal as it stands.
 pub data Conflict { record: Journal, edited: List<Finding> }
@@ -46,12 +48,58 @@ pub fn prepare(store: Store, replacements: Path, removed: [Text]) -> (Number, Li
   names = replaced.union(Set.of(removed)).keys().sorted()
   if names.is_empty() { fail Refusal.no_replacements }
   entries = store.save_copies(source, names, replaced)
+  record_preparation(store, latest, number, entries, undoes: none)
+  (number, entries)
+}
+
+// Prepares the change that takes an earlier one's files back to what they held when that was
+// prepared. Only the `named` files may have been edited since it ended.
+pub fn undo(store: Store, change: Int, named: [Text]) -> (Number, List<Entry>) {
+  latest = resume(store)
+  number = next_number(latest)
+  undone = history.find(store, latest, change)
+  if not undone.can_be_undone() { fail Refusal.not_undoable(undone.change) }
+  found = check_undo(store, undone, named)
+  entries = store.save_reversal(undone, is_latest: latest?.change == undone.change, found: found)
+  record_preparation(store, latest, number, entries, undoes: undone.change)
+  (number, entries)
+}
+
+// Returns what the change's files hold now, unless that's something that the undo mustn't displace.
+fn check_undo(store: Store, undone: Journal, named: [Text]) -> List<Finding> {
+  entries = undone.listed()
+  for name in named {
+    if not entries.any(entry => entry.name == name) { fail Refusal.not_in_change(name) }
+  }
+
+  found = survey_since(store, entries)
+  edited = found.filter(file => file.is_edited() and not named.has(file.entry.name))
+  if not edited.is_empty() {
+    fail LaterEdits { change: undone.change, names: edited.map(file => file.entry.name) }
+  }
+
+  for file in found {
+    if file.live is :other { fail NotAFile { path: store.path_of(file.entry.name) } }
+  }
+
+  found
+}
+
+// Makes a change of the pending copies. The last change is in history before its journal is
+// replaced, and its copies only move after that, so a crash loses neither.
+fn record_preparation(
+  store: Store,
+  latest: Journal?,
+  number: Number,
+  entries: [Entry],
+  undoes: Number?,
+) {
   store.sync_files(entries)
   if latest is some(ended) { store.archive(ended) }
   history_from = latest?.first_in_history()
-  store.save(Journal { change: number, phase: :prepared(entries), history_from })
-  store.adopt_copies()
-  (number, entries)
+  record = Journal { change: number, phase: :prepared(entries), history_from, undoes }
+  store.save(record)
+  store.adopt_copies(record.previous())
 }
 
 // Loads the journal, and finishes a preparation that stopped after saving it. In any other phase,
@@ -59,7 +107,7 @@ pub fn prepare(store: Store, replacements: Path, removed: [Text]) -> (Number, Li
 // folder that a commit was adding, which its owner may not be able to look into yet.
 fn resume(store: Store) -> Journal? {
   record = try store.load()
-  if record.phase is :prepared(_) { store.adopt_copies() }
+  if record.phase is :prepared(_) { store.adopt_copies(record.previous()) }
   if record.phase is :swapping(intent) {
     store.finish_folders(intent) catch e { fail Midway { reason: e.unquoted() } }
   }

@@ -59,9 +59,19 @@ pub data Journal {
   discarded_in: Phase? = none,
   // The change that history begins with, if that's an earlier one.
   history_from: Number? = none,
+  undoes: Number? = none,
 }
 
 pub fn Journal.first_in_history(self) -> Number { @history_from else @change }
+
+// Returns the change before this one, if that's in history.
+pub fn Journal.previous(self) -> Number? {
+  if @first_in_history() < @change { @change - 1 } else { none }
+}
+
+pub fn Journal.can_be_undone(self) -> Bool {
+  @reached() is :finished(intent) and intent.target is :new
+}
 
 // How far the change got, whether or not it was then discarded.
 pub fn Journal.reached(self) -> Phase {

@@ -72,7 +72,11 @@ claim before Store.save(_, record) {
 // version that it's headed for.
 claim before Store.save(_, record) {
   match record.phase {
-    :prepared(entries) => last Store.save_copies(_, _, _, _) returned entries
+    :prepared(entries) => if record.undoes is none {
+      last Store.save_copies(_, _, _, _) returned entries
+    } else {
+      last Store.save_reversal(_, _, _, _) returned entries
+    }
     :swapping(intent) => last Store.fill_slots(_, entries, version) returned intent.folder
       and entries == record.entries()
       and version == intent.target
@@ -99,15 +103,27 @@ claim before Store.save_copies(_, _, _, _) {
     and if found is some(earlier) { earlier.phase is :finished(_) | :discarded }
 }
 
-claim before Store.adopt_copies(_) {
+claim before Store.save_reversal(_, _, _, _) {
+  last Store.load(_) returned some(earlier) and earlier.phase is :finished(_) | :discarded
+}
+
+claim before Store.adopt_copies(_, previous) {
   if Store.save called {
-    last Store.save(_, record) returned _ and record.phase is :prepared(_)
+    last Store.save(_, record) returned _
+      and record.phase is :prepared(_)
+      and previous == record.previous()
   } else {
-    last Store.load(_) returned some(record) and record.phase is :prepared(_)
+    last Store.load(_) returned some(record)
+      and record.phase is :prepared(_)
+      and previous == record.previous()
   }
 }
 
-claim never uses io.Folder.rename except [Store.save_copies, Store.adopt_copies]
+claim never uses io.Folder.rename except [
+  Store.save_copies,
+  Store.save_reversal,
+  Store.adopt_copies,
+]
 
 // A set is only said to be in place if the latest look found every file of the change holding it.
 claim before report.outcome(record) {
@@ -156,12 +172,19 @@ claim before io.Folder.save(_, name) {
 }
 
 claim before io.Folder.stage(_, _, _, at) { at.starts_with(".switchset/draft/") }
-claim never uses io.Folder.stage except [Store.draft_copies, Store.draft_removal, Store.draft_slots]
+
+claim never uses io.Folder.stage except [
+  Store.draft_copies,
+  Store.draft_removal,
+  Store.draft_reversal,
+  Store.draft_slots,
+]
 
 claim before io.Folder.rename(_, from, to) {
   (from == ".switchset/draft" and to == ".switchset/pending")
     or (from == ".switchset/pending" and to == ".switchset/saved")
     or (from == ".switchset/saved" and to == ".switchset/draft")
+    or (from == ".switchset/saved" and to.starts_with(".switchset/history/"))
 }
 
 claim before io.Folder.remove_tree(_, name) {
@@ -205,6 +228,8 @@ type Command =
   | status                 // show the latest change and each of its files
   | discard                // drop the latest change, and leave the files as they are
   | history(number: Int?)  // list the changes, or one change's files
+  // prepare to take a change back, along with any later edits of these files
+  | undo(number: Int, files: List<Text>)
 
 data Prepare {
   remove: List<Text>,  // a live file to remove as part of the change
@@ -238,6 +263,10 @@ fn run(options: Options) -> (Text, Exit) {
     :discard => report.discarded(engine.discard(live))
     :history(none) => return list_history(live)
     :history(some(number)) => report.history_of(history.find(live, live.load(), number))
+    :undo(change, files) => {
+      (number, entries) = engine.undo(live, change, files)
+      report.prepared(number, entries)
+    }
   }
 
   (text, :done)
@@ -272,6 +301,7 @@ fn main() -> u8 {
   (output, exit) = run(options) catch failure {
     return match failure {
       engine.Conflict(conflict) => stop(:conflict, report.conflict(conflict))
+      store.LaterEdits(edits) => stop(:conflict, report.later_edits(edits))
       engine.Refusal(refusal) => stop(:refused, report.refused(refusal))
       store.NotAFile(file) => stop(:refused, "{report.shown(file.path)}: not a regular file")
       store.Blocked(file) => stop(:refused, report.blocked(file))

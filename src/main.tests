@@ -112,7 +112,7 @@ test "a damaged journal stops every command" with scenarios {
     prepare()
     write_file("net/.switchset/journal", "")
     for command in [
-      "prepare next", "commit", "recover", "resolve old", "status", "discard", "history",
+      "prepare next", "commit", "recover", "resolve old", "status", "discard", "history", "undo 1",
     ] {
       expect switchset(command) == failure(3, "net/.switchset/journal: missing or damaged")
     }

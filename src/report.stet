@@ -4,7 +4,7 @@ import ./access { Access }
 import ./change { Entry, Finding }
 import ./engine { Conflict, Ending, Refusal }
 import ./journal { Journal, Number, Phase }
-import ./store { Blocked, Lockout, slot_name, swap_folder }
+import ./store { Blocked, LaterEdits, Lockout, slot_name, swap_folder }
 
 pub const no_change = "no change has been prepared\n"
 const resolve_hint = "To set the edits aside, run resolve old or resolve new with these names."
@@ -20,10 +20,10 @@ fn file_list(entries: [Entry]) -> Text {
 }
 
 fn action(entry: Entry) -> Str {
-  if entry.original is :absent {
-    "add"
-  } else if entry.original == entry.replacement {
+  if entry.original == entry.replacement {
     "keep"
+  } else if entry.original is :absent {
+    "add"
   } else if entry.replacement is :absent {
     "remove"
   } else {
@@ -93,6 +93,12 @@ pub fn conflict(found: Conflict) -> Text {
   }
 }
 
+pub fn later_edits(found: LaterEdits) -> Text {
+  var text = "change {found.change}: its undo is refused, because of edits since it ended\n"
+  for name in found.names { text.add("  edited {shown(name)}\n") }
+  text + "Nothing has been prepared. To undo the edits too, run undo again and add these names."
+}
+
 pub fn lockout(found: Lockout) -> Text {
   var text = "refused, because these files would lose a group that matters\n"
   for file in found.files {
@@ -120,7 +126,8 @@ fn standing(phase: Phase) -> Text {
 pub fn history_line(record: Journal) -> Text {
   reached = record.reached()
   phase = if reached is :finished(_) { reached } else { record.phase }
-  "change {record.change}: {standing(phase)}\n"
+  note = if record.undoes is some(undone) { " (undoes change {undone})" } else { "" }
+  "change {record.change}: {standing(phase)}{note}\n"
 }
 
 pub fn history_of(record: Journal) -> Text { history_line(record) + file_list(record.listed()) }
@@ -151,6 +158,7 @@ pub fn refused(refusal: Refusal) -> Text {
     :removed_and_replaced(name) => "{shown(name)}: it can't be both removed and replaced"
     :not_in_change(name) => "{shown(name)}: the change has no file of that name"
     :unknown_change(number) => "history has no change {number}"
+    :not_undoable(number) => "change {number} didn't end with the new set"
   }
 }
 

@@ -6,7 +6,7 @@
 //     .switchset/pending/      the next saved/, until the journal says that its change is prepared
 //     .switchset/draft/        a folder that's being filled, which a crash may leave behind
 //     .switchset/swaps/N/      the slots of one commit (see change.Step)
-//     .switchset/history/N/    the last journal of an earlier change
+//     .switchset/history/N/    an earlier change's last journal, and its saved/
 //
 // A slot ends up holding a file that was live, so only one that's still waiting is ever refilled.
 import file_changes
@@ -15,7 +15,7 @@ import io
 import system { OpenFile }
 import unix { FileControl, FileInfo, Process, ProcessControl }
 import ./access { Access, Creator, Id, Inheritance, Mode }
-import ./change { Content, Entry, Step, Version, content_of, digest_of }
+import ./change { Content, Entry, Finding, Step, Version, content_of, digest_of }
 import ./journal { Intent, Journal, Number, Removal, Removals }
 
 pub const state_folder = ".switchset"
@@ -41,6 +41,9 @@ pub data Midway { reason: Text }
 
 // Something that a change needs to be a regular file is a link, a folder or a device.
 pub data NotAFile { path: Text }
+
+// Files that no longer hold what the change that's to be undone left there.
+pub data LaterEdits { change: Number, names: List<Text> }
 
 // Why a file can't be swapped.
 pub table Obstacle | reason: Str {
@@ -220,18 +223,45 @@ pub fn Store.save_copies(
     if replaced.has(name) { @draft_copies(source, name) } else { @draft_removal(name) }
   })
 
-  @folder.sync_tree(draft_folder)
-  @folder.remove_tree(pending_folder)
-  @folder.rename(draft_folder, pending_folder)
+  @make_draft_pending()
   entries
 }
 
-// Puts the pending copies, if there are any, in place of the last change's. Those are moved away
-// before they're removed, so that saved/ never holds just a part of a set.
-pub fn Store.adopt_copies(self) {
+// Does the same for the change that takes the files of `undone` back, from what they were `found`
+// to hold.
+pub fn Store.save_reversal(
+  self,
+  undone: Journal,
+  is_latest: Bool,
+  found: [Finding],
+) -> List<Entry> {
+  copies = if is_latest { copy saved_folder } else { past_copies(undone.change) }
+  @start_draft()
+  entries = found.map(file => @draft_reversal(undone, copies, file))
+  @make_draft_pending()
+  entries
+}
+
+fn Store.make_draft_pending(self) {
+  @folder.sync_tree(draft_folder)
+  @folder.remove_tree(pending_folder)
+  @folder.rename(draft_folder, pending_folder)
+}
+
+// Puts the pending copies, if there are any, in place of the `previous` change's, which go to
+// history. If it isn't in history, they're moved away before they're removed, so that saved/ never
+// holds just a part of a set.
+pub fn Store.adopt_copies(self, previous: Number?) {
   if not @folder.exists(pending_folder) { return }
   @folder.remove_tree(draft_folder, durable: false)
-  if @folder.exists(saved_folder) { @folder.rename(saved_folder, draft_folder) }
+  if previous is some(number) {
+    @folder.make_folders(past_folder(number))
+    if @folder.exists(saved_folder) { @folder.rename(saved_folder, past_copies(number)) }
+    @folder.sync(past_folder(number))  // A run that was killed may have moved them.
+  } else if @folder.exists(saved_folder) {
+    @folder.rename(saved_folder, draft_folder)
+  }
+
   @folder.rename(pending_folder, saved_folder)
   @folder.remove_tree(draft_folder, durable: false)
 }
@@ -278,6 +308,27 @@ fn Store.draft_removal(self, name: Str) -> Entry {
   original = @read_regular(name) else fail NotAFile { path: @path_of(name) }
   @write_draft(copy_name(draft_folder, :old, name), original, like: name)
   Entry { name, original: content_of(original), replacement: :absent, access: @access(name) }
+}
+
+fn Store.draft_reversal(self, undone: Journal, copies: Str, file: Finding) -> Entry {
+  name = file.entry.name
+  live = @read_regular(name)
+  original: Content = if live is some(bytes) { content_of(bytes) } else { :absent }
+  if original != file.live { fail LaterEdits { change: undone.change, names: [name] } }
+  if live is some(bytes) {
+    @write_draft(copy_name(draft_folder, :old, name), bytes, like: name)
+  }
+
+  entry = Entry { name, original, replacement: file.entry.original, access: @access(name) }
+  if entry.replacement is :absent { return entry }
+
+  // A file that holds its old bytes already doesn't need its copy.
+  source = if original == entry.replacement { copy name } else { copy_name(copies, :old, name) }
+  restored = @read_copy(source)
+  if content_of(restored) != entry.replacement { fail @damaged(source) }
+  like = if live is none { source } else { name }
+  @write_draft(copy_name(draft_folder, :new, name), restored, like)
+  entry
 }
 
 // Returns the modes of the folders above a replacement. Their copies get them too, for when the
@@ -791,6 +842,8 @@ pub fn slot_name(folder: Number, name: Str) -> Text { "{swap_folder(folder)}/{na
 fn past_folder(number: Number) -> Text { "{history_folder}/{number}" }
 
 pub fn past_journal(number: Number) -> Text { "{past_folder(number)}/journal" }
+
+fn past_copies(number: Number) -> Text { "{past_folder(number)}/saved" }
 
 fn draft_name(name: Str) -> Text { "{draft_folder}/{name}" }
 

@@ -44,6 +44,14 @@ pub fn survey(store: Store, phase: Phase) -> List<Finding> {
   }
 }
 
+// Looks at the files of a change that ended with the new set, however long ago.
+pub fn survey_since(store: Store, entries: [Entry]) -> List<Finding> {
+  entries.map(entry => {
+    live = store.content(entry.name)
+    Finding { entry, live, progress: if live == entry.replacement { :done } else { :live_edited } }
+  })
+}
+
 spec fn agrees(file: Finding, step: Step) -> Bool {
   match file.progress {
     :waiting => file.live == step.outgoing
