@@ -21,9 +21,10 @@ pub data Entry {
   name: Text,
   original: Content,
   replacement: Content,
-  // The original's, which its saved copy may not have been able to keep. Older journals lack it.
+  // The original's, which its saved copy may not have been able to keep, or what a file that an
+  // undo brings back is due. Older journals lack it.
   access: Access? = none,
-  // For an added file, the modes of the folders above its replacement, from the top down.
+  // The modes of the folders above an added file's replacement, or a removed file, top first.
   folder_modes: List<Mode> = [],
 }
 

@@ -306,8 +306,14 @@ fn Store.draft_removal(self, name: Str) -> Entry {
   }
 
   original = @read_regular(name) else fail NotAFile { path: @path_of(name) }
-  @write_draft(copy_name(draft_folder, :old, name), original, like: name)
-  Entry { name, original: content_of(original), replacement: :absent, access: @access(name) }
+  @write_copy(copy_name(draft_folder, :old, name), original, like: name)
+  @removal_entry(name, content_of(original))
+}
+
+fn Store.removal_entry(self, name: Str, original: Content) -> Entry {
+  if original is :absent { return Entry { name, original, replacement: :absent } }
+  folder_modes = folders_above(name).map(folder => mode_in(@folder, folder))
+  Entry { name, original, replacement: :absent, access: @access(name), folder_modes }
 }
 
 fn Store.draft_reversal(self, undone: Journal, copies: Str, file: Finding) -> Entry {
@@ -316,19 +322,33 @@ fn Store.draft_reversal(self, undone: Journal, copies: Str, file: Finding) -> En
   original: Content = if live is some(bytes) { content_of(bytes) } else { :absent }
   if original != file.live { fail LaterEdits { change: undone.change, names: [name] } }
   if live is some(bytes) {
-    @write_draft(copy_name(draft_folder, :old, name), bytes, like: name)
+    @write_copy(copy_name(draft_folder, :old, name), bytes, like: name)
   }
 
-  entry = Entry { name, original, replacement: file.entry.original, access: @access(name) }
-  if entry.replacement is :absent { return entry }
+  replacement = file.entry.original
+  if replacement is :absent { return @removal_entry(name, original) }
 
   // A file that holds its old bytes already doesn't need its copy.
-  source = if original == entry.replacement { copy name } else { copy_name(copies, :old, name) }
+  source = if original == replacement { copy name } else { copy_name(copies, :old, name) }
   restored = @read_copy(source)
-  if content_of(restored) != entry.replacement { fail @damaged(source) }
-  like = if live is none { source } else { name }
-  @write_draft(copy_name(draft_folder, :new, name), restored, like)
-  entry
+  if content_of(restored) != replacement { fail @damaged(source) }
+
+  new_copy = copy_name(draft_folder, :new, name)
+  if live is not none {
+    @write_draft(new_copy, restored, like: name)
+    return Entry { name, original, replacement, access: @access(name) }
+  }
+
+  // An older journal noted no access, so the file is then added with its copy's mode.
+  access = undone.removals.get(name)?.access else file.entry.access
+  @write_draft(
+    new_copy,
+    restored,
+    like: if access is none { source } else { new_copy },
+    mode: 0o600,
+  )
+  if access is some(due) { @give_access(new_copy, due) }
+  Entry { name, original, replacement, access, folder_modes: file.entry.folder_modes }
 }
 
 // Returns the modes of the folders above a replacement. Their copies get them too, for when the
@@ -479,7 +499,7 @@ pub fn Store.permissions_differ(
 pub fn Store.due_access(self, entry: Entry, creator: Creator, removals: Removals) -> Access? {
   if @access(entry.name) is some(live) { return live }
   if removals.get(entry.name) is some(removal) { return removal.access }
-  if entry.original is not :absent { return entry.access }
+  if entry.original is not :absent or entry.access is not none { return entry.access }
   replacement = try @access(copy_name(saved_folder, :new, entry.name))
   inheritance = try @inheritance(entry.name)
   inheritance.new_access(creator, replacement.mode)
@@ -631,8 +651,11 @@ fn Store.draft_slot(self, entry: Entry, version: Version, creator: Creator, remo
   // The live file's permissions may have changed since the copy was saved. A file that stays where
   // it is doesn't need them, and the library would warn of any that it couldn't copy.
   live = @content(entry.name)
-  is_replaced = live is :file(_) and live != entry.content(version)
-  @write_draft(slot, bytes, like: if is_replaced { entry.name } else { saved })
+  if live is :file(_) and live != entry.content(version) {
+    return @write_draft(slot, bytes, like: entry.name)
+  }
+
+  @write_copy(slot, bytes, like: saved)
   if live is not :file(_) and @due_access(entry, creator, removals) is some(due) {
     @give_access(slot, due)
   }
@@ -811,6 +834,14 @@ fn Store.write_draft(self, name: Str, bytes: [u8], like: Str, mode: Int? = none)
 
   @folder.make_folders(parent_of(name), durable: false)
   @folder.stage(like, bytes, at: name, mode: mode, durable: false)
+}
+
+// Writes a draft that can do without the permissions of `like`. Below a default ACL, the library
+// refuses to copy those if this user can't give their group, and the draft is then private.
+fn Store.write_copy(self, name: Str, bytes: [u8], like: Str) {
+  @write_draft(name, bytes, like) catch io.Error { reason: :denied, .. } {
+    @write_draft(name, bytes, like: name, mode: 0o600)
+  }
 }
 
 fn Store.read_regular(self, name: Str) -> List<u8>? {

@@ -4,7 +4,10 @@ import io
 import server/scenarios { read_file, remove_file, write_file }
 import ./main
 import ./show { edited_in, house_files, house_set, printed, show_change, show_set, succeed }
-import ./venue { failure, files_in, kill_commit_at_intent, on_host, switchset }
+import ./venue {
+  Access, access_at, act_as, failure, files_in, kill_at, kill_commit_at_intent, kill_once,
+  max_operations, on_host, set_access, switchset,
+}
 
 fn in_house(scene: fn()) {
   scenarios.run(main.main, autostart: false, files: house_files, scene)
@@ -181,5 +184,91 @@ test "an undo needs neither the replacements nor the copy of a kept file" with s
     remove_file("net/.switchset/saved/old/aps/gate.conf")
     succeed(["undo 1", "commit"])
     expect files_in("net") == house_set
+  })
+}
+
+const served = Access { mode: 0o640, user: 5, group: 50 }
+
+test "a removed file only returns once I can give it the group that it left with" with scenarios {
+  in_house(() => {
+    set_access("net/aps/old.conf", Access { ..served, mode: 0o644 })
+    act_as(5, 50)
+    succeed([show_change])
+    set_access("net/aps/old.conf", served)
+    expect switchset("commit").exit_code == 0
+
+    act_as(5, 6)
+    expect switchset("undo 1").exit_code == 0
+    refusal = switchset("commit")
+    expect refusal.exit_code == 2 and files_in("net") == show_set
+    expect refusal.stderr.contains("  net/aps/old.conf: it needs group 50\n")
+
+    act_as(5, 50)
+    expect switchset("commit").exit_code == 0 and files_in("net") == house_set
+    expect access_at("net/aps/old.conf") == served
+  })
+}
+
+test "a file that returns as mine is named" with scenarios {
+  after_show(() => {
+    act_as(5, 6)
+    expect switchset("undo 1").exit_code == 0
+    expect switchset("commit").stderr
+      .contains("net/aps/old.conf: its swap gives it owner:group 5:6 in place of 0:0\n")
+    expect files_in("net") == house_set
+  })
+}
+
+test "however its removal was interrupted, a file returns with the access that it left with"
+    with scenarios {
+  set_time_limit(120s)
+  in_house(() => {
+    succeed([show_change])
+    set_access("net/aps/old.conf", served)
+    operation = each(1..=max_operations)
+    was_killed = kill_at(operation, "commit")
+    if operation == max_operations { expect not was_killed }
+
+    if read_file("net/aps/old.conf") is not none {
+      set_access("net/aps/old.conf", Access { mode: 0o600, user: 7 })
+    }
+
+    left_with = access_at("net/aps/old.conf") else served
+    _ = switchset("resolve new")
+    on_host(() => io.remove_tree("net/.switchset/swaps"))
+    succeed(["undo 1", "commit"])
+    expect access_at("net/aps/old.conf") == left_with
+  })
+}
+
+test "a file that came back and was removed again returns with its later access" with scenarios {
+  in_house(() => {
+    succeed([show_change])
+    kill_once("commit", () => read_file("net/aps/old.conf") is none)
+    kill_once("resolve old", () => read_file("net/aps/old.conf") is not none)
+    set_access("net/aps/old.conf", served)
+    succeed(["resolve new", "undo 1", "commit"])
+    expect access_at("net/aps/old.conf") == served
+  })
+}
+
+test "a file in a removed one's place keeps its own access" with scenarios {
+  after_show(() => {
+    write_file("net/aps/old.conf", "spare")
+    set_access("net/aps/old.conf", served)
+    succeed(["undo 1 aps/old.conf", "commit"])
+    expect files_in("net") == house_set and access_at("net/aps/old.conf") == served
+  })
+}
+
+test "a private folder and file that have been deleted don't return open to all" with scenarios {
+  in_house(() => {
+    set_access("net/aps", Access { mode: 0o700 })
+    set_access("net/aps/gate.conf", served)
+    succeed([show_change, "commit"])
+    on_host(() => io.remove_tree("net/aps"))
+    succeed(["undo 1 aps/gate.conf aps/stage.conf", "commit"])
+    expect files_in("net") == house_set and access_at("net/aps") == Access { mode: 0o700 }
+    expect access_at("net/aps/gate.conf") == served
   })
 }

@@ -2,22 +2,11 @@
 # What the built program, $PROGRAM, does at a file that won't move. The simulated disk has no
 # immutable files, and doesn't enforce the sticky bit.
 import os
-import subprocess
 from contextlib import contextmanager
 from itertools import product
 from pathlib import Path
 
-from venue import add, each_interruption, fresh_venue, run, skip
-
-
-@contextmanager
-def chattr(flag, path):
-    if subprocess.run(["chattr", f"+{flag}", path]).returncode != 0:
-        skip("it needs a disk with immutable files")
-    try:
-        yield
-    finally:
-        subprocess.run(["chattr", f"-{flag}", path], check=True)
+from venue import add, chattr, each_interruption, fresh_venue, run
 
 
 def prepare():

@@ -6,6 +6,7 @@ import struct
 import subprocess
 import sys
 from collections import namedtuple
+from contextlib import contextmanager
 from pathlib import Path
 
 PROGRAM = os.environ["PROGRAM"]
@@ -51,6 +52,16 @@ def access(path):
     stat, names = os.stat(path), os.listxattr(path)
     acls = [os.getxattr(path, name) if name in names else None for name in (ACL, DEFAULT_ACL)]
     return Access(stat.st_mode & 0o7777, stat.st_uid, stat.st_gid, *acls)
+
+
+@contextmanager
+def chattr(flag, path):
+    if subprocess.run(["chattr", f"+{flag}", path]).returncode != 0:
+        skip("it needs a disk with immutable files")
+    try:
+        yield
+    finally:
+        subprocess.run(["chattr", f"-{flag}", path], check=True)
 
 
 # The reader is user 3000.
