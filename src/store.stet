@@ -329,24 +329,23 @@ fn Store.draft_reversal(self, undone: Journal, copies: Str, file: Finding) -> En
   if replacement is :absent { return @removal_entry(name, original) }
 
   // A file that holds its old bytes already doesn't need its copy.
-  source = if original == replacement { copy name } else { copy_name(copies, :old, name) }
-  restored = @read_copy(source)
-  if content_of(restored) != replacement { fail @damaged(source) }
+  old_copy = copy_name(copies, :old, name)
+  restored = match take live {
+    some(bytes) if original == replacement => bytes
+    else => @read_copy(old_copy)
+  }
 
+  if content_of(restored) != replacement { fail @damaged(old_copy) }
   new_copy = copy_name(draft_folder, :new, name)
-  if live is not none {
+  if original is not :absent {
     @write_draft(new_copy, restored, like: name)
     return Entry { name, original, replacement, access: @access(name) }
   }
 
   // An older journal noted no access, so the file is then added with its copy's mode.
   access = undone.removals.get(name)?.access else file.entry.access
-  @write_draft(
-    new_copy,
-    restored,
-    like: if access is none { source } else { new_copy },
-    mode: 0o600,
-  )
+  like = if access is none { old_copy } else { new_copy }
+  @write_draft(new_copy, restored, like, mode: 0o600)
   if access is some(due) { @give_access(new_copy, due) }
   Entry { name, original, replacement, access, folder_modes: file.entry.folder_modes }
 }
