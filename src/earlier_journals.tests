@@ -1,10 +1,11 @@
-// Changes that were prepared or interrupted by the release whose journals noted no access.
+// Changes from the earlier releases, which kept no history. The first noted no access either.
 import server/scenarios { write_file }
 import ./change { digest_of }
 import ./main
+import ./show { printed, succeed }
 import ./venue {
-  Access, File, access_at, is_new_set, kill_commit_at_intent, kill_commit_halfway, prepare, recover,
-  set_access, starting_files, switchset,
+  Access, File, access_at, failure, is_new_set, is_old_set, kill_commit_at_intent,
+  kill_commit_halfway, on_host, prepare, recover, set_access, set_live, starting_files, switchset,
 }
 
 fn content_json(contents: Str?) -> Text {
@@ -22,8 +23,15 @@ fn step_json(file: File) -> Text {
     + "\"incoming\": {content_json(file.after)}}"
 }
 
-fn write_journal(phase: Str) {
-  body = "\{\"change\": 1, \"phase\": \{{phase}}}\n"
+fn prepared_json() -> Text { "\{\"prepared\": [{File.all.map(entry_json).join(", ")}]}" }
+
+fn intent_json(phase: Str) -> Text {
+  steps = File.all.map(step_json).join(", ")
+  "\{\"{phase}\": \{\"target\": \"new\", \"folder\": 1, \"steps\": [{steps}]}}"
+}
+
+fn write_journal(number: Int, phase: Str) {
+  body = "\{\"change\": {number}, \"phase\": {phase}}\n"
   write_file("net/.switchset/journal", "{digest_of(body)}\n{body}")
 }
 
@@ -40,7 +48,7 @@ fn with_prepared_venue(scene: fn()) {
 
 test "a change that the earlier release prepared still commits" with scenarios {
   with_prepared_venue(() => {
-    write_journal("\"prepared\": [{File.all.map(entry_json).join(", ")}]")
+    write_journal(1, prepared_json())
     expect switchset("commit").exit_code == 0
   })
 }
@@ -48,8 +56,48 @@ test "a change that the earlier release prepared still commits" with scenarios {
 test "a commit that the earlier release was interrupted in still recovers" with scenarios {
   with_prepared_venue(() => {
     if each(true, false) { kill_commit_at_intent() } else { kill_commit_halfway() }
-    steps = File.all.map(step_json).join(", ")
-    write_journal("\"swapping\": \{\"target\": \"new\", \"folder\": 1, \"steps\": [{steps}]}")
+    write_journal(1, intent_json("swapping"))
     expect recover() == "new"
+  })
+}
+
+test "history begins with the earlier release's latest change, which can be undone" with scenarios {
+  scenarios.run(main.main, autostart: false, files: starting_files, () => {
+    prepare()
+    match each("prepared", "swapping", "finished") {
+      "prepared" => {
+        write_journal(2, prepared_json())
+        succeed(["commit"])
+      }
+      "swapping" => {
+        kill_commit_halfway()
+        write_journal(2, intent_json("swapping"))
+        succeed(["recover"])
+      }
+      else => {
+        succeed(["commit"])
+        write_journal(2, intent_json("finished"))
+      }
+    }
+
+    expect switchset("history") == printed(["change 2: ended with the new set"])
+    if each(true, false) { succeed(["discard", "prepare next", "commit"]) }
+    expect switchset("history").stdout.starts_with("change 2: ended with the new set\n")
+    expect switchset("undo 1") == failure(2, "history has no change 1")
+    set_live(:core, none)
+    succeed(["undo 2 core.conf", "commit"])
+    expect is_old_set() and access_at("net/core.conf") == Access { mode: 0o644 }
+  })
+}
+
+test "a change that the earlier release discarded is in history, but can't be undone"
+    with scenarios {
+  scenarios.run(main.main, autostart: false, files: starting_files, () => {
+    succeed(["prepare next", "commit"])
+    write_journal(2, `"discarded"`)
+    succeed(["prepare next", "discard"])
+    expect switchset("history") == printed(["change 2: discarded", "change 3: discarded"])
+    expect switchset("history 2") == printed(["change 2: discarded"])
+    expect switchset("undo 2") == failure(2, "change 2 didn't end with the new set")
   })
 }
