@@ -40,12 +40,18 @@ pub data Ending { record: Journal, setback: Setback? = none }
 // Saves each file below `replacements` as the new version of the live file with the same name, and
 // notes what that holds now. The `removed` files have no new version.
 pub fn prepare(store: Store, replacements: Path, removed: [Text]) -> (Number, List<Entry>) {
+  // It never plans to remove a file that hasn't been named.
+  claim before Store.save(_, saved) {
+    every entry in saved.entries() { entry.replacement is :file(_) or removed.has(entry.name) }
+  }
+
   latest = resume(store)
   number = next_number(latest)
   source = io.Folder.open_to_read(replacements)
   replaced = Set.of(replacement_names(source))
   for name in removed { check_removable(store, name, replaced) }
   names = replaced.union(Set.of(removed)).keys().sorted()
+  prove every name in names { replaced.has(name) or removed.has(name) }
   if names.is_empty() { fail Refusal.no_replacements }
   entries = store.save_copies(source, names, replaced)
   record_preparation(store, latest, number, entries, undoes: none)
@@ -55,6 +61,19 @@ pub fn prepare(store: Store, replacements: Path, removed: [Text]) -> (Number, Li
 // Prepares the change that takes an earlier one's files back to what they held when that was
 // prepared. Only the `named` files may have been edited since it ended.
 pub fn undo(store: Store, change: Int, named: [Text]) -> (Number, List<Entry>) {
+  // It only undoes a change that ended with the new set. It lists just that change's files, each
+  // headed for what it held before, and only plans to displace what that left or what's been named.
+  claim before Store.save(_, saved) {
+    last history.find(_, _, _) returned undone
+      and undone.change == change
+      and undone.reached() is :finished(ended)
+      and ended.target is :new
+      and saved.undoes == undone.change
+      and saved.phase is :prepared(planned)
+      and planned.size == ended.steps.size
+      and every i in 0..planned.size { takes_back(planned[i], ended.steps[i].entry, named) }
+  }
+
   latest = resume(store)
   number = next_number(latest)
   undone = history.find(store, latest, change)
@@ -65,8 +84,21 @@ pub fn undo(store: Store, change: Int, named: [Text]) -> (Number, List<Entry>) {
   (number, entries)
 }
 
+spec fn takes_back(planned: Entry, earlier: Entry, named: [Text]) -> Bool {
+  planned.name == earlier.name
+    and planned.replacement == earlier.original
+    and (planned.original == earlier.replacement or named.has(planned.name))
+}
+
 // Returns what the change's files hold now, unless that's something that the undo mustn't displace.
 fn check_undo(store: Store, undone: Journal, named: [Text]) -> List<Finding> {
+  claim if succeeds and undone.reached() is :finished(ended) {
+    result.size == ended.steps.size and every i in 0..result.size {
+      result[i].entry == ended.steps[i].entry
+        and (result[i].live == result[i].entry.replacement or named.has(result[i].entry.name))
+    }
+  }
+
   entries = undone.listed()
   for name in named {
     if not entries.any(entry => entry.name == name) { fail Refusal.not_in_change(name) }

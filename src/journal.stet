@@ -112,6 +112,15 @@ pub spec fn Journal.may_follow(self, found: Journal?) -> Bool {
   }
 }
 
+// Whether history still says all that it did, once this journal has replaced `earlier`. What it
+// says of an earlier change is in that one's record.
+pub spec fn Journal.keeps_history(self, earlier: Journal) -> Bool {
+  is_same_change = @change == earlier.change
+  @first_in_history() == earlier.first_in_history()
+    and (not is_same_change or @undoes == earlier.undoes)
+    and (@phase is not :discarded or @reached() == earlier.reached())
+}
+
 pub Intent is Json
 pub Journal is Json { is_saved = true }
 

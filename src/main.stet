@@ -59,6 +59,15 @@ claim before Store.save(_, record) {
   last Store.load(_) returned found and record.may_follow(found)
 }
 
+// History loses no change: one's journal is kept before the next one's takes its place.
+claim before Store.save(_, record) {
+  last Store.load(_) returned found
+    and if found is some(earlier) {
+      record.keeps_history(earlier)
+        and (record.change == earlier.change or Store.archive(_, earlier) returned _)
+    }
+}
+
 // An interrupted change is never dropped or prepared over, which could leave a mix for good.
 claim before Store.save(_, record) {
   every Store.load(_) returned found {

@@ -208,7 +208,7 @@ pub fn Store.save_copies(
   claim if succeeds {
     result.map(entry => entry.name) == names and every entry in result {
       if replaced.has(entry.name) {
-        Store.draft_copies(_, _, entry.name) returned entry
+        Store.draft_copies(_, _, entry.name) returned entry and entry.replacement is :file(_)
       } else {
         Store.draft_removal(_, entry.name) returned entry
       }
@@ -235,6 +235,11 @@ pub fn Store.save_reversal(
   is_latest: Bool,
   found: [Finding],
 ) -> List<Entry> {
+  claim before io.Folder.rename(_, _, to) { to == pending_folder }
+  claim if succeeds {
+    result.size == found.size and every i in 0..result.size { reverses(result[i], found[i]) }
+  }
+
   copies = if is_latest { copy saved_folder } else { past_copies(undone.change) }
   @start_draft()
   entries = found.map(file => @draft_reversal(undone, copies, file))
@@ -270,6 +275,7 @@ fn Store.draft_copies(self, source: io.Folder, name: Str) -> Entry {
   // The entry has the digests of the bytes that were read from each folder, and then copied.
   claim if succeeds {
     result.name == name
+      and result.replacement is :file(_)
       and was_read(source, name, result.replacement)
       and was_drafted(copy_name(draft_folder, :new, name), result.replacement)
       and was_read(@folder, name, result.original)
@@ -316,7 +322,20 @@ fn Store.removal_entry(self, name: Str, original: Content) -> Entry {
   Entry { name, original, replacement: :absent, access: @access(name), folder_modes }
 }
 
+spec fn reverses(entry: Entry, file: Finding) -> Bool {
+  entry.name == file.entry.name
+    and entry.original == file.live
+    and entry.replacement == file.entry.original
+}
+
 fn Store.draft_reversal(self, undone: Journal, copies: Str, file: Finding) -> Entry {
+  claim if succeeds { reverses(result, file) }
+  claim if succeeds {
+    was_read(@folder, result.name, result.original)
+      and was_drafted(copy_name(draft_folder, :old, result.name), result.original)
+      and was_drafted(copy_name(draft_folder, :new, result.name), result.replacement)
+  }
+
   name = file.entry.name
   live = @read_regular(name)
   original: Content = if live is some(bytes) { content_of(bytes) } else { :absent }

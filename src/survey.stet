@@ -46,6 +46,13 @@ pub fn survey(store: Store, phase: Phase) -> List<Finding> {
 
 // Looks at the files of a change that ended with the new set, however long ago.
 pub fn survey_since(store: Store, entries: [Entry]) -> List<Finding> {
+  claim if succeeds {
+    result.size == entries.size and every i in 0..result.size {
+      result[i].entry == entries[i]
+        and result[i].is_edited() == (result[i].live != entries[i].replacement)
+    }
+  }
+
   entries.map(entry => {
     live = store.content(entry.name)
     Finding { entry, live, progress: if live == entry.replacement { :done } else { :live_edited } }
