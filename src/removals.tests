@@ -129,6 +129,24 @@ test "whatever fails in a removal or on its way back, a recovery leaves a whole 
   })
 }
 
+test "a removed file that a power cut left under both its names isn't taken for an edit"
+    with scenarios {
+  in_house(() => {
+    succeed([show_change])
+    kill_commit_after_removal()
+    on_host(() => {
+      file_details.make_hard_link("net/.switchset/swaps/1/aps/old.conf", "net/aps/old.conf")
+    })
+
+    (command, set) = each(("recover", "new"), ("resolve new", "new"), ("resolve old", "old"))
+    succeed([command])
+
+    // The simulated disk lists a file under just one of its names, so this drops the other.
+    on_host(() => io.remove_tree("net/.switchset/swaps/1"))
+    expect recover_show() == set
+  })
+}
+
 test "an edit at any moment of a removal stays in place, and is named" with scenarios {
   set_time_limit(120s)
   in_house(() => {

@@ -1,6 +1,7 @@
 #!/usr/bin/env python3
 # Kills the built program, $PROGRAM, as it swaps a large venue's files on a real disk.
 import os
+import shutil
 import struct
 import subprocess
 from pathlib import Path
@@ -10,12 +11,16 @@ NAMES = [f"hall{i // 100:02}/device{i:04}.conf" for i in range(3000)]
 ACL = "system.posix_acl_access"
 
 
+# A removed file's version and contents are None.
 def contents(version, name):
-    return f"{version} {name}\n".encode() * 300
+    return version and f"{version} {name}\n".encode() * 300
 
 
 def live(name):
-    return Path("net", name).read_bytes()
+    try:
+        return Path("net", name).read_bytes()
+    except FileNotFoundError:
+        return None
 
 
 def is_whole(version):
@@ -116,3 +121,16 @@ process.wait()
 assert run(0, "recover").startswith("change 3: the old set is in place\n")
 assert run(0, "commit").startswith("change 3: the new set is in place\n")
 assert is_whole("v1")
+
+# Every file is removed, and the commit of that change's undo is killed as they return.
+os.mkdir("none")
+expected = {path: access(path) for path in paths}
+run(0, "prepare", "none", *(f"--remove={name}" for name in NAMES))
+kill_once_swapped(NAMES[1000], None, "commit")
+assert run(0, "recover").startswith("change 4: the new set is in place\n") and is_whole(None)
+shutil.rmtree("net/.switchset/swaps")
+run(0, "undo", "4")
+kill_once_swapped(NAMES[1000], "v1", "commit")
+assert run(0, "recover").startswith("change 5: the new set is in place\n") and is_whole("v1")
+assert all(access(path) == expected[path] for path in paths)
+assert run(0, "history").endswith("change 5: ended with the new set (undoes change 4)\n")
