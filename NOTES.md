@@ -4,7 +4,9 @@
 - **Should an undo take out the folders that the change added?** Taken as no: a set is its files,
   and a removed file's folders stay. So "nothing added left over" can leave an empty folder.
 - **Should `resolve old` of an interrupted change also say that the set may be mixed,** when it
-  refuses with 2 over a file that won't move? Taken as no, since the ticket only names `resolve new`.
+  refuses with 2 over a file that won't move? Taken as no: the ticket only names `resolve new`.
+- **Should a removed file return with its set-ID and sticky bits?** Taken as no, since a replaced
+  file loses them too.
 
 ## Rules that must always hold
 1. Whenever the process is killed or the power fails, even during a recovery, the next recovery
@@ -50,11 +52,12 @@
   crash comes in between, or a power cut undoes a swap after an edit, the edit is in the file's
   slot, and the refusal says where.
 - `recover` names an edit even after the change has ended, since it can't know whether that commit
-  lived to report. `discard` or the next `prepare` ends that. It also names an edit of a displaced
+  lived to report. `discard` or the next change ends that. It also names an edit of a displaced
   file in the latest swap folder, as by a program that had the file open, but not its deletion.
 - There's one change at a time, and every report on it has its number. After a `prepare` that was
   killed, `recover` may report on the change before, whose copies are then still in `saved`. If it
-  got as far as its journal, the next command other than `status` brings `saved` up to date.
+  got as far as its journal, the next command other than `status` or `history` brings `saved` up to
+  date. So it is with an `undo`.
 - Every file below the replacements' folder is in the change, even a hidden one. One with no live
   file is added, along with any folders that it needs. `resolve old` takes an added one out again,
   and leaves its folders.
@@ -110,6 +113,6 @@
 - A second run on the same folder waits for the first.
 - If the journal is damaged, or is missing after a commit has begun or a second change has been
   prepared, every command stops. Check the files against `.switchset/saved` by hand, and move
-  `.switchset` away.
+  `.switchset` away, which takes history with it.
 - There's no limit on sizes. A run needs memory for about twice the largest file. History is never
   pruned, and keeps both versions of every change's files.

@@ -19,23 +19,32 @@ Put the replacements in a folder of their own, under the same names as the live 
     out/switchset net commit
     out/switchset net recover
 
+After the show, put the earlier set back:
+
+    out/switchset net undo 1
+    out/switchset net commit
+    out/switchset net history
+
 | `switchset FOLDER …` | What it does |
 |-|-|
-| `prepare REPLACEMENTS` | Saves the replacements, and notes what each live file holds. |
+| `prepare REPLACEMENTS [--remove NAME]…` | Saves the replacements, and notes what each live file holds. Each `--remove` adds a live file's removal to the change, and the replacements' folder may then be empty. A removed file's folders stay. |
 | `commit` | Checks for edits, writes the intent journal, and swaps the files in. If one won't move, it goes back to the old set, says why, and exits with 3. |
 | `recover` | Says which set is in place. A commit that had written its journal is finished first, or undone if one of its files can't be moved. One that hadn't leaves the old set, still prepared. It's safe to run at any time. |
 | `resolve old\|new [FILE…]` | Ends a prepared or interrupted change with that set, and moves the named files' edits aside. `resolve new` goes back as `commit` does. |
 | `status` | Lists each file as old, new, same or edited, and changes nothing. |
-| `discard` | Drops a change that's prepared or has ended, and leaves the files as they are. |
+| `discard` | Drops a change that's prepared or has ended, and leaves the files as they are. One that had ended with the new set can still be undone. |
+| `history [N]` | Lists the changes and how each ended, or change N and its files. It changes nothing. In a folder from an earlier release, it begins with the latest change. |
+| `undo N [FILE…]` | Prepares a change that takes N's files back to what they held when N was prepared. N must have ended with the new set. A file that no longer holds what N left there stops it, unless you name that file. |
 
 It exits with 0 on success, 1 if a file has been edited, 2 if it can't do what was asked, and 3 if a
 file operation failed or its own files are damaged. Each file is swapped atomically, but one at a
 time, so have the devices load them only after `commit`, `recover` or `resolve` has exited with 0.
 
 A replaced file keeps its mode, group and ACL, and an added file or folder gets those that it would
-get if you created it in its place. If you can't give a file a group that matters, `commit` refuses
-with 2 and names it: run it again as a member of that group, or as root. Any file whose owner or
-group does change is named on standard error. NOTES.md has the exact rules.
+get if you created it in its place. A removed file returns with the mode, owner, group and ACL that
+it had when it was removed. If you can't give a file a group that matters, `commit` refuses with 2
+and names it: run it again as a member of that group, or as root. Any file whose owner or group does
+change is named on standard error. NOTES.md has the exact rules.
 
 ## Clearing a conflict
 
@@ -50,6 +59,9 @@ The refusal names each edited file. Then do one of these:
   said `(see …)`, the edit had been swapped out already, and it stays at that path. If an earlier
   `resolve` was interrupted or went back, the edit may be in a folder with a lower number.
 
+If it's `undo` that refuses, either undo the later change first, or name the files, as in
+`switchset net undo 1 core.conf`. Undoing that undo brings their edits back.
+
 ## On disk
 
 The engine's files are in `FOLDER/.switchset`.
@@ -57,9 +69,10 @@ The engine's files are in `FOLDER/.switchset`.
 | | |
 |-|-|
 | `journal` | A SHA-256 line, and then JSON with the latest change's phase, and its files' digests and access. It goes from prepared to swapping, which is the intent, and then to finished. |
-| `saved/old`, `saved/new` | Both versions of each file, until the next `prepare`. To change the files back, prepare `saved/old`, which leaves any that the change added. To try a change again, prepare `saved/new`. |
+| `saved/old`, `saved/new` | Both versions of each of the latest change's files. To try a change again, prepare `saved/new`, if it has one, with the same `--remove` options, or run the same `undo`. |
+| `history/N` | An earlier change's last `journal`, and its `saved`. Nothing prunes these. To free space, delete `history/N/saved` of a change that you'll never undo. |
 | `swaps/N` | A slot for each file of a commit, a `resolve` or a way back. The incoming file waits there, and trades places with the live one. So a slot shows whether its swap was made, and keeps the file that it displaced. Delete these folders when you like, unless a change is interrupted. |
-| `pending`, `draft` | The copies that a `prepare` is about to make the saved ones, and scratch space. |
+| `pending`, `draft` | The copies that a `prepare` or an `undo` is about to make the saved ones, and scratch space. |
 
 ## What's proved, and what's tested
 
@@ -85,14 +98,21 @@ Proved, for any one run of any command:
   never prepared over. A change keeps its files and their digests until it has ended, and every file
   in an intent journal is headed for the same set. Before a prepared or an intent journal is saved,
   the disk is asked to sync each live file that it lists.
-- **What's committed.** The journal's digests are those of the bytes that `prepare` read and copied.
-  A slot is only filled with bytes that have that file's digest, for the set that the journal is
-  headed for. That holds because the digest is checked on every call, and a damaged copy stops the
-  commit.
-- **What's kept.** `saved` is only given up once a journal says that a change is prepared. No call
-  overwrites or removes anything but the journal, `pending`, `draft`, and a name that was just found
-  to be a second link to a file. Only `saved`, and a slot that was found still waiting, are ever
-  moved to `draft`.
+- **What's committed.** The journal's digests are those of the bytes that `prepare` or `undo`
+  copied. A slot is only filled with bytes that have that file's digest, for the set that the
+  journal is headed for. That holds because the digest is checked on every call, and a damaged copy
+  stops the commit. `prepare` only plans to remove the files that it's told to.
+- **Undoing.** Given a change's record, `undo` only prepares anything if that ended with the new
+  set. It lists just that change's files, each headed for what it held at preparation. It only plans
+  to displace what the change left there, or a file that's named. That a copy is sound, and that a
+  file hasn't changed since `undo` looked at it, are checked on every call.
+- **History.** A change's journal is saved in `history` before the next change's replaces it. No
+  journal alters where history begins or which change one undoes, and `discard` keeps how far a
+  change had got, with its files.
+- **What's kept.** `saved` is only moved once a journal says that a change is prepared. No call
+  overwrites or removes a file but the journal, the latest change's copy of it, those in `pending`
+  and `draft`, and a name that was just found to be a second link to a file. Only `saved`, and a
+  slot that was found still waiting, are ever moved to `draft`.
 - **Panics.** No sum, index or conversion in the engine's own code can panic.
 
 The proofs stop at the calls to the disk. They say what the engine does with what it has read, and
@@ -105,6 +125,10 @@ Only tested:
   the real command on a simulated disk, with a kill, a power cut or a disk error at each file
   operation, in a first change and in a later one. They also kill the built program as it swaps
   3,000 real files.
+- That history agrees with `recover` through those faults, and that a change's copies reach
+  `history`, so that it can still be undone.
+- That generated changes, edits and undos leave the files and the history that a plain model has.
+- That a removed file returns with the access that it left with, by an undo or on the way back.
 - That `commit`, `resolve new` and `recover` get back to the old set, and name the live file, when
   it's held open, immutable, or in a read-only or sticky folder.
 - That a commit which fails before its journal does say that it changed nothing, whichever call
@@ -118,6 +142,6 @@ Only tested:
 - That an added file or folder gets what Linux gives one that's created beside it, even across a
   kill. Those scripts, and the one for immutable files, need root, chattr, setpriv and strace, and
   are skipped otherwise. slow/twins.sh tries more kills than the gate does.
-- That changes from the earlier release still commit and recover.
+- That changes from earlier releases still commit and recover, and can be undone.
 - That two runs take turns, and that generated histories of commands, edits and kills lose no edit.
 - Which files `prepare` lists, which folders a sync covers, and the wording and exit codes.
