@@ -1,12 +1,12 @@
 # Notes
 
 ## Open questions
-- **Should an undo take out the folders that the change added?** Taken as no: a set is its files,
-  and a removed file's folders stay. So "nothing added left over" can leave an empty folder.
-- **Should `resolve old` of an interrupted change also say that the set may be mixed,** when it
-  refuses with 2 over a file that won't move? Taken as no: the ticket only names `resolve new`.
-- **Should a removed file return with its set-ID and sticky bits?** Taken as no, since a replaced
-  file loses them too.
+- **Should `prune` also delete an edit that's in a swap folder?** Taken as no. The ticket says that
+  swap folders go, but rule 4 says that no edit is destroyed, and that may be its only copy. So that
+  one file stays and is named, the rest goes, and `prune` exits with 0.
+- **Should a removed file rather lose its group than return with set-ID or sticky bits?** Taken as
+  no. It only arises on the way back, for a user who can neither give a copy that group nor chmod
+  the file, which then returns as it left.
 
 ## Rules that must always hold
 1. Whenever the process is killed or the power fails, even during a recovery, the next recovery
@@ -22,11 +22,14 @@
    without the file being named.
 9. A file that won't move never leaves me with a mix while the old set is within reach, and going
    back destroys nobody's edit.
-10. A committed undo leaves exactly the set from before that change, byte for byte, with nothing
-    added left over.
+10. A committed undo leaves exactly the set from before that change, byte for byte, with no added
+    file left over. The folders that the change added stay.
 11. An undo never displaces a later edit unless I name the file.
 12. Whenever the process is killed or the power fails, history agrees with `recover`, loses no
-    change, and every change that could be undone still can be.
+    change, and every change that could be undone still can be, unless it's shown as pruned.
+13. Pruning changes no live file, and every later change can be committed or undone as before.
+14. Whenever `prune` is killed or the power fails, each change is either shown as pruned or has all
+    the copies that it had, and running it again finishes the job.
 
 ## Other rules
 - "Any file" means the files of the change. Others in the folder are neither read nor touched. To
@@ -37,8 +40,8 @@
   reach too, it exits with 3. It never turns a `resolve old` into the new set.
 - `commit` and `resolve new` go back in the same way if they find at a swap that a file can't be
   moved. They print the same report, but exit with 3. The change has then ended with the old set.
-- `resolve new` of an interrupted change refuses with 2 if it can tell beforehand that a file won't
-  move. It moves nothing, and says that the set may be mixed.
+- `resolve old` or `resolve new` of an interrupted change refuses with 2 if it can tell beforehand
+  that a file won't move. It moves nothing, and says that the set may be mixed.
 - A file can't be moved if it's busy, or if Linux refuses over a permission, a read-only disk or
   another mount, or can't swap there. So it is if an added file's folder can't be made. A full or
   failing disk just stops the run. Either way the live file is named, and so is whatever stops the
@@ -56,19 +59,21 @@
   file in the latest swap folder, as by a program that had the file open, but not its deletion.
 - There's one change at a time, and every report on it has its number. After a `prepare` that was
   killed, `recover` may report on the change before, whose copies are then still in `saved`. If it
-  got as far as its journal, the next command other than `status` or `history` brings `saved` up to
-  date. So it is with an `undo`.
+  got as far as its journal, the next command other than `status`, `history` or a refused `prune`
+  brings `saved` up to date. So it is with an `undo`.
 - Every file below the replacements' folder is in the change, even a hidden one. One with no live
   file is added, along with any folders that it needs. `resolve old` takes an added one out again,
   and leaves its folders.
 - A removed file goes to the swap folder, like a replaced one. On the way back it's due the access
   that it had when it was removed. If a fresh copy can't have that, the file itself comes back,
-  unless it was an edit that `resolve` set aside.
+  unless it was an edit that `resolve` set aside. On the way back or by an undo, it returns without
+  set-ID and sticky bits.
 - A name for `--remove` or `undo` is relative to FOLDER, with no `.`, `..` or extra slash. Where
   `status` prints U+FFFD for a control character or an invalid byte, give the real one.
 - `history` shows a change that was discarded while it was only prepared as `discarded`. It has no
   files to list for one that an earlier release discarded. If a change's record is missing or
   damaged, `history` lists the others, names that record and exits with 3.
+- `undo` says that a change was pruned ahead of any other refusal.
 - `undo` looks for edits before it refuses a named link or folder, or reads a copy. It needs no copy
   of a file that already holds its old bytes. A named file that's absent, as it was before the
   change, is listed as `keep`, and has to stay absent.
@@ -76,6 +81,17 @@
   was prepared. If N took out more than one file of that name, the first one's access counts.
 - If a removed file's folder has since been deleted, it's added again with the mode that it had when
   the removal was prepared. Any other missing folder of a file that returns counts as 777.
+- `prune` works whatever state the latest change is in, even interrupted.
+- A change is shown as pruned before any of its files is deleted. So a `prune` that finishes an
+  earlier one's job may print `nothing to prune`. One that can't delete something goes on with the
+  rest, and tries again each time that it's run. If it can't mark a change as pruned, it stops there.
+- A change's swap folders include those of a `resolve`, of a way back, and of a commit that was
+  killed before its journal. They're numbered above all that were there when it was prepared.
+- `prune` only deletes a file in a swap folder if it has bytes that a `prepare` saved under that name,
+  for one of the changes that are being pruned. Anything else counts as an edit, and stays until I
+  delete it. So do the edits that an undo displaced, and whatever only a lost record could vouch for.
+- Earlier releases only noted a change's last swap folder, so it's also taken to own those since the
+  change before it. If they may be from before history begins, they stay.
 - Links and other special files can't be replaced or be replacements, and no name in a change may
   include `.switchset`.
 - A replaced file keeps the mode, owner, group and ACL that it has when the run that swaps it
@@ -114,5 +130,5 @@
 - If the journal is damaged, or is missing after a commit has begun or a second change has been
   prepared, every command stops. Check the files against `.switchset/saved` by hand, and move
   `.switchset` away, which takes history with it.
-- There's no limit on sizes. A run needs memory for about twice the largest file. History is never
-  pruned, and keeps both versions of every change's files.
+- There's no limit on sizes. A run needs memory for about twice the largest file. History keeps
+  both versions of a change's files until I prune it, and its list of files for good.
