@@ -224,7 +224,7 @@ pub fn resolve(store: Store, target: Version, set_aside: [Text]) -> Ending {
   }
 
   intent = begin(store, record, target, set_aside) catch Blocked(file) {
-    if target is :new and record.phase is :swapping(_) { fail StillInterrupted { file } }
+    if record.phase is :swapping(_) { fail StillInterrupted { file } }
     fail file
   }
 

@@ -80,6 +80,23 @@ test "resolve new warns of a mix when it refuses an interrupted change, and only
   })
 }
 
+test "resolve old warns of a mix when it refuses an interrupted change" with scenarios {
+  with_prepared_venue(() => {
+    kill_commit_halfway()
+    (files, status) = (files_in("net"), switchset("status"))
+    on_host(() => {
+      _editor = io.open_to_write("net/aps/gate.conf")
+      refusal = switchset("resolve old")
+      expect refusal.exit_code == 2 and refusal.stderr.starts_with("""
+        switchset: net/aps/gate.conf: another program has it open for writing
+        The set may be mixed.
+        """)
+    })
+
+    expect files_in("net") == files and switchset("status") == status
+  })
+}
+
 // Each pins one file of the change where it is, so one of the two sets is always within reach.
 table Pin        | path: Str {
   open_added     | "aps/east/bar.conf"
