@@ -19,6 +19,12 @@ pub fn Access.changes_hands(self, successor: Access) -> Bool {
   successor.user != @user or successor.group != @group
 }
 
+// Whether the two are the same, apart from set-ID and sticky bits, which no swap passes on.
+pub fn Access.is_like(self, other: Access?) -> Bool {
+  found = other else return false
+  Access { ..self, mode: @mode & 0o777 } == Access { ..found, mode: found.mode & 0o777 }
+}
+
 pub type Umask = Int where 0 <= it <= 0o777
 
 // What a process brings to the files that it creates.

@@ -217,7 +217,10 @@ claim never uses file_details.set_metadata except [
   Store.set_draft_mode,
   Store.add_folder,
   Store.finish_folders,
+  Store.drop_special_bits,
 ]
+
+claim before Store.drop_special_bits(_, name) { name.starts_with(".switchset/swaps/") }
 
 claim never uses ProcessControl.umask except [store.this_creator, Store.add_folder]
 

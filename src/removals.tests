@@ -201,6 +201,19 @@ test "whatever fails on the way back, a removed file returns with the access tha
   })
 }
 
+test "on the way back, a removed file returns without set-ID and sticky bits" with scenarios {
+  in_house(() => {
+    set_access("net/aps/old.conf", Access { ..served, mode: 0o644 })
+    act_as(5, each(6, 50))  // In group 6, a fresh copy can't have the file's group.
+    expect switchset(show_change).exit_code == 0
+    set_access("net/aps/old.conf", Access { ..served, mode: 0o7640 })
+    kill_commit_after_removal()
+    expect switchset("resolve old").exit_code == 0
+    power_loss()
+    expect recover_show() == "old" and access_at("net/aps/old.conf") == served
+  })
+}
+
 test "going back brings the old bytes, and not an edit that resolve had removed" with scenarios {
   in_house(() => {
     set_access("net/aps/old.conf", served)

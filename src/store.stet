@@ -509,7 +509,7 @@ pub fn Store.permissions_differ(
 ) -> Bool {
   due = @due_access(entry, creator, removals) else return false
   in_slot = @access(slot_name(folder, entry.name)) else return false
-  due != in_slot
+  not due.is_like(in_slot)
 }
 
 // Returns the access that a file should have once it's swapped in. That's the live file's, or what
@@ -534,7 +534,7 @@ pub fn Store.removals_after(self, intent: Intent, take removals: Removals) -> Re
     in_slot = @access(slot_name(intent.folder, name)) else continue
     is_removed_file = match intent.target {
       :new => has_moved and not removals.has(name)
-      :old => removals.get(name)?.access == in_slot  // `reclaim` may have brought it here.
+      :old => in_slot.is_like(removals.get(name)?.access)  // `reclaim` may have brought it here.
     }
 
     if is_removed_file {
@@ -556,9 +556,23 @@ pub fn Store.reclaim(self, folder: Number, step: Step, removal: Removal) {
 
   removed = slot_name(removal.folder, step.entry.name)
   slot = slot_name(folder, step.entry.name)
-  if @access(slot) == removal.access or @access(removed) != removal.access { return }
-  if @content(removed) != step.incoming { return }
+  if removal.access.is_like(@access(slot)) { return }
+  if not removal.access.is_like(@access(removed)) or @content(removed) != step.incoming { return }
+  @drop_special_bits(removed)
   if not @folder.swap(removed, slot) { fail @folder.error(step.entry.name, :unsupported) }
+}
+
+// Durably takes away a file's set-ID and sticky bits, if this user may.
+fn Store.drop_special_bits(self, name: Str) {
+  mode = mode_in(@folder, name)
+  if mode > 0o777 {
+    file_details.set_metadata(@folder, name, mode: mode & 0o777) catch e {
+      if e.reason is :denied { return }
+      fail e
+    }
+  }
+
+  @folder.sync(name)  // A run that was killed may have dropped them.
 }
 
 // Returns what's handed down to a new file or folder of that name, or none if there can't be one.

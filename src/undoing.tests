@@ -209,6 +209,23 @@ test "a removed file only returns once I can give it the group that it left with
   })
 }
 
+test "an undo brings a removed file back without set-ID and sticky bits" with scenarios {
+  in_house(() => {
+    set_access("net/aps/old.conf", Access { ..served, mode: 0o7640 })
+    succeed([show_change, "commit", "undo 1", "commit"])
+    expect access_at("net/aps/old.conf") == served
+  })
+}
+
+test "an undo leaves the folders that the change added" with scenarios {
+  in_house(() => {
+    write_file("show/foyer/bar.conf", "show")
+    succeed([show_change, "commit", "undo 1", "commit"])
+    expect files_in("net") == house_set
+    on_host(() => expect io.list_names("net/foyer").is_empty())
+  })
+}
+
 test "a file that returns as mine is named" with scenarios {
   after_show(() => {
     act_as(5, 6)

@@ -65,3 +65,11 @@ run(2, "undo 1")
 for arguments in ["prepare next --remove aps/old.conf", "commit"]:
     run(0, arguments, as_technician=True)
 assert not OLD.exists()
+
+# It returns without set-ID and sticky bits, unless that would cost it its group.
+for user, as_technician, mode in [(7, False, 0o750), (0, True, 0o750), (7, True, 0o7754)]:
+    prepare_removal(user)
+    OLD.chmod(0o7000 | mode)
+    with chattr("i", "net/core.conf"):
+        run(3, "commit", as_technician=as_technician)
+    assert access(OLD)[:3] == (mode, user, SERVER), (user, as_technician, access(OLD))
