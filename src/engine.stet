@@ -21,6 +21,8 @@ pub type Refusal =
   | not_in_change(Text)
   | unknown_change(Int)
   | not_undoable(Number)
+  | pruned(Number)
+  | latest_change(Number)
 
 // Files that have been edited since preparation, and the journal as it stands.
 pub data Conflict { record: Journal, edited: List<Finding> }
@@ -75,6 +77,7 @@ pub fn undo(store: Store, change: Int, named: [Text]) -> (Number, List<Entry>) {
   }
 
   latest = resume(store)
+  if Number.of(change) is some(past) and store.is_pruned(past) { fail Refusal.pruned(past) }
   number = next_number(latest)
   undone = history.find(store, latest, change)
   if not undone.can_be_undone() { fail Refusal.not_undoable(undone.change) }

@@ -3,8 +3,9 @@ import ./engine { Refusal }
 import ./journal { Journal }
 import ./store { DamagedCopy, Store }
 
-// Passes on each change's journal, oldest first, and returns the ones that are missing or damaged.
-pub fn each_change(store: Store, latest: Journal, visit: fn(Journal)) -> List<DamagedCopy> {
+// Passes on each change's journal and whether it's pruned, oldest first. Returns the journals that
+// are missing or damaged.
+pub fn each_change(store: Store, latest: Journal, visit: fn(Journal, Bool)) -> List<DamagedCopy> {
   var damaged = List<DamagedCopy>()
   for number in latest.first_in_history()..latest.change {
     record = store.load_past(number) catch DamagedCopy(file) {
@@ -12,10 +13,10 @@ pub fn each_change(store: Store, latest: Journal, visit: fn(Journal)) -> List<Da
       continue
     }
 
-    visit(record)
+    visit(record, store.is_pruned(number))
   }
 
-  visit(latest)
+  visit(latest, false)
   damaged
 }
 

@@ -10,6 +10,7 @@ import ./change { Version }
 import ./engine
 import ./history
 import ./journal { Intent }
+import ./pruning
 import ./report
 import ./store { Store }
 import ./survey
@@ -170,6 +171,7 @@ claim never uses files except [
   io.Folder.rename,
   io.Folder.remove_tree,
   io.Folder.remove,
+  io.Folder.remove_folder_if_empty,
   file_details.set_metadata,
   io.Folder.open_to_write,
   FileControl.set_attribute,
@@ -242,6 +244,7 @@ type Command =
   | history(number: Int?)  // list the changes, or one change's files
   // prepare to take a change back, along with any later edits of these files
   | undo(number: Int, files: List<Text>)
+  | prune(number: Int)  // delete the copies and swap folders of this change and all earlier ones
 
 data Prepare {
   remove: List<Text>,  // a live file to remove as part of the change
@@ -274,11 +277,15 @@ fn run(options: Options) -> (Text, Exit) {
     }
     :discard => report.discarded(engine.discard(live))
     :history(none) => return list_history(live)
-    :history(some(number)) => report.history_of(history.find(live, live.load(), number))
+    :history(some(number)) => {
+      record = history.find(live, live.load(), number)
+      report.history_of(record, live.is_pruned(record.change))
+    }
     :undo(change, files) => {
       (number, entries) = engine.undo(live, change, files)
       report.prepared(number, entries)
     }
+    :prune(number) => return answer_prune(pruning.prune(live, number))
   }
 
   (text, :done)
@@ -288,9 +295,17 @@ fn run(options: Options) -> (Text, Exit) {
 fn list_history(live: Store) -> (Text, Exit) {
   latest = live.load() else return (report.no_change, :done)
   var text = ""
-  damaged = history.each_change(live, latest, record => text.add(report.history_line(record)))
+  damaged = history.each_change(live, latest, (record, is_pruned) => {
+    text.add(report.history_line(record, is_pruned))
+  })
+
   for file in damaged { io.print_error("switchset: {report.damaged(file.path)}") }
   (text, if damaged.is_empty() { :done } else { :failed })
+}
+
+fn answer_prune(outcome: pruning.Outcome) -> (Text, Exit) {
+  for e in outcome.failures { io.print_error("switchset: {report.shown(e.unquoted())}") }
+  (report.pruned(outcome), if outcome.failures.is_empty() { :done } else { :failed })
 }
 
 // A whole set is all that `recover` is asked for, but `commit` and `resolve` are asked for one.

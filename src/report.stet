@@ -4,6 +4,7 @@ import ./access { Access }
 import ./change { Entry, Finding }
 import ./engine { Conflict, Ending, Refusal }
 import ./journal { Journal, Number, Phase }
+import ./pruning
 import ./store { Blocked, LaterEdits, Lockout, slot_name, swap_folder }
 
 pub const no_change = "no change has been prepared\n"
@@ -123,14 +124,22 @@ fn standing(phase: Phase) -> Text {
 }
 
 // A discard doesn't hide how a change had ended.
-pub fn history_line(record: Journal) -> Text {
+pub fn history_line(record: Journal, is_pruned: Bool) -> Text {
   reached = record.reached()
   phase = if reached is :finished(_) { reached } else { record.phase }
   note = if record.undoes is some(undone) { " (undoes change {undone})" } else { "" }
-  "change {record.change}: {standing(phase)}{note}\n"
+  mark = if is_pruned { " (pruned)" } else { "" }
+  "change {record.change}: {standing(phase)}{note}{mark}\n"
 }
 
-pub fn history_of(record: Journal) -> Text { history_line(record) + file_list(record.listed()) }
+pub fn history_of(record: Journal, is_pruned: Bool) -> Text {
+  history_line(record, is_pruned) + file_list(record.listed())
+}
+
+pub fn pruned(done: pruning.Outcome) -> Text {
+  if done.newly_pruned.is_empty() and done.failures.is_empty() { return "nothing to prune\n" }
+  done.newly_pruned.map(number => "change {number}: pruned\n").join("")
+}
 
 pub fn status(record: Journal, files: [Finding]) -> Text {
   var text = "change {record.change}: {standing(record.phase)}\n"
@@ -159,6 +168,8 @@ pub fn refused(refusal: Refusal) -> Text {
     :not_in_change(name) => "{shown(name)}: the change has no file of that name"
     :unknown_change(number) => "history has no change {number}"
     :not_undoable(number) => "change {number} didn't end with the new set"
+    :pruned(number) => "change {number} was pruned, so it can't be undone"
+    :latest_change(number) => "change {number} is the latest, so it can't be pruned"
   }
 }
 

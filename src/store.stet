@@ -6,7 +6,7 @@
 //     .switchset/pending/      the next saved/, until the journal says that its change is prepared
 //     .switchset/draft/        a folder that's being filled, which a crash may leave behind
 //     .switchset/swaps/N/      the slots of one commit (see change.Step)
-//     .switchset/history/N/    an earlier change's last journal, and its saved/
+//     .switchset/history/N/    an earlier change's last journal, and its saved/ or a mark, pruned
 //
 // A slot ends up holding a file that was live, so only one that's still waiting is ever refilled.
 import file_changes
@@ -135,6 +135,48 @@ pub fn Store.load_past(self, number: Number) -> Journal {
   record = journal.decode(@read_copy(name)) else fail @damaged(name)
   if record.change != number { fail @damaged(name) }
   record
+}
+
+pub fn Store.is_pruned(self, number: Number) -> Bool { @folder.exists(pruned_mark(number)) }
+
+// Durably marks a change as pruned, and returns false if it was already. The mark is an empty file,
+// which appears in one step and needs no room on a disk that has filled up.
+pub fn Store.mark_pruned(self, number: Number) -> Bool {
+  is_new = not @is_pruned(number)
+  @folder.make_folders(past_folder(number))
+  if is_new {
+    _ = @folder.open_to_write(pruned_mark(number), durable: false)
+  }
+
+  @folder.sync(past_folder(number))  // A run that was killed may have made it.
+  is_new
+}
+
+// Returns the names of everything below one of the engine's folders but the folders. A link or a
+// file that's in that one's place is listed as "".
+pub fn Store.files_below(self, top: Str) -> List<Text> {
+  found = @folder.stat(top) else return []
+  if found.kind is not :folder { return [""] }
+  entries = @folder.walk(top, enter: _ => true)
+  entries.filter(entry => entry.stat.kind is not :folder).map(entry => entry.name)
+}
+
+// It isn't durable until `delete_empty_folders`.
+pub fn Store.delete(self, top: Str, name: Str) {
+  @folder.remove(path_below(top, name), durable: false)
+}
+
+// Deletes the folders below `top` that hold no file, and then that one if it's empty.
+pub fn Store.delete_empty_folders(self, top: Str) {
+  if @folder.stat(top)?.kind is some(:folder) {
+    for entry in reverse @folder.walk(top, enter: _ => true) {
+      _ = @folder.remove_folder_if_empty(path_below(top, entry.name), durable: false)
+    }
+
+    if not @folder.remove_folder_if_empty(top, durable: false) { @folder.sync_tree(top) }
+  }
+
+  @folder.sync(parent_of(top))
 }
 
 // Returns what a name in the configuration folder holds now.
@@ -906,7 +948,13 @@ fn past_folder(number: Number) -> Text { "{history_folder}/{number}" }
 
 pub fn past_journal(number: Number) -> Text { "{past_folder(number)}/journal" }
 
-fn past_copies(number: Number) -> Text { "{past_folder(number)}/saved" }
+pub fn past_copies(number: Number) -> Text { "{past_folder(number)}/saved" }
+
+fn pruned_mark(number: Number) -> Text { "{past_folder(number)}/pruned" }
+
+pub fn path_below(top: Str, name: Str) -> Text {
+  if name.is_empty() { top } else { "{top}/{name}" }
+}
 
 fn draft_name(name: Str) -> Text { "{draft_folder}/{name}" }
 
