@@ -132,7 +132,8 @@ fn record_preparation(
   store.sync_files(entries)
   if latest is some(ended) { store.archive(ended) }
   history_from = latest?.first_in_history()
-  record = Journal { change: number, phase: :prepared(entries), history_from, undoes }
+  swaps_from = store.unused_swap_number()
+  record = Journal { change: number, phase: :prepared(entries), history_from, undoes, swaps_from }
   store.save(record)
   store.adopt_copies(record.previous())
 }
@@ -239,7 +240,7 @@ fn abandon(store: Store, record: Journal, intent: Intent) -> Journal {
   // The new journal will describe the files as they are, so a power cut mustn't undo a swap.
   store.sync_swaps(intent)
   removals = store.removals_after(intent, record.removals)
-  Journal { ..record, phase: :swapping(intent), removals }
+  Journal { ..record.with_intent(intent), removals }
 }
 
 // Ends a commit that had written its journal, and otherwise only checks the files. Returns none if
@@ -388,14 +389,13 @@ fn write_intent(store: Store, record: Journal, target: Version, found: [Finding]
   // An interrupted change has to be ended, whatever that costs a file.
   guarded = if record.phase is :prepared(_) { moving.map(file => file.entry) } else { [] }
   creator = this_creator()
-  folder = store.fill_slots(entries, target, creator, record.removals, guarded)
+  lowest = record.swaps_from else 1
+  folder = store.fill_slots(entries, target, creator, record.removals, guarded, lowest)
   store.sync_files(entries)
   intent = Intent.new(target, folder, found, creator, store.missing_folders(names))
 
   // A save that fails may still have been made.
-  store.save(Journal { ..record, phase: :swapping(intent) }) catch e {
-    fail Midway { reason: e.unquoted() }
-  }
+  store.save(record.with_intent(intent)) catch e { fail Midway { reason: e.unquoted() } }
 
   intent
 }
@@ -423,7 +423,7 @@ fn carry_out(store: Store, earlier: Journal, intent: Intent) -> Journal {
     result.phase == :finished(intent) and Store.save(_, result) returned _
   }
 
-  record = Journal { ..earlier, phase: :swapping(intent) }
+  record = earlier.with_intent(intent)
   refuse(record, survey(store, record.phase).filter(file => file.is_edited()))
   store.make_parents(intent) catch e {
     if is_refusal(e) { fail Stuck { cause: e } } else { fail e }

@@ -60,6 +60,30 @@ pub data Journal {
   // The change that history begins with, if that's an earlier one.
   history_from: Number? = none,
   undoes: Number? = none,
+  // Its swap folders have this number or a higher one, and any of an earlier change has a lower
+  // one. A number is used again once its folder has been deleted. Older journals lack it.
+  swaps_from: Number? = none,
+}
+
+// The swap folder of its latest intent.
+pub fn Journal.last_folder(self) -> Number? {
+  if @reached() is :swapping(intent) | :finished(intent) { intent.folder } else { none }
+}
+
+// Where its swap folders begin, or for an older journal, the first that it mentions.
+pub fn Journal.first_folder(self) -> Number? {
+  if @swaps_from is some(noted) { return noted }
+  var first = try @last_folder()
+  for _, removal in @removals { first = min(first, removal.folder) }
+  first
+}
+
+// A change from an earlier release now notes where its swap folders begin. But an interrupted one
+// may have some that it doesn't mention, which mustn't pass for those of the change before.
+pub fn Journal.with_intent(self, intent: Intent) -> Journal {
+  may_have_more = @phase is :swapping(_) and @previous() is not none
+  swaps_from: Number? = if may_have_more { @swaps_from } else { @first_folder() else intent.folder }
+  Journal { ..self, phase: :swapping(intent), swaps_from }
 }
 
 pub fn Journal.first_in_history(self) -> Number { @history_from else @change }

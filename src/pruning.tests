@@ -1,4 +1,5 @@
 import file_details
+import io
 import server/scenarios { CommandResult, main_host, read_file }
 import ./main
 import ./season { after_season, derby_set, gala_set, house_set, is_shown_pruned, names_in, pruned }
@@ -102,5 +103,18 @@ test "a full disk can be pruned" with scenarios {
   after_season(() => {
     main_host().edit_disk(disk => disk.free_bytes = 0)
     expect switchset("prune 2") == pruned([1, 2])
+  })
+}
+
+test "a change's swap folder is numbered above those that were there when it was prepared"
+    with scenarios {
+  after_season(() => {
+    succeed(["prepare late"])
+    on_host(() => io.remove_tree("net/.switchset/swaps"))
+    expect switchset("commit").stdout.ends_with(" .switchset/swaps/4\n")
+
+    on_host(() => io.remove_tree("net/.switchset/swaps"))
+    succeed(["undo 4"])
+    expect switchset("commit").stdout.ends_with(" .switchset/swaps/1\n")
   })
 }

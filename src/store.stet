@@ -499,8 +499,8 @@ fn Store.deepest_folder(self, name: Str) -> Text? {
   parent
 }
 
-// Durably fills a new swap folder with one version of these files, and returns its number. It makes
-// none if one of the `guarded` files would lose a group that matters.
+// Durably fills a new swap folder with one version of these files, and returns its number, which is
+// `lowest` or above. It makes none if one of the `guarded` files would lose a group that matters.
 pub fn Store.fill_slots(
   self,
   entries: [Entry],
@@ -508,6 +508,7 @@ pub fn Store.fill_slots(
   creator: Creator,
   removals: Removals,
   guarded: [Entry],
+  lowest: Number,
 ) -> Number {
   claim before io.Folder.rename_new(_, from, _) {
     from == draft_folder and last Store.draft_slots(_, entries, version) returned _
@@ -522,8 +523,26 @@ pub fn Store.fill_slots(
   if not lost.is_empty() { fail Lockout { files: lost } }
 
   @folder.make_folders(swaps_folder)
-  number = @folder.list_names(swaps_folder).filter_map(name => number_after(name)).max() else 1
+  number = max(@next_swap_number(), lowest)
   @folder.rename_new(draft_folder, swap_folder(number))
+  number
+}
+
+// Returns the swap folders' numbers, lowest first.
+pub fn Store.swap_numbers(self) -> List<Number> {
+  names = @folder.list_names(swaps_folder) catch io.Error { reason: :missing, .. } { [] }
+  names.filter_map(name => swap_number(name)).sorted()
+}
+
+fn Store.next_swap_number(self) -> Number {
+  highest = @swap_numbers().last() else return 1
+  highest.checked_add(1) else panic("swap_number leaves room for one more")
+}
+
+// Returns a number above every swap folder's, even one that a power cut would have brought back.
+pub fn Store.unused_swap_number(self) -> Number {
+  number = @next_swap_number()
+  @folder.sync(swaps_folder)
   number
 }
 
@@ -536,9 +555,9 @@ fn Store.lost_group(self, entry: Entry, creator: Creator, removals: Removals) ->
 }
 
 // Returns none for a name that the engine wouldn't give a swap folder.
-fn number_after(name: Str) -> Number? {
+fn swap_number(name: Str) -> Number? {
   number = try name.to_int()
-  Number.of(try number.checked_add(1))
+  if number == Int.max_value() { none } else { Number.of(number) }
 }
 
 // Returns whether a file's slot holds a regular file without the access that it's due.
