@@ -304,6 +304,7 @@ fn list_history(live: Store) -> (Text, Exit) {
 }
 
 fn answer_prune(outcome: pruning.Outcome) -> (Text, Exit) {
+  for path in outcome.kept_edits { io.print_error("switchset: {report.kept_edit(path)}") }
   for e in outcome.failures { io.print_error("switchset: {report.shown(e.unquoted())}") }
   (report.pruned(outcome), if outcome.failures.is_empty() { :done } else { :failed })
 }

@@ -2,13 +2,17 @@ import file_details
 import io
 import server/scenarios { CommandResult, main_host, read_file }
 import ./main
-import ./season { after_season, derby_set, gala_set, house_set, is_shown_pruned, names_in, pruned }
+import ./season {
+  after_season, derby_set, gala_set, house_set, is_shown_pruned, names_in, pruned, swap_folders,
+}
 import ./show { printed, succeed }
 import ./venue { failure, files_in, kill_at, max_operations, on_host, switchset }
 
 test "a pruned change stays in history, and only later ones can be undone" with scenarios {
   after_season(() => {
     expect switchset("prune 2") == pruned([1, 2]) and files_in("net") == derby_set
+    expect swap_folders() == ["3"] and read_file("net/.switchset/swaps/3/core.conf") == "house"
+    expect not files_in("net/.switchset").any((_, text) => text.contains("gala"))
     expect names_in("history") == ["1", "1/journal", "1/pruned", "2", "2/journal", "2/pruned"]
 
     first = "change 1: ended with the new set (pruned)"

@@ -141,6 +141,10 @@ pub fn pruned(done: pruning.Outcome) -> Text {
   done.newly_pruned.map(number => "change {number}: pruned\n").join("")
 }
 
+pub fn kept_edit(path: Str) -> Text {
+  "{shown(path)}: kept, since it may be an edit. Delete it yourself if nobody needs it."
+}
+
 pub fn status(record: Journal, files: [Finding]) -> Text {
   var text = "change {record.change}: {standing(record.phase)}\n"
   for file in files { text.add("  {state(file)} {shown(file.entry.name)}\n") }

@@ -48,3 +48,5 @@ pub fn names_in(folder: Str) -> List<Text> {
     (io.walk(top, enter: _ => true) catch e { panic("{e}") }).map(entry => entry.name)
   })
 }
+
+pub fn swap_folders() -> List<Text> { names_in("swaps").filter(name => not name.has('/')) }
