@@ -27,7 +27,7 @@ pub fn prune(store: Store, through: Int) -> Outcome {
   // A record that's missing or damaged vouches for nothing, so less is deleted.
   var leftovers = Leftovers(through, latest.first_in_history())
   _ = history.each_change(store, latest, (record, _) => leftovers.add(record))
-  folders = store.swap_numbers().filter(folder => leftovers.has_folder(folder))
+  folders = store.synced_swap_numbers().filter(folder => leftovers.has_folder(folder))
 
   var outcome = Outcome {}
   for number in latest.first_in_history()..=through {

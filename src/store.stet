@@ -529,9 +529,15 @@ pub fn Store.fill_slots(
 }
 
 // Returns the swap folders' numbers, lowest first.
-pub fn Store.swap_numbers(self) -> List<Number> {
+fn Store.swap_numbers(self) -> List<Number> {
   names = @folder.list_names(swaps_folder) catch io.Error { reason: :missing, .. } { [] }
   names.filter_map(name => swap_number(name)).sorted()
+}
+
+// The same, once a power cut can't bring back a folder that a killed run had deleted.
+pub fn Store.synced_swap_numbers(self) -> List<Number> {
+  @folder.sync(swaps_folder)
+  @swap_numbers()
 }
 
 fn Store.next_swap_number(self) -> Number {
