@@ -1,14 +1,11 @@
 // Which swap folders a prune deletes, and the edits in them that it doesn't.
 import file_details
-import io
 import server/scenarios { CommandResult, read_file, remove_file, write_file }
-import ./season { after_season, derby_set, house_set, names_in, pruned, swap_folders }
+import ./season {
+  after_season, delete_by_hand, derby_set, house_set, names_in, pruned, swap_folders,
+}
 import ./show { succeed }
 import ./venue { failure, files_in, kill_commit_at_intent, kill_once, on_host, switchset }
-
-fn delete_by_hand(name: Str) {
-  on_host(() => io.remove_tree(Path.inside("net/.switchset", name) else panic("it's inside")))
-}
 
 // Returns the folder, below .switchset, that a commit says the displaced files are in.
 fn commit() -> Text {

@@ -4,7 +4,7 @@ import io
 import server/scenarios { CommandResult, main_host }
 import ./main
 import ./show { printed, succeed }
-import ./venue { switchset }
+import ./venue { on_host, switchset }
 
 const season_files: [(Str, [u8])] = [
   ("net/aps/old.conf", "house"),
@@ -50,3 +50,7 @@ pub fn names_in(folder: Str) -> List<Text> {
 }
 
 pub fn swap_folders() -> List<Text> { names_in("swaps").filter(name => not name.has('/')) }
+
+pub fn delete_by_hand(name: Str) {
+  on_host(() => io.remove_tree(Path.inside("net/.switchset", name) else panic("it's inside")))
+}
