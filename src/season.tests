@@ -49,7 +49,13 @@ pub fn names_in(folder: Str) -> List<Text> {
   })
 }
 
-pub fn swap_folders() -> List<Text> { names_in("swaps").filter(name => not name.has('/')) }
+pub fn swap_folders() -> List<Text> {
+  main_host().run_function(() => {
+    io.list_names("net/.switchset/swaps") catch e {
+      if e.reason is :missing { [] } else { panic("{e}") }
+    }
+  })
+}
 
 pub fn delete_by_hand(name: Str) {
   on_host(() => io.remove_tree(Path.inside("net/.switchset", name) else panic("it's inside")))

@@ -1,7 +1,8 @@
-// Generated changes, edits and undos, against a plain model of the ticket's rules.
+// Generated changes, edits, undos and prunes, against a plain model of the tickets' rules.
 import io
 import server/scenarios { remove_file, write_file }
 import ./main
+import ./season { delete_by_hand, pruned, swap_folders }
 import ./show { edited_in, house_files, house_set, succeed }
 import ./venue { files_in, on_host, switchset }
 
@@ -33,11 +34,22 @@ type Action =
   | change(wanted: [Holding?; 3], End)
   | undo(pick: u8, is_named: [Bool; 3], End)
   | edit_file(File, Holding)
+  | prune(pick: u8)
+  | delete_swap_folder(pick: u8)
 
 type Actions = List<Action> where it.size <= 16
 
 data Move { file: File, before: Text?, after: Text? }
-data Past { moves: List<Move>, end: End, note: Text }
+
+data Past {
+  moves: List<Move>,
+  end: End,
+  note: Text,
+  is_pruned: Bool = false,
+  folder: Text? = none,    // its swap folder, while that's there
+  slots: List<Move> = [],  // the moves whose earlier text is in that folder
+}
+
 data Model { files: Map<Text, Text>, changes: List<Past> = [] }
 
 fn Move.line(self) -> Text {
@@ -61,7 +73,10 @@ fn Model.prepare_and_end(edit self, command: Str, take past: Past) {
   listed = past.moves.map(move => move.line()).join("")
   expect switchset(command).stdout == "change {@changes.size + 1}: prepared\n{listed}"
   expect files_in("net") == @files
+  earlier_folders = swap_folders()
   succeed(past.end.commands)
+  past.folder = swap_folders().first_where(folder => not earlier_folders.has(folder))
+  past.slots = past.moves.filter(move => move.before is not none)
   if past.end.is_new() {
     for move in past.moves { @set(move.file, move.after) }
   }
@@ -104,7 +119,7 @@ fn Model.undo(edit self, number: Int, is_named: [Bool; 3], end: End) {
     }
   }
 
-  if not undone.end.is_new() {
+  if undone.is_pruned or not undone.end.is_new() {
     expect switchset(command).exit_code == 2
   } else if not edited.is_empty() {
     expect edited_in(switchset(command)) == edited
@@ -113,10 +128,53 @@ fn Model.undo(edit self, number: Int, is_named: [Bool; 3], end: End) {
   }
 }
 
+fn Model.prune(edit self, through: Int) {
+  run = switchset("prune {through}")
+  if through == @changes.size {
+    expect run.exit_code == 2
+    return
+  }
+
+  // Any text that no `prepare` saved is an edit, and stays.
+  prepared = @changes[..through].filter(past => past.note.is_empty()).flat_map(past => past.moves)
+  versions = prepared.flat_map(move => [(move.file, move.before), (move.file, move.after)])
+  var numbers = List<Int>()
+  for number in 1..=through {
+    edit past = @changes[number - 1]
+    if not past.is_pruned { numbers.push(number) }
+    past.is_pruned = true
+    past.slots.retain(move => not versions.has((move.file, move.before)))
+    if past.slots.is_empty() { past.folder = none }
+    expect files_in("net/.switchset/history/{number}/saved").is_empty()
+  }
+
+  expect (run.exit_code, run.stdout) == (0, pruned(numbers).stdout)
+}
+
+fn Model.delete_swap_folder(edit self, number: Int) {
+  if @changes[number - 1].folder.take() is some(folder) { delete_by_hand("swaps/{folder}") }
+}
+
+fn Model.pick_change(self, pick: u8) -> Int { 1 + Int(pick) % @changes.size }
+
+fn Model.check_swap_folders(self) {
+  var slots = Map<Text, Text>()
+  for past in @changes {
+    folder = past.folder else continue
+    for move in past.slots {
+      slots["{folder}/{move.file.path}"] = move.before else panic("a slot holds a file")
+    }
+  }
+
+  expect swap_folders() == @changes.filter_map(past => past.folder).sorted()
+  expect files_in("net/.switchset/swaps") == slots
+}
+
 fn Model.check_history(self) {
   var lines = ""
   for at, past in @changes {
-    line = "change {at + 1}: {past.end.standing}{past.note}\n"
+    mark = if past.is_pruned { " (pruned)" } else { "" }
+    line = "change {at + 1}: {past.end.standing}{past.note}{mark}\n"
     listed = past.moves.map(move => move.line()).join("")
     expect switchset("history {at + 1}").stdout == line + listed
     lines.add(line)
@@ -125,8 +183,9 @@ fn Model.check_history(self) {
   expect switchset("history").stdout == lines
 }
 
-test "after any changes, edits and undos, the files and history are the model's" (actions: Actions)
-    with scenarios {
+test "after any changes, edits, undos and prunes, the files and history are the model's" (
+  actions: Actions,
+) with scenarios {
   set_time_limit(120s)
   scenarios.run(main.main, autostart: false, files: house_files, () => {
     var model = Model { files: house_set }
@@ -134,7 +193,9 @@ test "after any changes, edits and undos, the files and history are the model's"
     for action in actions {
       match action {
         :change(wanted, end) => model.change(wanted, end)
-        :undo(pick, is_named, end) => model.undo(1 + Int(pick) % model.changes.size, is_named, end)
+        :undo(pick, is_named, end) => model.undo(model.pick_change(pick), is_named, end)
+        :prune(pick) => model.prune(model.pick_change(pick))
+        :delete_swap_folder(pick) => model.delete_swap_folder(model.pick_change(pick))
         :edit_file(file, holding) => {
           write_file("net/{file.path}", holding.text else "")
           if holding is :nothing { remove_file("net/{file.path}") }
@@ -143,11 +204,12 @@ test "after any changes, edits and undos, the files and history are the model's"
       }
 
       expect files_in("net") == model.files
+      model.check_swap_folders()
     }
 
-    // Whatever came after it, the first change can be undone.
+    // Whatever came after it, the first change can be undone until it's pruned.
     model.undo(1, [true; 3], :commit)
-    expect files_in("net") == house_set
+    if not model.changes[0].is_pruned { expect files_in("net") == house_set }
     model.check_history()
   })
 }
