@@ -8,7 +8,7 @@ import ./report
 import ./store {
   Blocked, DamagedCopy, LaterEdits, Midway, NotAFile, Store, creator_of, slot_name, this_creator,
 }
-import ./survey { look_at_step, survey, survey_since }
+import ./survey { look_at_step, survey, survey_since, was_seen_in_place }
 
 // A request that makes no sense as things stand. Nothing has been changed.
 pub type Refusal =
@@ -74,6 +74,10 @@ pub fn undo(store: Store, change: Int, named: [Text]) -> (Number, List<Entry>) {
       and saved.phase is :prepared(planned)
       and planned.size == ended.steps.size
       and every i in 0..planned.size { takes_back(planned[i], ended.steps[i].entry, named) }
+  }
+
+  claim before Store.save(_, _) {
+    last Store.is_pruned(_, asked) returned false and asked == change
   }
 
   latest = resume(store)
@@ -252,6 +256,8 @@ pub fn recover(store: Store) -> Ending? {
       and last survey(_, _) returned seen
       and every file in seen { not file.is_edited() }
   }
+
+  claim if succeeds and result is some(ended) { was_seen_in_place(ended.record.phase) }
 
   record = try resume(store)
   if record.phase is :swapping(intent) {

@@ -2,7 +2,7 @@
 // JSON. It's always replaced whole, so each change of phase is atomic.
 import json { Json }
 import ./access { Access, Creator }
-import ./change { Entry, Finding, Step, Version, digest_of }
+import ./change { Content, Entry, Finding, Step, Version, digest_of }
 
 // Changes and swap folders are both numbered from 1.
 pub type Number = Int where it >= 1
@@ -78,6 +78,10 @@ pub fn Journal.first_folder(self) -> Number? {
   first
 }
 
+pub spec fn Journal.begins_above(self, folder: Int) -> Bool {
+  if @first_folder() is some(first) { folder < first } else { true }
+}
+
 // A change from an earlier release now notes where its swap folders begin. But an interrupted one
 // may have some that it doesn't mention, which mustn't pass for those of the change before.
 pub fn Journal.with_intent(self, intent: Intent) -> Journal {
@@ -108,6 +112,13 @@ pub fn Journal.listed(self) -> List<Entry> {
     :prepared(entries) => entries
     :swapping(intent) | :finished(intent) => intent.steps.map(step => step.entry)
     :discarded => []
+  }
+}
+
+// Whether a `prepare` saved this for the change, as either version of the file.
+pub spec fn Journal.prepared(self, name: Str, content: Content) -> Bool {
+  @undoes is none and any entry in @listed() {
+    entry.name == name and (content == entry.original or content == entry.replacement)
   }
 }
 

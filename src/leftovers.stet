@@ -26,6 +26,18 @@ pub fn Leftovers.new(through: Int, first_in_history: Number) -> Leftovers {
 
 // Takes in a change's journal. They have to come oldest first.
 pub fn Leftovers.add(edit self, record: Journal) {
+  claim @through == old @through and @spares(record)
+  claim every other: Journal {
+    if (old self).spares(other) { @spares(other) }
+  }
+
+  // Bytes only become a version that may be deleted if a pruned change's `prepare` saved them.
+  claim every name: Text, content: Content {
+    if @versions.has((name, content)) and not (old @versions).has((name, content)) {
+      record.change <= @through and record.prepared(name, content)
+    }
+  }
+
   @first = lower(@first, record.first_folder())
   if record.change > @through {
     @later = lower(@later, record.first_folder())
@@ -38,6 +50,12 @@ pub fn Leftovers.add(edit self, record: Journal) {
   for entry in record.listed() {
     for content in [entry.original, entry.replacement] { @versions.add((entry.name, content)) }
   }
+}
+
+// If that's a later change, none of its swap folders is taken for a pruned one's.
+pub spec fn Leftovers.spares(self, record: Journal) -> Bool {
+  first = record.first_folder() else return true
+  record.change <= @through or (@later is some(later) and later <= first)
 }
 
 fn lower(a: Number?, b: Number?) -> Number? {

@@ -136,19 +136,7 @@ claim never uses io.Folder.rename except [
 ]
 
 // A set is only said to be in place if the latest look found every file of the change holding it.
-claim before report.outcome(record) {
-  last survey.survey(_, _) returned seen and match record.phase {
-    :prepared(entries) => seen.size == entries.size and every i in 0..seen.size {
-      seen[i].entry == entries[i] and seen[i].live == entries[i].original
-    }
-    :finished(intent) => seen.size == intent.steps.size and every i in 0..seen.size {
-      seen[i].entry == intent.steps[i].entry
-        and seen[i].live == seen[i].entry.content(intent.target)
-    }
-    :swapping(_) => false
-    :discarded => true
-  }
-}
+claim before report.outcome(record) { survey.was_seen_in_place(record.phase) }
 
 // A run only says that it changed no file if it hasn't swapped one, or tried to save a journal.
 claim before report.unchanged(_) { Store.swap never called and Store.save never called }
@@ -202,11 +190,29 @@ claim before io.Folder.remove_tree(_, name) {
   name == ".switchset/pending" or name == ".switchset/draft"
 }
 
-claim before io.Folder.remove(_, name) { last Store.is_second_name(_, name, _) returned true }
+// A swap only removes a file's second name. Any other removal is a prune's, and stays in its
+// folders.
+claim never uses io.Folder.remove except [Store.swap, Store.delete]
+claim never uses io.Folder.remove_folder_if_empty except [Store.delete_empty_folders]
+claim never uses Store.delete except [pruning.delete_copies, pruning.delete_slots]
+claim never uses Store.delete_empty_folders except [pruning.delete_copies, pruning.delete_slots]
+claim never uses Store.delete except [pruning.prune]
+claim never uses Store.mark_pruned except [pruning.prune]
+
+spec fn is_prunable(name: Str) -> Bool {
+  name.starts_with(".switchset/history/") or name.starts_with(".switchset/swaps/")
+}
+
+claim before io.Folder.remove(_, name) { is_prunable(name) }
+claim before io.Folder.remove_folder_if_empty(_, name) { is_prunable(name) }
 
 claim before Store.give_access(_, name, _) { name.starts_with(".switchset/draft/") }
 claim before Store.set_draft_mode(_, name, _) { name.starts_with(".switchset/draft/") }
-claim before io.Folder.open_to_write(_, name) { name.starts_with(".switchset/draft/") }
+
+claim before io.Folder.open_to_write(_, name) {
+  name.starts_with(".switchset/draft/")
+    or (name.starts_with(".switchset/history/") and last io.Folder.exists(_, name) returned false)
+}
 
 claim never uses FileControl.set_attribute except [
   Store.give_access,

@@ -142,6 +142,17 @@ pub fn Store.is_pruned(self, number: Number) -> Bool { @folder.exists(pruned_mar
 // Durably marks a change as pruned, and returns false if it was already. The mark is an empty file,
 // which appears in one step and needs no room on a disk that has filled up.
 pub fn Store.mark_pruned(self, number: Number) -> Bool {
+  claim if succeeds {
+    io.Folder.exists(_, pruned_mark(number)) returned true
+      or io.Folder.open_to_write(_, pruned_mark(number), create: true) returned _
+  }
+
+  claim if succeeds {
+    io.Folder.sync(_, past_folder(number)) returned _ and after io.Folder.open_to_write returned _ {
+      io.Folder.sync(_, past_folder(number)) returned _
+    }
+  }
+
   is_new = not @is_pruned(number)
   @folder.make_folders(past_folder(number))
   if is_new {
@@ -163,6 +174,8 @@ pub fn Store.files_below(self, top: Str) -> List<Text> {
 
 // It isn't durable until `delete_empty_folders`.
 pub fn Store.delete(self, top: Str, name: Str) {
+  claim before io.Folder.remove(_, removed) { removed == path_below(top, name) }
+
   @folder.remove(path_below(top, name), durable: false)
 }
 
@@ -872,6 +885,10 @@ pub fn Store.swap(self, folder: Number, step: Step) {
     its_slot = slot_name(folder, step.entry.name)
     (step.outgoing is :absent and from == its_slot and to == step.entry.name)
       or (step.incoming is :absent and from == step.entry.name and to == its_slot)
+  }
+
+  claim before io.Folder.remove(_, removed) {
+    last Store.is_second_name(_, removed, _) returned true
   }
 
   name = step.entry.name

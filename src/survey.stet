@@ -59,6 +59,21 @@ pub fn survey_since(store: Store, entries: [Entry]) -> List<Finding> {
   })
 }
 
+// Whether the latest look found every file holding the set that this phase reports.
+pub spec fn was_seen_in_place(phase: Phase) -> Bool {
+  last survey(_, _) returned seen and match phase {
+    :prepared(entries) => seen.size == entries.size and every i in 0..seen.size {
+      seen[i].entry == entries[i] and seen[i].live == entries[i].original
+    }
+    :finished(intent) => seen.size == intent.steps.size and every i in 0..seen.size {
+      seen[i].entry == intent.steps[i].entry
+        and seen[i].live == seen[i].entry.content(intent.target)
+    }
+    :swapping(_) => false
+    :discarded => true
+  }
+}
+
 spec fn agrees(file: Finding, step: Step) -> Bool {
   match file.progress {
     :waiting => file.live == step.outgoing
