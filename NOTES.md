@@ -90,6 +90,7 @@
 - `prune` only deletes a file in a swap folder if it has bytes that a `prepare` saved under that name,
   for one of the changes that are being pruned. Anything else counts as an edit, and stays until I
   delete it. So do the edits that an undo displaced, and whatever only a lost record could vouch for.
+  It looks just before it deletes, so it misses a later write by a program that has the file open.
 - Earlier releases only noted a change's last swap folder, so it's also taken to own those since the
   change before it. If they may be from before history begins, they stay.
 - Links and other special files can't be replaced or be replacements, and no name in a change may

@@ -34,7 +34,8 @@ After the show, put the earlier set back:
 | `status` | Lists each file as old, new, same or edited, and changes nothing. |
 | `discard` | Drops a change that's prepared or has ended, and leaves the files as they are. One that had ended with the new set can still be undone. |
 | `history [N]` | Lists the changes and how each ended, or change N and its files. It changes nothing. In a folder from an earlier release, it begins with the latest change. |
-| `undo N [FILE…]` | Prepares a change that takes N's files back to what they held when N was prepared. N must have ended with the new set. A file that no longer holds what N left there stops it, unless you name that file. |
+| `undo N [FILE…]` | Prepares a change that takes N's files back to what they held when N was prepared. N must have ended with the new set, and not be pruned. A file that no longer holds what N left there stops it, unless you name that file. |
+| `prune N` | Deletes the saved copies and swap folders of change N and of every earlier one in history. N must be earlier than the latest change. |
 
 It exits with 0 on success, 1 if a file has been edited, 2 if it can't do what was asked, and 3 if a
 file operation failed or its own files are damaged. Each file is swapped atomically, but one at a
@@ -62,6 +63,20 @@ The refusal names each edited file. Then do one of these:
 If it's `undo` that refuses, either undo the later change first, or name the files, as in
 `switchset net undo 1 core.conf`. Undoing that undo brings their edits back.
 
+## Freeing space
+
+Each change keeps about three copies of its files. Use `prune` for those that you'll never undo,
+rather than deleting folders by hand:
+
+    out/switchset net prune 1
+
+Pruned changes stay in `history`, marked `(pruned)`, and later ones can be committed or undone as
+before. If `prune` is interrupted, or names something that it can't delete, run it again.
+
+A swap folder can hold the only copy of someone's edit, such as one that `resolve` set aside.
+`prune` keeps that file and names it, for you to delete. Anything from before history begins stays
+too.
+
 ## On disk
 
 The engine's files are in `FOLDER/.switchset`.
@@ -70,8 +85,8 @@ The engine's files are in `FOLDER/.switchset`.
 |-|-|
 | `journal` | A SHA-256 line, and then JSON with the latest change's phase, and its files' digests and access. It goes from prepared to swapping, which is the intent, and then to finished. |
 | `saved/old`, `saved/new` | Both versions of each of the latest change's files. To try a change again, prepare `saved/new`, if it has one, with the same `--remove` options, or run the same `undo`. |
-| `history/N` | An earlier change's last `journal`, and its `saved`. Nothing prunes these. To free space, delete `history/N/saved` of a change that you'll never undo. |
-| `swaps/N` | A slot for each file of a commit, a `resolve` or a way back. The incoming file waits there, and trades places with the live one. So a slot shows whether its swap was made, and keeps the file that it displaced. Delete these folders when you like, unless a change is interrupted. |
+| `history/N` | An earlier change's last `journal`, and its `saved`. `prune` adds an empty file, `pruned`, and then deletes `saved`. |
+| `swaps/N` | A slot for each file of a commit, a `resolve` or a way back. The incoming file waits there, and trades places with the live one. So a slot shows whether its swap was made, and keeps the file that it displaced. `prune` deletes these folders, and so may you, unless a change is interrupted. |
 | `pending`, `draft` | The copies that a `prepare` or an `undo` is about to make the saved ones, and scratch space. |
 
 ## What's proved, and what's tested
@@ -103,16 +118,22 @@ Proved, for any one run of any command:
   journal is headed for. That holds because the digest is checked on every call, and a damaged copy
   stops the commit. `prepare` only plans to remove the files that it's told to.
 - **Undoing.** Given a change's record, `undo` only prepares anything if that ended with the new
-  set. It lists just that change's files, each headed for what it held at preparation. It only plans
-  to displace what the change left there, or a file that's named. That a copy is sound, and that a
-  file hasn't changed since `undo` looked at it, are checked on every call.
+  set, and wasn't found pruned. It lists just that change's files, each headed for what it held at
+  preparation. It only plans to displace what the change left there, or a file that's named. That a
+  copy is sound, and that a file hasn't changed since `undo` looked at it, are checked on every call.
 - **History.** A change's journal is saved in `history` before the next change's replaces it. No
   journal alters where history begins or which change one undoes, and `discard` keeps how far a
   change had got, with its files.
+- **Pruning.** `prune N` swaps no file, saves no journal, and only marks changes in history up to N,
+  never the latest. It only deletes a change's copies once its mark is synced, and only touches a
+  swap folder once all of the marks are. That folder is numbered below where each later journal that
+  it read says that its own begin. A file there only goes if it was just found to hold bytes that a
+  `prepare` saved under that name, for a change up to N.
 - **What's kept.** `saved` is only moved once a journal says that a change is prepared. No call
   overwrites or removes a file but the journal, the latest change's copy of it, those in `pending`
-  and `draft`, and a name that was just found to be a second link to a file. Only `saved`, and a
-  slot that was found still waiting, are ever moved to `draft`.
+  and `draft`, a name that was just found to be a second link to a file, and what `prune` deletes
+  below `history` and `swaps`. Only `saved`, and a slot that was found still waiting, are ever moved
+  to `draft`.
 - **Panics.** No sum, index or conversion in the engine's own code can panic.
 
 The proofs stop at the calls to the disk. They say what the engine does with what it has read, and
@@ -127,7 +148,11 @@ Only tested:
   3,000 real files.
 - That history agrees with `recover` through those faults, and that a change's copies reach
   `history`, so that it can still be undone.
-- That generated changes, edits and undos leave the files and the history that a plain model has.
+- That generated changes, edits, undos and prunes leave the files, the swap folders and the history
+  that a plain model has.
+- That `prune` does delete all that it should, tells whose each swap folder is, and leaves those from
+  before history. That after those faults each change is pruned or whole, and a second run finishes
+  the job. slow/prune.sh prunes fifty shows of a 4 MB set.
 - That a removed file returns with the access that it left with, by an undo or on the way back.
 - That `commit`, `resolve new` and `recover` get back to the old set, and name the live file, when
   it's held open, immutable, or in a read-only or sticky folder.
@@ -142,6 +167,6 @@ Only tested:
 - That an added file or folder gets what Linux gives one that's created beside it, even across a
   kill. Those scripts, and the one for immutable files, need root, chattr, setpriv and strace, and
   are skipped otherwise. slow/twins.sh tries more kills than the gate does.
-- That changes from earlier releases still commit and recover, and can be undone.
+- That changes from earlier releases still commit and recover, and can be undone and pruned.
 - That two runs take turns, and that generated histories of commands, edits and kills lose no edit.
 - Which files `prepare` lists, which folders a sync covers, and the wording and exit codes.
