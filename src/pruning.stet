@@ -1,11 +1,11 @@
 // Frees the space that earlier changes take. A change is marked as pruned before any of its files
 // goes, and each run deletes whatever is left, so it can follow a crash of another.
 import io
+import ./change { Content }
 import ./engine { Refusal }
 import ./journal { Journal, Number }
 import ./leftovers { Leftovers }
 import ./store { DamagedCopy, Store, past_copies, path_below, swap_folder }
-import ./change { Content }
 
 pub data Outcome {
   newly_pruned: List<Number> = [],
