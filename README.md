@@ -74,8 +74,8 @@ Pruned changes stay in `history`, marked `(pruned)`, and later ones can be commi
 before. If `prune` is interrupted, or names something that it can't delete, run it again.
 
 A swap folder can hold the only copy of someone's edit, such as one that `resolve` set aside.
-`prune` keeps that file and names it, for you to delete. Anything from before history begins stays
-too.
+`prune` keeps that file and names it, for you to delete, unless it's the same as a version of that
+file that's being pruned. Anything from before history begins stays too.
 
 ## On disk
 
@@ -93,10 +93,10 @@ The engine's files are in `FOLDER/.switchset`.
 
 Proved, for any one run of any command:
 
-- **Noticing edits.** Given what a file and its slot hold, neither side of a swap is taken for an
-  edit, and any edit of the file is noticed, even one that writes the other version's bytes. Each
-  look at an interrupted change reads every file and its slot, and judges them in that way. A look
-  at one that has ended also notices an edit of a displaced file in its latest swap folder.
+- **Noticing edits.** Each look at a prepared or interrupted change reads all of its files, and
+  notices any edit, even one that writes the other version's bytes. A crash just before or after a
+  swap is never taken for an edit. A look at a change that has ended, and isn't discarded, also
+  notices an edit of a displaced file in its latest swap folder.
 - **Swapping.** No file is swapped unless the run has saved or loaded an intent journal for those
   slots, and has looked at every file of the change and found no edit. Each file and its slot are
   looked at again just before their swap, and the only other swap puts back what that one caught.
@@ -106,9 +106,9 @@ Proved, for any one run of any command:
   go back, and nothing else makes a run give up the set that it was headed for. Which errors count
   as stuck, and that the try succeeds, are only tested.
 - **Reporting.** A change is only recorded as finished after a sync of its swaps. A set is only
-  reported if the latest look found every file of the change holding it. `recover` never succeeds
-  with a commit unfinished, or having found an edit. A run only says that it changed no
-  configuration file if it has tried no swap, and hasn't tried to save a journal.
+  said to be "in place" if the latest look found every file of the change holding it. `recover`
+  never succeeds with a commit unfinished, or if its last look found an edit. A run only says that
+  it changed no configuration file if it has tried no swap, and hasn't tried to save a journal.
 - **The journal.** An interrupted change is never discarded or prepared over, and a prepared one is
   never prepared over. A change keeps its files and their digests until it has ended, and every file
   in an intent journal is headed for the same set. Before a prepared or an intent journal is saved,
@@ -117,35 +117,39 @@ Proved, for any one run of any command:
   copied. A slot is only filled with bytes that have that file's digest, for the set that the
   journal is headed for. That holds because the digest is checked on every call, and a damaged copy
   stops the commit. `prepare` only plans to remove the files that it's told to.
-- **Undoing.** Given a change's record, `undo` only prepares anything if that ended with the new
-  set, and wasn't found pruned. It lists just that change's files, each headed for what it held at
-  preparation. It only plans to displace what the change left there, or a file that's named. That a
-  copy is sound, and that a file hasn't changed since `undo` looked at it, are checked on every call.
+- **Undoing.** `undo N` only prepares anything if N's record says that it ended with the new set, and
+  it didn't find N pruned. It lists just N's files, each headed for what it held when N was prepared.
+  It only plans to displace what N left there, or a file that's named. That a copy is sound, and
+  that a file hasn't changed since `undo` looked at it, are checked on every call.
 - **History.** A change's journal is saved in `history` before the next change's replaces it. No
   journal alters where history begins or which change one undoes, and `discard` keeps how far a
   change had got, with its files.
-- **Pruning.** `prune N` swaps no file, saves no journal, and only marks changes in history up to N,
-  never the latest. It only deletes a change's copies once its mark is synced, and only touches a
-  swap folder once all of the marks are. That folder is numbered below where each later journal that
-  it read says that its own begin. A file there only goes if it was just found to hold bytes that a
-  `prepare` saved under that name, for a change up to N.
-- **What's kept.** `saved` is only moved once a journal says that a change is prepared. No call
-  overwrites or removes a file but the journal, the latest change's copy of it, those in `pending`
-  and `draft`, a name that was just found to be a second link to a file, and what `prune` deletes
-  below `history` and `swaps`. Only `saved`, and a slot that was found still waiting, are ever moved
-  to `draft`.
+- **Pruning.** `prune N` swaps no file and saves no journal. It only marks changes in history up to
+  N as pruned, and never the latest. It only deletes a change's copies once that change's mark is
+  synced, and only touches a swap folder once all of the marks are. It spares any swap folder that
+  it finds recorded as a later change's. That those records are complete is only tested.
+- **Edits in pruned changes.** A file in a swap folder is only deleted if it was just found to hold
+  bytes that a `prepare` saved under that name, for a change up to N. That doesn't keep every edit.
+  One that has such bytes is deleted, and so is one that's only in an undo's saved copies.
+- **What's kept.** The only files that are ever overwritten or removed are the journal, the latest
+  change's copy of it, those in `pending` and `draft`, a name that was just found to be a second
+  link to a file, and what `prune` deletes below `history` and `swaps`. Only `saved`, and a slot that
+  was found still waiting, are ever moved to `draft`. `saved` only moves once a journal says that a
+  change is prepared.
 - **Panics.** No sum, index or conversion in the engine's own code can panic.
 
 The proofs stop at the calls to the disk. They say what the engine does with what it has read, and
-a program that refused everything would meet them. They take the paths of slots and copies, the hash
-and the journal's encoding as they are. The journal's checksum is checked at run time.
+a program that refused everything would meet them. None says what mode, owner, group or ACL a file
+ends up with. They also take it on trust that the numbers and names that you type reach the engine
+unchanged, and that the paths of slots and copies, the hash and the journal's encoding are right.
+The journal's checksum is checked at run time.
 
 Only tested:
 
 - That recovery ends with a whole set, and that `saved` then has that change's copies. The tests run
   the real command on a simulated disk, with a kill, a power cut or a disk error at each file
   operation, in a first change and in a later one. They also kill the built program as it swaps
-  3,000 real files.
+  3,000 real files. REVIEWS.md has a case that they miss, below a default ACL.
 - That history agrees with `recover` through those faults, and that a change's copies reach
   `history`, so that it can still be undone.
 - That generated changes, edits, undos and prunes leave the files, the swap folders and the history
@@ -160,8 +164,8 @@ Only tested:
   fails.
 - That an edit at any moment of `commit`, `recover` or `resolve` is kept and named, even if a swap
   catches it and the run then dies.
-- That files keep their modes and owners through all of those faults. ACLs are only tested
-  across kills on a real disk.
+- That files keep their modes and owners through those simulated faults, and their ACLs across
+  kills on a real disk. REVIEWS.md has disk errors that these tests miss.
 - That a commit which would cost a file a group that matters is refused, and that each change of
   owner or group is named.
 - That an added file or folder gets what Linux gives one that's created beside it, even across a
