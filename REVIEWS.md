@@ -93,3 +93,108 @@ Each of these follows NOTES.md, or could be read to, but could hurt. "The season
    release, commit change 1, delete `swaps/1`, kill change 2's commit after one swap, and run
    `resolve new`. Today's `prune 1` deletes one file from change 2's first folder, and calls the
    other a possible edit. `undo 2` still works, so I saw no harm.
+
+## 2027-01-07, a second review, of 4bbf5d6
+
+Three more bugs, all about the access of the engine's own files. None loses any bytes. They're
+numbered on from the review above, whose two bugs I didn't try again.
+
+### What I tried
+
+I looked where that review didn't. It was with the built program on ext4, unless a line says
+otherwise. G is the server's group, which the technician isn't in, and the umask is 022.
+
+- A second user: root and a technician taking turns, and two technicians who share `.switchset`.
+  This found bug 3. The technician was root without its capabilities, and between turns I had the
+  files' two owners trade places. I didn't log in as anyone else.
+- A `chgrp -R` or `chmod -R` that reaches into `.switchset`. This found bugs 4 and 5.
+- Power cuts, on the simulated disk: 600 random histories of 40 steps, with removals, undos, prunes,
+  edits, kills and cuts in any order. Every report of a set was true and outlasted a cut, and
+  history lost no change.
+- The six Python scripts in test/, on tmpfs. They pass.
+- Names and numbers that look like options or lists, and 31 odd names for added folders, with FOLDER
+  spelt five ways, two of them through a link. Closed or full output streams, leases on a live file,
+  a limit on file size, and a limit of 12 open files.
+- 60,000 files took at most 17 s a command, and 26 s for an `undo` that named them all. 2,000
+  changes took 3 s to prune.
+
+### Bug 3: after root runs a command, as the program advises, the technician can't commit or undo
+
+**Input.** The technician owns `net` and its files. `core.conf` is 640, in G, and `aps/gate.conf` is
+644. The technician prepares the folder's first change, which replaces both. `commit` refuses with
+2, and says `Run this again as a member of each group, or as root`. Root commits it. The technician
+then prepares a change of just `aps/gate.conf`, and runs `commit`.
+
+**Right answer.** It exits with 0, since that file is the technician's to replace. README.md gives
+the same advice as the refusal, and NOTES.md says that `.switchset` is its first user's.
+
+**What it did.** It exits with 3, `net/.switchset/draft: access is denied`. So do `resolve old`,
+`resolve new`, and the `commit` of every later change or undo. `prune 1` exits with 3 too. It takes
+a `chown -R` of `.switchset` by root to end this, which nothing mentions.
+
+With all files at 644, and the technician as the first user, these runs by root do it too:
+
+- Root runs `undo` and `commit`, after three changes by the technician. The technician's next
+  `prepare` exits with 3, though it has prepared the change. Then `commit`, `discard`, `recover`,
+  `resolve old` and `prune` all exit with 3, `net/.switchset/saved: access is denied`.
+- Root's `commit` is refused with 2, over a file that's open for writing. The technician's `commit`
+  and `prepare` then exit with 3.
+- The technician's `commit` is killed between its swaps, `core.conf` is made 640, and root's
+  `recover` finishes it. The technician's next `prepare` exits with 3.
+- After that kill, `core.conf` is edited instead, and root's `resolve old core.conf` is refused
+  because it's still open. Once it's closed, the technician's `resolve old core.conf` and
+  `resolve new core.conf` exit with 3, and **the set stays mixed**.
+
+A scenario test won't show this by an exit code: the simulated disk lets the technician write in
+root's folders.
+
+### Bug 4: once all of `net` is put in the server's group, the technician can't end a change
+
+**Input.** The technician owns `net` and its files, at 644, with no ACLs. A change replaces
+`aps/gate.conf` and `core.conf`, and its `commit` is killed between the swaps (at its fourth
+`renameat2`). Root gives the server the folder:
+
+    chgrp -R G net; chmod -R o= net
+
+Someone edits `core.conf`. The technician runs `resolve old core.conf`.
+
+**Right answer.** It exits with 0, leaves the old set, and names both files for their change of
+group. It does just that if only those two files are made 640 in G. NOTES.md says that "ending an
+interrupted change is never refused over an owner or a group".
+
+**What it did.** It exits with 3, `net/.switchset/journal: access is denied`, and so does
+`resolve new core.conf`. `discard` is refused, and **the set stays mixed**. So it does after
+`recover` if `core.conf` is immutable instead of edited, though the old set is within reach.
+
+- With no edit, `recover` swaps the last file in, but exits with 3 and says that the set may be
+  mixed, every time. The change stays interrupted.
+- With no crash at all, those two commands make `prepare`, `undo` and `discard` exit with 3.
+- If the technician's umask is 027, the `chgrp -R` alone is enough.
+
+A `chgrp` of the journal back to the technician's group ends it, which nothing mentions.
+
+### Bug 5: a chmod inside `.switchset` silently changes the mode of an added file
+
+**Input.** Prepare a change that adds `aps/bar.conf`, whose replacement is 644. Since the copies
+hold passwords, run `chmod -R go= net/.switchset`. Then `commit`.
+
+**Right answer.** `aps/bar.conf` is 644. NOTES.md says that an added file is created "with the mode
+that its replacement had at preparation". The replaced files do keep their 644.
+
+**What it did.** It exits with 0 and prints no warning, and `aps/bar.conf` is 600, so the server
+can't read it. `recover` sees nothing wrong. It's the same if the chmod comes between a crash and
+`recover`. It goes the other way too: after `chmod -R g+rwX net/.switchset`, a replacement that was
+600 is added as 640.
+
+### For the owner to decide
+
+6. **What does it take to share `.switchset`?** NOTES.md says to "create it beforehand with the
+   access that you want". At 2770, with umask 022, the second technician's `commit` or `undo` exits
+   with 3. Worse, that failed try makes the first one's `commit`, or `undo` and `prepare`, exit with
+   3 as well. Sharing does work with umask 002, or with a default ACL that lets the group write.
+7. **Should anyone who can read `net` be able to hold up a recovery?** While `flock -s net sleep 14`
+   runs, which needs no right to write, `recover` waits and the set stays mixed. After 10 s it says
+   that it's waiting, and it doesn't give up.
+8. **Should `recover` and `resolve` warn of a mix when the change is only prepared?** When one of
+   them fails with 3, as in bug 3, it says `The set may be mixed`, though no file has moved. That
+   false alarm was mended for `commit` alone.
