@@ -77,16 +77,41 @@ def command(arguments, as_technician):
     return [*prefix, PROGRAM, "net", *arguments.split()]
 
 
+# `faults` are options for strace.
+def attempt(arguments, as_technician=False, umask=0o022, faults=()):
+    tracer = ["strace", "-f", "--quiet=all", "-o", "trace", *faults] if faults else []
+    words = tracer + command(arguments, as_technician)
+    return subprocess.run(words, capture_output=True, text=True, umask=umask)
+
+
 # `failing` is a system call, a name or a folder that it's given, and the error that it then gets.
 def run(exit_code, arguments, as_technician=False, umask=0o022, failing=None):
-    words = command(arguments, as_technician)
+    faults = []
     if failing:
         call, path, error = failing
-        words = ["strace", "-f", "--quiet=all", "-o", os.devnull, "-P", path,
-                 f"--inject={call}:error={error}", *words]
-    result = subprocess.run(words, capture_output=True, text=True, umask=umask)
+        faults = ["-P", path, f"--inject={call}:error={error}"]
+    result = attempt(arguments, as_technician, umask, faults)
     assert result.returncode == exit_code, result
     return result
+
+
+def kill_at_move_of(name):
+    return ["-P", Path(name).name, "--inject=/^rename:signal=KILL"]
+
+
+def texts():
+    return [Path("net", name).read_text() for name in ["aps/gate.conf", "core.conf"]]
+
+
+def kill_between_swaps():
+    attempt("commit", as_technician=True, faults=kill_at_move_of("core.conf"))
+    assert texts() == ["new", "old"]
+
+
+# The files that a run has warned of.
+def named(result):
+    return [line.removeprefix("switchset: net/").split(": ")[0]
+            for line in result.stderr.splitlines()]
 
 
 # Kills a commit just before its nth use of a system call. Returns false if it had ended by then.

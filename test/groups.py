@@ -1,0 +1,40 @@
+#!/usr/bin/env python3
+# What the built program, $PROGRAM, does once root has put the technician's files in the server's
+# group. The simulated disk has no ACLs.
+import os
+
+from venue import (
+    DEFAULT_ACL, SERVER, access, acl, fresh_venue, kill_between_swaps, named, run, set_access,
+    texts,
+)
+
+BOTH = ["aps/gate.conf", "core.conf"]
+READER = acl(owner=7, reader=5, group=5, mask=5, other=5)
+
+
+def mine(exit_code, arguments):
+    return run(exit_code, arguments, as_technician=True)
+
+
+def below_default_acl():
+    fresh_venue()
+    os.setxattr("net", DEFAULT_ACL, READER)
+    for name in BOTH:
+        os.chmod(f"net/{name}", 0o640)
+
+
+# Below a default ACL, a recovery still isn't stopped by a group, and lets no new reader in.
+below_default_acl()
+mine(0, "prepare next")
+kill_between_swaps()
+for name in BOTH:
+    set_access(f"net/{name}", 0o640, SERVER)
+assert named(mine(0, "recover")) == ["core.conf"] and texts() == ["new", "new"]
+assert access("net/core.conf") == (0o600, 0, 0, None, None)
+assert mine(0, "undo 1").stderr == ""
+
+# Nor is a preparation, and its commit is refused in the usual way.
+below_default_acl()
+set_access("net/core.conf", 0o640, SERVER)
+assert mine(0, "prepare next").stderr == ""
+assert f"  net/core.conf: it needs group {SERVER}\n" in mine(2, "commit").stderr
