@@ -3,6 +3,7 @@
 # group. The simulated disk has no ACLs.
 import os
 
+from stories import Story, expect_same
 from venue import (
     DEFAULT_ACL, SERVER, access, acl, fresh_venue, kill_between_swaps, named, run, set_access,
     texts,
@@ -38,3 +39,13 @@ below_default_acl()
 set_access("net/core.conf", 0o640, SERVER)
 assert mine(0, "prepare next").stderr == ""
 assert f"  net/core.conf: it needs group {SERVER}\n" in mine(2, "commit").stderr
+
+
+# In any story, a default ACL on net changes no answer. Files are only added below aps, which
+# doesn't get it.
+class BelowDefaultAcl(Story):
+    def begin(self):
+        os.setxattr("net", DEFAULT_ACL, READER)
+
+
+expect_same(Story, BelowDefaultAcl, range(20))
