@@ -465,6 +465,15 @@ fn advance(store: Store, record: Journal, intent: Intent, step: Step) {
       }
   }
 
+  // A file is only swapped in if its slot was just found with the access that it's due, or if it
+  // has been named.
+  claim before Store.swap(_, _, _) {
+    Store.swap called
+      or (last Store.due_access(_, step.entry) returned due
+        and last Store.access(_, slot_name(intent.folder, step.entry.name)) returned incoming
+        and (has_its_due(due, incoming) or was_named(store.path_of(step.entry.name))))
+  }
+
   // It only carries on if what has been swapped out is what the journal expected, and not an edit.
   claim if succeeds {
     last Store.slot_content(_, intent.folder, step) returned step.outgoing
@@ -497,6 +506,21 @@ fn advance(store: Store, record: Journal, intent: Intent, step: Step) {
   // A chown can come between the look and the swap too.
   outgoing = store.access(slot)
   if outgoing != due { name_new_owner(store, step, outgoing, incoming) }
+}
+
+// Set-ID and sticky bits don't count, and a file that's being removed has nothing coming in.
+spec fn has_its_due(due: Access?, incoming: Access?) -> Bool {
+  (some(owed), some(found)) = (due, incoming) else return true
+  (found.mode & 0o777) == (owed.mode & 0o777)
+    and found.user == owed.user
+    and found.group == owed.group
+    and found.acl == owed.acl
+}
+
+spec fn was_named(path: Str) -> Bool {
+  any report.new_owner(named, _, _) returned warning {
+    named == path and io.print_error("switchset: {warning}") called
+  }
 }
 
 fn name_new_owner(store: Store, step: Step, due: Access?, incoming: Access?) {

@@ -4,7 +4,11 @@ import itertools
 import os
 from pathlib import Path
 
-from venue import ACL, SERVER, access, acl, attempt, fresh_venue, run, set_access, texts
+from stories import live_files
+from venue import (
+    ACL, DEFAULT_ACL, SERVER, access, acl, add, attempt, fresh_venue, kill_at_move_of, run,
+    set_access, texts,
+)
 
 READER = acl(owner=6, reader=4, group=4, mask=4, other=0)
 
@@ -37,3 +41,55 @@ for its_acl, call, error in [
         assert texts() == ["new", "new"]
         assert access("net/aps/gate.conf") == (0o644, 0, 0, None, None), result
         assert access("net/core.conf") == (0o640, 0, SERVER, its_acl, None), result
+
+
+# The change adds a file below a default ACL, removes one and replaces two.
+def prepare_every_kind():
+    fresh_venue()
+    Path("net/aps/old.conf").write_text("old")
+    for name in ["net/aps/old.conf", "net/core.conf"]:
+        os.chown(name, 7, SERVER)
+        os.setxattr(name, ACL, READER)
+        os.setxattr(name, "user.note", b"kept")
+    os.setxattr("net/aps", DEFAULT_ACL, READER)
+    add("aps/z.conf", 0o640)
+    run(0, "prepare next --remove aps/old.conf")
+
+
+def interrupt():
+    prepare_every_kind()
+    attempt("commit", faults=kill_at_move_of("core.conf"))
+    os.chmod("net/core.conf", 0o660)
+
+
+def prepare_undo():
+    prepare_every_kind()
+    for arguments in ["commit", "undo 1"]:
+        run(0, arguments)
+
+
+def live_state():
+    return {path: (path.read_text(), access(path), os.listxattr(path)) for path in live_files()}
+
+
+# However a file comes to move, and whichever call fails, it's as it was or as a sound disk leaves it.
+for set_up, arguments in [
+    (prepare_every_kind, "commit"), (prepare_undo, "commit"),
+    (interrupt, "recover"), (interrupt, "resolve new"), (interrupt, "resolve old"),
+]:
+    set_up()
+    before = live_state()
+    run(0, arguments)
+    after = live_state()
+    for call, error in [
+        ("fchmod", "EIO"), ("fchmodat", "EIO"), ("fchown", "EDQUOT"), ("fchownat", "EDQUOT"),
+        ("fsetxattr", "ENOSPC"), ("fgetxattr", "EIO"), ("flistxattr", "EIO"),
+    ]:
+        for result in each_failure(set_up, arguments, call, error):
+            for path, found in live_state().items():
+                assert found in [before.get(path), after.get(path)], (call, path, result)
+            if result.returncode != 0:
+                assert result.returncode == 3 and result.stderr.startswith("switchset: net"), result
+                is_interrupted = "interrupted" in run(0, "status").stdout
+                run(0, "recover" if is_interrupted and arguments == "commit" else arguments)
+            assert live_state() == after, (call, result)
