@@ -19,10 +19,21 @@ pub fn Access.changes_hands(self, successor: Access) -> Bool {
   successor.user != @user or successor.group != @group
 }
 
-// Whether the two are the same, apart from set-ID and sticky bits, which no swap passes on.
+// Leaves out the set-ID and sticky bits, which no swap passes on.
+pub fn Access.plain(self) -> Access { Access { ..self, mode: @mode & 0o777 } }
+
 pub fn Access.is_like(self, other: Access?) -> Bool {
   found = other else return false
-  Access { ..self, mode: @mode & 0o777 } == Access { ..found, mode: found.mode & 0o777 }
+  @plain() == found.plain()
+}
+
+// What's left for a file that can't keep a group that matters, so that nobody gains a right by
+// that.
+pub fn Access.without_group(self) -> Access {
+  claim not result.group_matters()
+
+  common = if @acl is none { (@mode >> 3) & @mode & 7 } else { 0 }
+  Access { ..self, mode: (@mode & 0o700) | (common << 3) | common, acl: none }
 }
 
 pub type Umask = Int where 0 <= it <= 0o777

@@ -470,7 +470,10 @@ fn advance(store: Store, record: Journal, intent: Intent, step: Step) {
   claim before Store.swap(_, _, _) {
     Store.swap called
       or (last Store.due_access(_, step.entry) returned due
-        and last Store.access(_, slot_name(intent.folder, step.entry.name)) returned incoming
+        and last Store.access_of_copy(
+          _,
+          slot_name(intent.folder, step.entry.name),
+        ) returned incoming
         and (has_its_due(due, incoming) or was_named(store.path_of(step.entry.name))))
   }
 
@@ -483,11 +486,11 @@ fn advance(store: Store, record: Journal, intent: Intent, step: Step) {
   if file.progress is :done { return }
   if file.is_edited() { fail Conflict { record, edited: [file] } }
 
-  // A new owner is named before the swap, or a kill could leave it unsaid.
+  // The file is named before the swap, or a kill could leave that unsaid.
   slot = slot_name(intent.folder, step.entry.name)
   due = store.due_access(step.entry, creator_of(intent), record.removals)
-  incoming = store.access(slot)
-  name_new_owner(store, step, due, incoming)
+  incoming = store.access_of_copy(slot, step.entry.name)
+  name_other_access(store, step, due, incoming)
   store.swap(intent.folder, step) catch e {
     // The swap fails if the file has just been created or removed.
     again = look_at_step(store, intent, step)
@@ -503,9 +506,9 @@ fn advance(store: Store, record: Journal, intent: Intent, step: Step) {
     fail Conflict { record, edited: [look_at_step(store, intent, step)] }
   }
 
-  // A chown can come between the look and the swap too.
-  outgoing = store.access(slot)
-  if outgoing != due { name_new_owner(store, step, outgoing, incoming) }
+  // A chown or a chmod can come between the look and the swap too.
+  outgoing = store.access_of_copy(slot, step.entry.name)
+  if outgoing != due { name_other_access(store, step, outgoing, incoming) }
 }
 
 // Set-ID and sticky bits don't count, and a file that's being removed has nothing coming in.
@@ -518,14 +521,15 @@ spec fn has_its_due(due: Access?, incoming: Access?) -> Bool {
 }
 
 spec fn was_named(path: Str) -> Bool {
-  any report.new_owner(named, _, _) returned warning {
+  any report.other_access(named, _, _) returned warning {
     named == path and io.print_error("switchset: {warning}") called
   }
 }
 
-fn name_new_owner(store: Store, step: Step, due: Access?, incoming: Access?) {
-  if due is some(before) and incoming is some(after) and before.changes_hands(after) {
-    io.print_error("switchset: {report.new_owner(store.path_of(step.entry.name), before, after)}")
+fn name_other_access(store: Store, step: Step, due: Access?, incoming: Access?) {
+  if due is some(before) and incoming is some(after) and not before.is_like(after) {
+    warning = report.other_access(store.path_of(step.entry.name), before, after)
+    io.print_error("switchset: {warning}")
   }
 }
 

@@ -149,7 +149,9 @@ claim never uses files except [
   io.Folder.lock,
   io.Folder.make_folders,
   file_details.make_folder,
-  io.Folder.stage,
+  io.Folder.create_new,
+  io.File.add,
+  io.File.close,
   io.Folder.sync,
   io.Folder.sync_tree,
   file_changes.sync_reachable,
@@ -170,9 +172,10 @@ claim before io.Folder.save(_, name) {
     or (last Store.load(_) returned some(latest) and name == store.past_journal(latest.change))
 }
 
-claim before io.Folder.stage(_, _, _, at) { at.starts_with(".switchset/draft/") }
+claim before io.Folder.create_new(_, at) { at.starts_with(".switchset/draft/") }
+claim never uses io.File.add except [Store.write_draft]
 
-claim never uses io.Folder.stage except [
+claim never uses io.Folder.create_new except [
   Store.draft_copies,
   Store.draft_removal,
   Store.draft_reversal,
@@ -206,22 +209,18 @@ spec fn is_prunable(name: Str) -> Bool {
 claim before io.Folder.remove(_, name) { is_prunable(name) }
 claim before io.Folder.remove_folder_if_empty(_, name) { is_prunable(name) }
 
-claim before Store.give_access(_, name, _) { name.starts_with(".switchset/draft/") }
 claim before Store.set_draft_mode(_, name, _) { name.starts_with(".switchset/draft/") }
 
 claim before io.Folder.open_to_write(_, name) {
-  name.starts_with(".switchset/draft/")
-    or (name.starts_with(".switchset/history/") and last io.Folder.exists(_, name) returned false)
+  name.starts_with(".switchset/history/") and last io.Folder.exists(_, name) returned false
 }
 
-claim never uses FileControl.set_attribute except [
-  Store.give_access,
-  io.Folder.stage,
-  io.Folder.save,
-]
+// A copy is only given its access through the handle that created it.
+claim never uses Store.pass_on except [Store.write_copy]
+claim never uses FileControl.set_attribute except [Store.pass_on, io.Folder.save]
 
 claim never uses file_details.set_metadata except [
-  Store.give_access,
+  Store.pass_on,
   Store.set_draft_mode,
   Store.add_folder,
   Store.finish_folders,

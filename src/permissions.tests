@@ -1,5 +1,6 @@
 // Who may read a configuration file stays the same, however its change is interrupted.
 import io
+import sim
 import server/scenarios { power_loss, read_file }
 import ./main
 import ./venue {
@@ -111,6 +112,26 @@ test "whatever fails in the recovery, permissions that were changed before it ar
     expect recover() == "new"
     power_loss()
     expect access(:core) == tightened
+  })
+}
+
+test "a file whose mode is changed at any moment of a commit keeps it or is named" with scenarios {
+  set_time_limit(120s)
+  with_prepared_venue(() => {
+    closed = Access { mode: 0o400 }
+    operation = each(1..=max_operations)
+    (commit, was_closed) = sim.pause_at_file_operation(
+      operation,
+      1m,
+      () => switchset("commit"),
+      _ => set_access("net/core.conf", closed),
+    )
+
+    if operation == max_operations { expect was_closed is none }
+    if was_closed is none { return }
+    warning = "switchset: net/core.conf: its swap gives it mode 440 in place of 400\n"
+    expect commit.exit_code == 0
+      and commit.stderr == if access(:core) == closed { "" } else { warning }
   })
 }
 

@@ -109,9 +109,19 @@ pub fn lockout(found: Lockout) -> Text {
   text + "The change is still prepared. Run this again as a member of each group, or as root."
 }
 
-pub fn new_owner(path: Str, before: Access, after: Access) -> Text {
-  "{shown(path)}: its swap gives it owner:group {after.user}:{after.group}"
-    + " in place of {before.user}:{before.group}"
+pub fn other_access(path: Str, due: Access, given: Access) -> Text {
+  "{shown(path)}: its swap gives it "
+    + if due.changes_hands(given) {
+      "owner:group {given.user}:{given.group} in place of {due.user}:{due.group}"
+    } else if due.plain().mode != given.plain().mode {
+      "mode {given.mode.to_radix(8, 3)} in place of {due.mode.to_radix(8, 3)}"
+    } else {
+      "a different ACL"
+    }
+}
+
+pub fn lost_attribute(path: Str, key: Str) -> Text {
+  "{shown(path)}: its swap takes away its attribute {shown(key)}"
 }
 
 fn standing(phase: Phase) -> Text {

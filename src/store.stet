@@ -12,11 +12,12 @@
 import file_changes
 import file_details
 import io
-import system { OpenFile }
-import unix { FileControl, FileInfo, Process, ProcessControl }
+import unix { FileInfo, Process, ProcessControl }
 import ./access { Access, Creator, Id, Inheritance, Mode }
 import ./change { Content, Entry, Finding, Step, Version, content_of, digest_of }
 import ./journal { Intent, Journal, Number, Removal, Removals }
+import ./report
+import ./rights
 
 pub const state_folder = ".switchset"
 const journal_file = ".switchset/journal"
@@ -25,12 +26,6 @@ const pending_folder = ".switchset/pending"
 const swaps_folder = ".switchset/swaps"
 const history_folder = ".switchset/history"
 const draft_folder = ".switchset/draft"
-
-const acl_attribute = "system.posix_acl_access"
-const default_acl_attribute = "system.posix_acl_default"
-
-// Setting an ACL with no entries removes the one that's there.
-const no_acl: List<u8> = [2, 0, 0, 0]
 
 // A saved copy, or the journal, is missing or isn't as the engine wrote it.
 pub data DamagedCopy { path: Text }
@@ -342,20 +337,16 @@ fn Store.draft_copies(self, source: io.Folder, name: Str) -> Entry {
   if @content(name) is :other { fail NotAFile { path: @folder.name_of(name) } }
 
   original = @read_regular(name) else {
-    @write_draft(new_copy, replacement, like: new_copy, mode: 0o600)
+    @write_draft(new_copy, replacement).close()
     @set_draft_mode(new_copy, (mode_in(source, name) & 0o777) | 0o400)
     folder_modes = @copy_folder_modes(source, name)
     return Entry { name, original: :absent, replacement: content_of(replacement), folder_modes }
   }
 
-  @write_draft(copy_name(draft_folder, :old, name), original, like: name)
-  @write_draft(new_copy, replacement, like: name)
-  Entry {
-    name,
-    original: content_of(original),
-    replacement: content_of(replacement),
-    access: @access(name),
-  }
+  access = @access(name)
+  _ = @write_copy(copy_name(draft_folder, :old, name), original, name, access, like: name)
+  _ = @write_copy(new_copy, replacement, name, access, like: name)
+  Entry { name, original: content_of(original), replacement: content_of(replacement), access }
 }
 
 fn Store.draft_removal(self, name: Str) -> Entry {
@@ -367,7 +358,7 @@ fn Store.draft_removal(self, name: Str) -> Entry {
   }
 
   original = @read_regular(name) else fail NotAFile { path: @path_of(name) }
-  @write_copy(copy_name(draft_folder, :old, name), original, like: name)
+  _ = @write_copy(copy_name(draft_folder, :old, name), original, name, @access(name), like: name)
   @removal_entry(name, content_of(original))
 }
 
@@ -396,7 +387,7 @@ fn Store.draft_reversal(self, undone: Journal, copies: Str, file: Finding) -> En
   original: Content = if live is some(bytes) { content_of(bytes) } else { :absent }
   if original != file.live { fail LaterEdits { change: undone.change, names: [name] } }
   if live is some(bytes) {
-    @write_copy(copy_name(draft_folder, :old, name), bytes, like: name)
+    _ = @write_copy(copy_name(draft_folder, :old, name), bytes, name, @access(name), like: name)
   }
 
   replacement = file.entry.original
@@ -412,15 +403,15 @@ fn Store.draft_reversal(self, undone: Journal, copies: Str, file: Finding) -> En
   if content_of(restored) != replacement { fail @damaged(old_copy) }
   new_copy = copy_name(draft_folder, :new, name)
   if original is not :absent {
-    @write_draft(new_copy, restored, like: name)
-    return Entry { name, original, replacement, access: @access(name) }
+    access = @access(name)
+    _ = @write_copy(new_copy, restored, name, access, like: name)
+    return Entry { name, original, replacement, access }
   }
 
   // An older journal noted no access, so the file is then added with its copy's mode.
   access = undone.removals.get(name)?.access else file.entry.access
-  like = if access is none { old_copy } else { new_copy }
-  @write_draft(new_copy, restored, like, mode: 0o600)
-  if access is some(due) { @give_access(new_copy, due) }
+  due = copy access else @access(old_copy)
+  _ = @write_copy(new_copy, restored, name, due, like: old_copy)
   Entry { name, original, replacement, access, folder_modes: file.entry.folder_modes }
 }
 
@@ -460,9 +451,10 @@ spec fn was_read(folder: io.Folder, name: Str, content: Content) -> Bool {
 }
 
 spec fn was_drafted(name: Str, content: Content) -> Bool {
-  content is :absent or any io.Folder.stage(_, _, bytes, at) returned _ {
-    at == name and content_of(bytes) == content
-  }
+  content is :absent
+    or any Store.write_draft(_, at, bytes) returned _ {
+      at == name and content_of(bytes) == content
+    }
 }
 
 // Fails if a swap of one of these files is bound to, which would strand a commit halfway.
@@ -567,7 +559,7 @@ pub fn Store.unused_swap_number(self) -> Number {
 
 // Only the system knows which groups this user can give a file, so this looks at the draft.
 fn Store.lost_group(self, entry: Entry, creator: Creator, removals: Removals) -> LostGroup? {
-  drafted = try @access(draft_name(entry.name))
+  drafted = try @access_of_copy(draft_name(entry.name), entry.name)
   due = try @due_access(entry, creator, removals)
   if not due.loses_group(drafted) { return none }
   LostGroup { path: @path_of(entry.name), group: due.group }
@@ -588,7 +580,7 @@ pub fn Store.permissions_differ(
   removals: Removals,
 ) -> Bool {
   due = @due_access(entry, creator, removals) else return false
-  in_slot = @access(slot_name(folder, entry.name)) else return false
+  in_slot = @access_of_copy(slot_name(folder, entry.name), entry.name) else return false
   not due.is_like(in_slot)
 }
 
@@ -669,7 +661,7 @@ fn inheritance_in(folder: io.Folder) -> Inheritance {
   found = file_details.metadata_of(folder)
   Inheritance {
     group: if (found.mode & 0o2000) != 0 { found.group } else { none },
-    default_acl: attribute(folder.handle, folder.name_of(""), default_acl_attribute),
+    default_acl: rights.default_acl(folder),
   }
 }
 
@@ -681,21 +673,21 @@ pub fn Store.access(self, name: Str) -> Access? {
   Access { mode: found.mode, user: found.user, group: found.group, acl: @acl(name) }
 }
 
-// Returns none if the file has no ACL, or is no longer a regular file. Its next look names that.
-fn Store.acl(self, name: Str) -> List<u8>? {
-  file = @folder.open(name) catch e {
-    if e.reason is :missing | :link | :is_folder | :not_file | :not_folder { return none }
-    fail e
-  }
-
-  attribute(file.handle, file.name, acl_attribute)
+// The same for a copy of the live file `name`, which is what a failure names.
+pub fn Store.access_of_copy(self, at: Str, name: Str) -> Access? {
+  @access(at) catch e { fail @folder.error(name, e.reason) }
 }
 
-fn attribute(handle: OpenFile, path: Str, key: Str) -> List<u8>? {
-  match FileInfo.get_attribute(handle, key) {
-    :ok(bytes) => bytes
-    :failed(:missing | :unsupported) => none
-    :failed(reason) => fail io.Error { path, reason }
+fn Store.acl(self, name: Str) -> List<u8>? {
+  file = try @open_regular(name)
+  rights.acl(file.handle, file.name)
+}
+
+// Returns none if it's no longer a regular file. Its next look names that.
+fn Store.open_regular(self, name: Str) -> io.File? {
+  @folder.open(name) catch e {
+    if e.reason is :missing | :link | :is_folder | :not_file | :not_folder { return none }
+    fail e
   }
 }
 
@@ -731,7 +723,7 @@ fn Store.draft_slots(
   removals: Removals,
 ) {
   // Nothing goes in a slot but bytes with the digest that was prepared for that file and version.
-  claim before io.Folder.stage(_, _, bytes, at) {
+  claim before Store.write_draft(_, at, bytes) {
     any entry in entries {
       at == draft_name(entry.name) and content_of(bytes) == entry.content(version)
     }
@@ -742,7 +734,7 @@ fn Store.draft_slots(
   }
 
   claim if succeeds {
-    after io.Folder.stage returned _ { io.Folder.sync_tree(_, draft_folder) returned _ }
+    after Store.write_draft returned _ { io.Folder.sync_tree(_, draft_folder) returned _ }
   }
 
   @start_draft()
@@ -760,50 +752,19 @@ fn Store.draft_slot(self, entry: Entry, version: Version, creator: Creator, remo
   bytes = @read_regular(saved) else fail @damaged(saved)
   if content_of(bytes) != entry.content(version) { fail @damaged(saved) }
 
-  // The live file's permissions may have changed since the copy was saved. A file that stays where
-  // it is doesn't need them, and the library would warn of any that it couldn't copy.
+  // The live file's attributes may have changed since the copy was saved.
   live = @content(entry.name)
-  if live is :file(_) and live != entry.content(version) {
-    return @write_draft(slot, bytes, like: entry.name)
+  like = if live is :file(_) { entry.name } else { saved }
+  due = @due_access(entry, creator, removals) else @access(saved)
+  lost = @write_copy(slot, bytes, entry.name, due, like)
+  if live == entry.content(version) { return }
+  for key in lost {
+    io.print_error("switchset: {report.lost_attribute(@path_of(entry.name), key)}")
   }
-
-  @write_copy(slot, bytes, like: saved)
-  if live is not :file(_) and @due_access(entry, creator, removals) is some(due) {
-    @give_access(slot, due)
-  }
-}
-
-// Gives a draft as much of this access as this user can. If it can't have a group that matters, it
-// stays private, so that its own group doesn't get the other's rights.
-fn Store.give_access(self, name: Str, due: Access) {
-  @set_draft_mode(name, 0o600)
-  keeps_rights = @try_chown(name, group: due.group) or not due.group_matters()
-  acl = if keeps_rights { due.acl } else { none }
-  if @acl(name) != acl { @set_acl(name, acl) }
-  mask = if keeps_rights { 0o777 } else { 0o700 }
-  @set_draft_mode(name, due.mode & mask)
-  _ = @try_chown(name, user: due.user)
 }
 
 fn Store.set_draft_mode(self, name: Str, mode: Mode) {
   file_details.set_metadata(@folder, name, mode: mode)
-}
-
-// Returns false if this user may not make that change.
-fn Store.try_chown(self, name: Str, user: Id? = none, group: Id? = none) -> Bool {
-  file_details.set_metadata(@folder, name, user: user, group: group) catch e {
-    if e.reason is :denied { return false }
-    fail e
-  }
-
-  true
-}
-
-fn Store.set_acl(self, name: Str, acl: List<u8>?) {
-  file = @folder.open_to_write(name, create: false, durable: false)
-  if FileControl.set_attribute(file.handle, acl_attribute, acl else no_acl) is :failed(reason) {
-    fail file.error(reason)
-  }
 }
 
 // Returns the folders that would have to be made for these files.
@@ -851,7 +812,8 @@ fn Store.add_folder(self, name: Str, mode: Mode, creator: Creator) {
   _ = ProcessControl.umask(own.umask)
   @let_owner_in(name, creator)
   if own.user != creator.user or own.group != creator.group {
-    _ = @try_chown(name, user: creator.user, group: @inheritance(name)?.group else creator.group)
+    group = @inheritance(name)?.group else creator.group
+    _ = rights.try_chown(@folder.subfolder(name).handle, user: creator.user, group: group)
     @folder.sync(name)
   }
 }
@@ -943,21 +905,40 @@ fn Store.start_draft(self) {
   @folder.make_folders(draft_folder, durable: false)
 }
 
-// Writes a new file with the permissions of the file `like`, or with `mode` if there's no such
-// file.
-fn Store.write_draft(self, name: Str, bytes: [u8], like: Str, mode: Int? = none) {
-  require if mode is some(bits) { 0 < bits <= 0o777 }
+// Writes a new file that's private to this user.
+fn Store.write_draft(self, at: Str, bytes: [u8]) -> io.File {
+  claim if succeeds {
+    result.name == @folder.name_of(at)
+      and last io.File.add(file, added) returned _
+      and file.name == result.name
+      and added == bytes
+  }
 
-  @folder.make_folders(parent_of(name), durable: false)
-  @folder.stage(like, bytes, at: name, mode: mode, durable: false)
+  @folder.make_folders(parent_of(at), durable: false)
+  file = @folder.create_new(at, replacing: none, mode: 0o600)
+  file.add(bytes)
+  file
 }
 
-// Writes a draft that can do without the permissions of `like`. Below a default ACL, the library
-// refuses to copy those if this user can't give their group, and the draft is then private.
-fn Store.write_copy(self, name: Str, bytes: [u8], like: Str) {
-  @write_draft(name, bytes, like) catch io.Error { reason: :denied, .. } {
-    @write_draft(name, bytes, like: name, mode: 0o600)
+// Writes a version of the live file `name`, with as much of its `due` access as this user can give,
+// and the attributes of the file `like`. Returns the names of those that it couldn't be given.
+fn Store.write_copy(self, at: Str, bytes: [u8], name: Str, due: Access?, like: Str) -> List<Text> {
+  file = @write_draft(at, bytes)
+  lost = @pass_on(file, due, like) catch e {
+    fail io.Error { ..e, path: "{@path_of(name)} (its access can't be copied)" }
   }
+
+  file.close()
+  lost
+}
+
+fn Store.pass_on(self, file: io.File, due: Access?, like: Str) -> List<Text> {
+  lost = if @open_regular(like) is some(from) { rights.copy_attributes(from, file) } else { [] }
+  if due is some(access) and not rights.give(file.handle, file.name, access.plain()) {
+    _ = rights.give(file.handle, file.name, access.without_group())
+  }
+
+  lost
 }
 
 fn Store.read_regular(self, name: Str) -> List<u8>? {

@@ -40,6 +40,23 @@ set_access("net/core.conf", 0o640, SERVER)
 assert mine(0, "prepare next").stderr == ""
 assert f"  net/core.conf: it needs group {SERVER}\n" in mine(2, "commit").stderr
 
+# A file that loses its group keeps only what both that group and everyone else could do.
+for before, after in [(0o640, 0o600), (0o604, 0o600), (0o664, 0o644), (0o440, 0o400)]:
+    fresh_venue()
+    mine(0, "prepare next")
+    kill_between_swaps()
+    set_access("net/core.conf", before, SERVER)
+    assert named(mine(0, "recover")) == ["core.conf"] and access("net/core.conf").mode == after
+
+# Other attributes pass to the new file, and one that the technician can't give is named.
+fresh_venue()
+for key in ["user.note", "security.note"]:
+    os.setxattr("net/core.conf", key, b"kept")
+assert mine(0, "prepare next").stderr == ""
+assert mine(0, "commit").stderr == (
+    "switchset: net/core.conf: its swap takes away its attribute security.note\n")
+assert os.listxattr("net/core.conf") == ["user.note"]
+
 
 # In any story, a default ACL on net changes no answer. Files are only added below aps, which
 # doesn't get it.
