@@ -2,6 +2,8 @@
 # What the built program, $PROGRAM, does once root has put the technician's files in the server's
 # group. The simulated disk has no ACLs.
 import os
+import subprocess
+from pathlib import Path
 
 from stories import Story, expect_same
 from venue import (
@@ -56,6 +58,37 @@ assert mine(0, "prepare next").stderr == ""
 assert mine(0, "commit").stderr == (
     "switchset: net/core.conf: its swap takes away its attribute security.note\n")
 assert os.listxattr("net/core.conf") == ["user.note"]
+
+
+def give_server_everything():
+    subprocess.run(f"chgrp -R {SERVER} net; chmod -R o= net", shell=True, check=True)
+
+
+def interrupt_and_give_away():
+    fresh_venue()
+    mine(0, "prepare next")
+    kill_between_swaps()
+    give_server_everything()
+
+
+# Once all of net is in the server's group, an interrupted change can still go either way.
+interrupt_and_give_away()
+Path("net/core.conf").write_text("edit")
+assert named(mine(0, "resolve old core.conf")) == BOTH and texts() == ["old", "old"]
+assert [access(f"net/{name}").mode for name in BOTH] == [0o600, 0o600]
+
+interrupt_and_give_away()
+assert named(mine(0, "recover")) == ["core.conf"] and texts() == ["new", "new"]
+
+# And one that has ended can be followed by another.
+fresh_venue()
+for arguments in ["prepare next", "commit"]:
+    mine(0, arguments)
+give_server_everything()
+assert mine(0, "undo 1").stderr == ""
+refusal = mine(2, "commit").stderr
+assert all(f"  net/{name}: it needs group {SERVER}\n" in refusal for name in BOTH)
+assert mine(0, "discard").stderr == ""
 
 
 # In any story, a default ACL on net changes no answer. Files are only added below aps, which
