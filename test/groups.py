@@ -5,7 +5,7 @@ import os
 import subprocess
 from pathlib import Path
 
-from stories import Story, expect_same
+from stories import Story, expect_same, grant
 from venue import (
     DEFAULT_ACL, SERVER, access, acl, fresh_venue, kill_between_swaps, named, run, set_access,
     texts,
@@ -99,3 +99,17 @@ class BelowDefaultAcl(Story):
 
 
 expect_same(Story, BelowDefaultAcl, range(20))
+
+
+# Nor does it matter if a new group, mode or ACL reaches the engine's own files too.
+class Thorough(Story):
+    def give(self, its_grant):
+        super().give(its_grant)
+        for path in Path("net/.switchset").rglob("*"):
+            if path.is_file():
+                grant(path, *its_grant)
+            else:
+                os.chown(path, -1, its_grant[1])
+
+
+expect_same(Story, Thorough, range(20, 50))
