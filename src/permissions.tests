@@ -1,11 +1,12 @@
 // Who may read a configuration file stays the same, however its change is interrupted.
+import file_details
 import io
 import sim
 import server/scenarios { power_loss, read_file }
 import ./main
 import ./venue {
-  Access, File, access_at, kill_at, kill_commit_halfway, max_operations, on_host, prepare, recover,
-  set_access, starting_files, switchset,
+  Access, File, access_at, kill_at, kill_commit_at_intent, kill_commit_halfway, max_operations,
+  on_host, prepare, recover, set_access, starting_files, switchset,
 }
 
 // None of these is what a new file would get, and the umask would narrow gate.conf's.
@@ -150,5 +151,29 @@ test "a file that was swapped out isn't lost when the live one's permissions cha
     set_access("net/aps/gate.conf", tightened)
     expect recover() == "new" and access(:gate) == tightened
     expect read_file("net/.switchset/swaps/1/aps/gate.conf") == File.gate.before
+  })
+}
+
+fn chmod_engine_files(mode: Int) {
+  require 0 <= mode <= 0o777
+
+  on_host(() => {
+    folder = io.Folder.open_to_edit("net/.switchset")
+    for found in folder.walk(enter: _ => true) {
+      if found.stat.kind is :file { file_details.set_metadata(folder, found.name, mode: mode) }
+    }
+  })
+}
+
+test "a chmod inside .switchset doesn't change the mode of an added file" with scenarios {
+  scenarios.run(main.main, autostart: false, files: starting_files, () => {
+    (mode, copies_mode) = each((0o644, 0o600), (0o600, 0o660))
+    set_access("next/aps/east/bar.conf", Access { mode })
+    prepare()
+    command = each("commit", "recover")
+    if command == "recover" { kill_commit_at_intent() }
+    chmod_engine_files(copies_mode)
+    run = switchset(command)
+    expect run.exit_code == 0 and run.stderr == "" and access(:added) == Access { mode }
   })
 }
