@@ -113,3 +113,13 @@ class Thorough(Story):
 
 
 expect_same(Story, Thorough, range(20, 50))
+
+
+# Nor does a chmod of just those, between any two commands.
+class Guarded(Story):
+    def between_commands(self):
+        change = self.aside.choice(["go=", "g+rwX", "a+rX", "u+x"])
+        subprocess.run(["chmod", "-R", change, "net/.switchset"], check=True)
+
+
+expect_same(Story, Guarded, range(50, 80))
