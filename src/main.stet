@@ -37,7 +37,7 @@ claim never uses io.Folder.swap except [
 claim never uses Store.refill_slots except [engine.renew_permissions]
 claim never uses Store.reclaim except [engine.reclaim_removed]
 claim never uses io.Folder.rename_new except [Store.swap, Store.fill_slots]
-claim never uses io.Folder.save except [Store.save, Store.archive]
+claim never uses Store.save_record except [Store.save, Store.archive]
 
 // Nor can it get around the check for edits that comes before an intent journal.
 claim never uses Intent.new except [engine.write_intent]
@@ -133,6 +133,7 @@ claim never uses io.Folder.rename except [
   Store.save_copies,
   Store.save_reversal,
   Store.adopt_copies,
+  Store.save_record,
 ]
 
 // A set is only said to be in place if the latest look found every file of the change holding it.
@@ -151,13 +152,13 @@ claim never uses files except [
   file_details.make_folder,
   io.Folder.create_new,
   io.File.add,
+  io.File.sync,
   io.File.close,
   io.Folder.sync,
   io.Folder.sync_tree,
   file_changes.sync_reachable,
   io.Folder.swap,
   io.Folder.rename_new,
-  io.Folder.save,
   io.Folder.rename,
   io.Folder.remove_tree,
   io.Folder.remove,
@@ -167,15 +168,13 @@ claim never uses files except [
   FileControl.set_attribute,
 ]
 
-claim before io.Folder.save(_, name) {
-  name == ".switchset/journal"
-    or (last Store.load(_) returned some(latest) and name == store.past_journal(latest.change))
-}
+claim before Store.save_record(_, name) { is_journal(name) }
 
-claim before io.Folder.create_new(_, at) { at.starts_with(".switchset/draft/") }
-claim never uses io.File.add except [Store.write_draft]
+claim before Store.write_draft(_, at) { at.starts_with(".switchset/draft/") }
+claim never uses io.Folder.create_new except [Store.write_draft, Store.save_record]
+claim never uses io.File.add except [Store.write_draft, Store.save_record]
 
-claim never uses io.Folder.create_new except [
+claim never uses Store.write_draft except [
   Store.draft_copies,
   Store.draft_removal,
   Store.draft_reversal,
@@ -187,10 +186,16 @@ claim before io.Folder.rename(_, from, to) {
     or (from == ".switchset/pending" and to == ".switchset/saved")
     or (from == ".switchset/saved" and to == ".switchset/draft")
     or (from == ".switchset/saved" and to.starts_with(".switchset/history/"))
+    or (from == store.unfinished(to) and is_journal(to))
+}
+
+spec fn is_journal(name: Str) -> Bool {
+  name == ".switchset/journal"
+    or (last Store.load(_) returned some(latest) and name == store.past_journal(latest.change))
 }
 
 claim before io.Folder.remove_tree(_, name) {
-  name == ".switchset/pending" or name == ".switchset/draft"
+  name == ".switchset/pending" or name == ".switchset/draft" or name.ends_with(".switchset-new")
 }
 
 // A swap only removes a file's second name. Any other removal is a prune's, and stays in its
@@ -217,10 +222,11 @@ claim before io.Folder.open_to_write(_, name) {
 
 // A copy is only given its access through the handle that created it.
 claim never uses Store.pass_on except [Store.write_copy]
-claim never uses FileControl.set_attribute except [Store.pass_on, io.Folder.save]
+claim never uses FileControl.set_attribute except [Store.pass_on, Store.save_record]
 
 claim never uses file_details.set_metadata except [
   Store.pass_on,
+  Store.save_record,
   Store.set_draft_mode,
   Store.add_folder,
   Store.finish_folders,

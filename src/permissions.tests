@@ -154,6 +154,15 @@ test "a file that was swapped out isn't lost when the live one's permissions cha
   })
 }
 
+test "a journal that's shared stays shared" with scenarios {
+  with_prepared_venue(() => {
+    shared_access = Access { mode: 0o660, user: 7, group: 8 }
+    set_access("net/.switchset/journal", shared_access)
+    expect switchset("commit").exit_code == 0
+    expect access_at("net/.switchset/journal") == shared_access
+  })
+}
+
 fn chmod_engine_files(mode: Int) {
   require 0 <= mode <= 0o777
 

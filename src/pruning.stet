@@ -16,7 +16,7 @@ pub data Outcome {
 // Prunes change `through`, and every earlier one in history.
 pub fn prune(store: Store, through: Int) -> Outcome {
   claim never uses Store.swap
-  claim never uses io.Folder.save
+  claim never uses Store.save_record
 
   // It only marks the changes that were asked for, and never the latest.
   claim before Store.mark_pruned(_, marked) {

@@ -103,23 +103,56 @@ pub fn Store.load(self) -> Journal? {
 pub fn Store.save(self, record: Journal) {
   claim if succeeds {
     last journal.encode(record) returned bytes
-      and io.Folder.save(_, journal_file, bytes, durable: true) returned _
+      and Store.save_record(_, journal_file, bytes) returned _
   }
 
-  @folder.save(journal_file, journal.encode(record))
+  @save_record(journal_file, journal.encode(record))
 }
 
 // Durably copies the latest change's journal to history. The copy isn't read until the next change
 // is prepared, so it does no harm if that never happens.
 pub fn Store.archive(self, record: Journal) {
-  claim before io.Folder.save(_, name) { name == past_journal(record.change) }
+  claim before Store.save_record(_, name) { name == past_journal(record.change) }
   claim if succeeds {
     last journal.encode(record) returned bytes
-      and io.Folder.save(_, past_journal(record.change), bytes, durable: true) returned _
+      and Store.save_record(_, past_journal(record.change), bytes) returned _
   }
 
   @folder.make_folders(past_folder(record.change))
-  @folder.save(past_journal(record.change), journal.encode(record))
+  @save_record(past_journal(record.change), journal.encode(record))
+}
+
+// Durably replaces a journal in one step. It keeps its access, for those who share .switchset, but
+// if this user can't give it its group, it's saved all the same, like any new file.
+fn Store.save_record(self, name: Str, bytes: [u8]) {
+  claim before io.Folder.create_new(_, at) { at == unfinished(name) }
+  claim before io.Folder.remove_tree(_, at) { at == unfinished(name) }
+  claim before io.Folder.rename(_, from, to) {
+    from == unfinished(name)
+      and to == name
+      and last io.File.add(file, added) returned _
+      and file.name == @folder.name_of(from)
+      and added == bytes
+      and last io.File.sync(synced) returned _
+      and synced.name == file.name
+  }
+
+  claim if succeeds {
+    io.Folder.rename(_, unfinished(name), name, durable: true) returned _
+  }
+
+  {
+    due = @access(name)
+    @folder.remove_tree(unfinished(name), durable: false)
+    mode = due.map(access => access.mode & 0o777)
+    file = @folder.create_new(unfinished(name), replacing: none, mode: mode)
+    file.add(bytes)
+    if due is some(access) { _ = rights.give(file.handle, file.name, access.plain()) }
+    file.sync()
+    @folder.rename(unfinished(name), name)
+  } catch e {
+    fail @folder.error(name, e.reason)
+  }
 }
 
 // Returns the last journal of a change before the latest.
@@ -978,6 +1011,9 @@ fn pruned_mark(number: Number) -> Text { "{past_folder(number)}/pruned" }
 pub fn path_below(top: Str, name: Str) -> Text {
   if name.is_empty() { top } else { "{top}/{name}" }
 }
+
+// Where something is made, before it takes its name.
+pub fn unfinished(name: Str) -> Text { "{name}.switchset-new" }
 
 fn draft_name(name: Str) -> Text { "{draft_folder}/{name}" }
 
