@@ -26,6 +26,8 @@ pub data Entry {
   access: Access? = none,
   // The modes of the folders above an added file's replacement, or a removed file, top first.
   folder_modes: List<Mode> = [],
+  // The mode that an added file is created with. Older journals leave that to its saved copy.
+  added_mode: Mode? = none,
 }
 
 pub fn Entry.content(self, version: Version) -> Content {

@@ -371,9 +371,16 @@ fn Store.draft_copies(self, source: io.Folder, name: Str) -> Entry {
 
   original = @read_regular(name) else {
     @write_draft(new_copy, replacement).close()
-    @set_draft_mode(new_copy, (mode_in(source, name) & 0o777) | 0o400)
+    added_mode = (mode_in(source, name) & 0o777) | 0o400
+    @set_draft_mode(new_copy, added_mode)
     folder_modes = @copy_folder_modes(source, name)
-    return Entry { name, original: :absent, replacement: content_of(replacement), folder_modes }
+    return Entry {
+      name,
+      original: :absent,
+      replacement: content_of(replacement),
+      folder_modes,
+      added_mode,
+    }
   }
 
   access = @access(name)
@@ -445,7 +452,8 @@ fn Store.draft_reversal(self, undone: Journal, copies: Str, file: Finding) -> En
   access = undone.removals.get(name)?.access else file.entry.access
   due = copy access else @access(old_copy)
   _ = @write_copy(new_copy, restored, name, due, like: old_copy)
-  Entry { name, original, replacement, access, folder_modes: file.entry.folder_modes }
+  added_mode = if access is none { due?.mode } else { none }
+  Entry { name, original, replacement, access, folder_modes: file.entry.folder_modes, added_mode }
 }
 
 // Returns the modes of the folders above a replacement. Their copies get them too, for when the
@@ -623,9 +631,9 @@ pub fn Store.due_access(self, entry: Entry, creator: Creator, removals: Removals
   if @access(entry.name) is some(live) { return live }
   if removals.get(entry.name) is some(removal) { return removal.access }
   if entry.original is not :absent or entry.access is not none { return entry.access }
-  replacement = try @access(copy_name(saved_folder, :new, entry.name))
+  mode = try (entry.added_mode else @access(copy_name(saved_folder, :new, entry.name))?.mode)
   inheritance = try @inheritance(entry.name)
-  inheritance.new_access(creator, replacement.mode)
+  inheritance.new_access(creator, mode)
 }
 
 // Brings the removals from before this intent up to date with the swaps that it has made.
