@@ -3,7 +3,7 @@ import io
 import ./access { Access }
 import ./change { Entry, Finding, Step, Version }
 import ./history
-import ./journal { Intent, Journal, Number, Removals }
+import ./journal { Intent, Journal, Number, Removal, Removals }
 import ./report
 import ./store {
   Blocked, DamagedCopy, LaterEdits, Midway, NotAFile, Store, creator_of, slot_name, this_creator,
@@ -227,7 +227,8 @@ pub fn resolve(store: Store, target: Version, set_aside: [Text]) -> Ending {
   found = resume(store) else fail Refusal.nothing_prepared
   record = match found.phase {
     :prepared(_) => found
-    :swapping(abandoned) => abandon(store, found, abandoned)
+    :swapping(abandoned) =>
+      abandon(store, with_earlier_removals(store, found, abandoned), abandoned)
     :finished(_) | :discarded => fail Refusal.nothing_prepared
   }
 
@@ -237,6 +238,21 @@ pub fn resolve(store: Store, target: Version, set_aside: [Text]) -> Ending {
   }
 
   finish_or_undo(store, record, intent)
+}
+
+// Adds the files that an interrupted run took out, with the access that it had found them to have.
+fn with_earlier_removals(store: Store, record: Journal, intent: Intent) -> Journal {
+  var removals = copy record.removals
+  for step in intent.steps {
+    name = step.entry.name
+    if intent.target is :old or step.incoming is not :absent or removals.has(name) { continue }
+    if record.dues.get(name) is some(access)
+        and store.slot_content(intent.folder, step) is :file(_) {
+      removals[name] = Removal { folder: intent.folder, access }
+    }
+  }
+
+  Journal { ..record, removals }
 }
 
 // Returns the journal for a new intent to follow, with the files that this one has taken out.
@@ -263,8 +279,8 @@ pub fn recover(store: Store) -> Ending? {
   if record.phase is :swapping(intent) {
     // Even a refusal should leave the files where a power cut will find them.
     store.sync_swaps(intent)
-    renew_permissions(store, intent, record.removals)
-    return finish_or_undo(store, record, intent)
+    renewed = renew_permissions(store, with_earlier_removals(store, record, intent), intent)
+    return finish_or_undo(store, renewed, intent)
   }
 
   refuse(record, survey(store, record.phase).filter(file => file.is_edited()))
@@ -309,8 +325,9 @@ fn go_back(store: Store, earlier: Journal, abandoned: Intent) -> Journal {
   carry_out(store, record, begin(store, record, :old, []))
 }
 
-// A slot has the permissions that its live file had before the crash, which may be long ago.
-fn renew_permissions(store: Store, intent: Intent, removals: Removals) {
+// A slot has the permissions that its live file had before the crash, which may be long ago, and
+// someone may have changed the slot's own. Returns the journal, with what each file is due now.
+fn renew_permissions(store: Store, record: Journal, intent: Intent) -> Journal {
   // Only a slot that was found still waiting is refilled, and with the same version.
   claim before Store.refill_slots(_, folder, entries, version) {
     folder == intent.folder and version == intent.target and every entry in entries {
@@ -321,15 +338,26 @@ fn renew_permissions(store: Store, intent: Intent, removals: Removals) {
   }
 
   creator = creator_of(intent)
-  var stale = List<Entry>()
+  var stale = List<Entry>(), dues = copy record.dues
   for step in intent.steps {
-    if not store.permissions_differ(intent.folder, step.entry, creator, removals) { continue }
-    if look_at_step(store, intent, step).progress is :waiting { stale.push(step.entry) }
+    name = step.entry.name
+    due = store.due_access(step.entry, creator, record.removals) else continue
+    noted = record.dues.get(name)
+    has_changed = noted is not none and not due.is_like(noted)
+    if not has_changed and not store.permissions_differ(intent.folder, name, due) { continue }
+    if look_at_step(store, intent, step).progress is not :waiting { continue }
+    if has_changed { dues[name] = due }
+    if step.incoming is :absent { continue }
+    if due.is_like(noted) { store.restore_mode(intent.folder, name, due) }
+    if has_changed or store.permissions_differ(intent.folder, name, due) { stale.push(step.entry) }
   }
 
-  if stale.is_empty() { return }
-  store.refill_slots(intent.folder, stale, intent.target, creator, removals)
+  if stale.is_empty() and dues == record.dues { return record }
+  store.refill_slots(intent.folder, stale, intent.target, creator, record.removals)
   store.sync_swaps(intent)
+  renewed = Journal { ..record, dues }
+  if dues != record.dues { store.save(renewed) }
+  renewed
 }
 
 // A removal is never refused over a group, so going back mustn't cost the file one.
@@ -387,21 +415,24 @@ fn write_intent(store: Store, record: Journal, target: Version, found: [Finding]
       }
   }
 
-  moving = found.filter(file => file.live != file.entry.content(target))
-  names = moving.map(file => file.entry.name)
+  moving = found.filter(file => file.live != file.entry.content(target)).map(file => file.entry)
+  names = moving.map(entry => entry.name)
   store.check_swappable(names)
   entries = found.map(file => file.entry)
 
   // An interrupted change has to be ended, whatever that costs a file.
-  guarded = if record.phase is :prepared(_) { moving.map(file => file.entry) } else { [] }
+  guarded = if record.phase is :prepared(_) { moving } else { [] }
   creator = this_creator()
+  dues = store.dues(moving, creator, record.removals)
   lowest = record.swaps_from else 1
   folder = store.fill_slots(entries, target, creator, record.removals, guarded, lowest)
   store.sync_files(entries)
   intent = Intent.new(target, folder, found, creator, store.missing_folders(names))
 
   // A save that fails may still have been made.
-  store.save(record.with_intent(intent)) catch e { fail Midway { reason: e.unquoted() } }
+  store.save(Journal { ..record.with_intent(intent), dues }) catch e {
+    fail Midway { reason: e.unquoted() }
+  }
 
   intent
 }
@@ -440,7 +471,7 @@ fn carry_out(store: Store, earlier: Journal, intent: Intent) -> Journal {
   store.sync_swaps(intent)
   refuse(record, survey(store, record.phase).filter(file => file.progress is not :done))
   removals = store.removals_after(intent, record.removals)
-  finished = Journal { ..record, phase: :finished(intent), removals }
+  finished = Journal { ..record, phase: :finished(intent), removals, dues: Map() }
   store.save(finished)
   finished
 }

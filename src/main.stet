@@ -79,7 +79,7 @@ claim before Store.save(_, record) {
 }
 
 // A journal only lists the copies that were just made, or the slots that were just filled with the
-// version that it's headed for.
+// version that it's headed for, or else it has the very swaps of the one that this run found.
 claim before Store.save(_, record) {
   match record.phase {
     :prepared(entries) => if record.undoes is none {
@@ -87,9 +87,10 @@ claim before Store.save(_, record) {
     } else {
       last Store.save_reversal(_, _, _, _) returned entries
     }
-    :swapping(intent) => last Store.fill_slots(_, entries, version) returned intent.folder
-      and entries == record.entries()
-      and version == intent.target
+    :swapping(intent) => (last Store.fill_slots(_, entries, version) returned intent.folder
+        and entries == record.entries()
+        and version == intent.target)
+      or (last Store.load(_) returned some(found) and found.phase == record.phase)
     :finished(_) | :discarded => true
   }
 }
@@ -230,10 +231,10 @@ claim never uses file_details.set_metadata except [
   Store.set_draft_mode,
   Store.add_folder,
   Store.finish_folders,
-  Store.drop_special_bits,
+  Store.restore_mode,
 ]
 
-claim before Store.drop_special_bits(_, name) { name.starts_with(".switchset/swaps/") }
+claim never uses Store.restore_mode except [engine.renew_permissions, Store.reclaim]
 
 claim never uses ProcessControl.umask except [store.this_creator, Store.add_folder]
 

@@ -201,6 +201,27 @@ test "whatever fails on the way back, a removed file returns with the access tha
   })
 }
 
+test "a chmod of a removed file in its slot doesn't change the access that it returns with"
+    with scenarios {
+  in_house(() => {
+    set_access("net/aps/old.conf", served)
+    act_as(5, 50)
+    expect switchset(show_change).exit_code == 0
+    kill_commit_at_intent()
+
+    // It's a recovery that removes the file, after its mode has changed.
+    left_with = Access { ..served, mode: 0o660 }
+    set_access("net/aps/old.conf", left_with)
+    kill_once("recover", () => read_file(old_conf) is none)
+    set_access("net/.switchset/swaps/1/aps/old.conf", Access { ..served, mode: 0o600 })
+    (group, commands) = each((50, "recover,undo 1,commit"), (6, "resolve old"))
+    act_as(5, group)
+    for command in commands.split(',') { expect switchset(command).exit_code == 0 }
+
+    expect files_in("net") == house_set and access_at("net/aps/old.conf") == left_with
+  })
+}
+
 test "on the way back, a removed file returns without set-ID and sticky bits" with scenarios {
   in_house(() => {
     set_access("net/aps/old.conf", Access { ..served, mode: 0o644 })

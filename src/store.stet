@@ -15,7 +15,7 @@ import io
 import unix { FileInfo, Process, ProcessControl }
 import ./access { Access, Creator, Id, Inheritance, Mode }
 import ./change { Content, Entry, Finding, Step, Version, content_of, digest_of }
-import ./journal { Intent, Journal, Number, Removal, Removals }
+import ./journal { Dues, Intent, Journal, Number, Removal, Removals }
 import ./report
 import ./rights
 
@@ -613,16 +613,18 @@ fn swap_number(name: Str) -> Number? {
 }
 
 // Returns whether a file's slot holds a regular file without the access that it's due.
-pub fn Store.permissions_differ(
-  self,
-  folder: Number,
-  entry: Entry,
-  creator: Creator,
-  removals: Removals,
-) -> Bool {
-  due = @due_access(entry, creator, removals) else return false
-  in_slot = @access_of_copy(slot_name(folder, entry.name), entry.name) else return false
+pub fn Store.permissions_differ(self, folder: Number, name: Str, due: Access) -> Bool {
+  in_slot = @access_of_copy(slot_name(folder, name), name) else return false
   not due.is_like(in_slot)
+}
+
+pub fn Store.dues(self, entries: [Entry], creator: Creator, removals: Removals) -> Dues {
+  var dues = Dues()
+  for entry in entries {
+    if @due_access(entry, creator, removals) is some(due) { dues[entry.name] = due }
+  }
+
+  dues
 }
 
 // Returns the access that a file should have once it's swapped in. That's the live file's, or what
@@ -645,13 +647,11 @@ pub fn Store.removals_after(self, intent: Intent, take removals: Removals) -> Re
     if intent.target is :old and has_moved { _ = removals.swap_remove(name) }
 
     in_slot = @access(slot_name(intent.folder, name)) else continue
-    is_removed_file = match intent.target {
-      :new => has_moved and not removals.has(name)
-      :old => in_slot.is_like(removals.get(name)?.access)  // `reclaim` may have brought it here.
-    }
-
-    if is_removed_file {
+    if intent.target is :new and has_moved and not removals.has(name) {
       removals[name] = Removal { folder: intent.folder, access: in_slot }
+    } else if intent.target is :old and edit removals.get(name) is some(removal) {
+      // `reclaim` may have brought it here.
+      if not removal.access.changes_hands(in_slot) { removal.folder = intent.folder }
     }
   }
 
@@ -670,22 +670,28 @@ pub fn Store.reclaim(self, folder: Number, step: Step, removal: Removal) {
   removed = slot_name(removal.folder, step.entry.name)
   slot = slot_name(folder, step.entry.name)
   if removal.access.is_like(@access(slot)) { return }
-  if not removal.access.is_like(@access(removed)) or @content(removed) != step.incoming { return }
-  @drop_special_bits(removed)
+  if @content(removed) != step.incoming { return }
+  @restore_mode(removal.folder, step.entry.name, removal.access)
+  if not removal.access.is_like(@access(removed)) { return }
   if not @folder.swap(removed, slot) { fail @folder.error(step.entry.name, :unsupported) }
 }
 
-// Durably takes away a file's set-ID and sticky bits, if this user may.
-fn Store.drop_special_bits(self, name: Str) {
-  mode = mode_in(@folder, name)
-  if mode > 0o777 {
-    file_details.set_metadata(@folder, name, mode: mode & 0o777) catch e {
+// Durably gives a slot its due mode, without set-ID and sticky bits, if it has its due owner and
+// group and this user may. A fresh copy might not be able to have those.
+pub fn Store.restore_mode(self, folder: Number, name: Str, due: Access) {
+  claim before file_details.set_metadata(_, path) { path == slot_name(folder, name) }
+
+  slot = slot_name(folder, name)
+  found = @access_of_copy(slot, name) else return
+  if due.changes_hands(found) { return }
+  if found.mode != due.plain().mode {
+    file_details.set_metadata(@folder, slot, mode: due.plain().mode) catch e {
       if e.reason is :denied { return }
-      fail e
+      fail @folder.error(name, e.reason)
     }
   }
 
-  @folder.sync(name)  // A run that was killed may have dropped them.
+  @folder.sync(slot)  // A run that was killed may have changed it.
 }
 
 // Returns what's handed down to a new file or folder of that name, or none if there can't be one.
