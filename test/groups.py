@@ -7,16 +7,12 @@ from pathlib import Path
 
 from stories import Story, expect_same, grant
 from venue import (
-    DEFAULT_ACL, SERVER, access, acl, fresh_venue, kill_between_swaps, named, run, set_access,
+    DEFAULT_ACL, SERVER, access, acl, fresh_venue, kill_between_swaps, mine, named, set_access,
     texts,
 )
 
 BOTH = ["aps/gate.conf", "core.conf"]
 READER = acl(owner=7, reader=5, group=5, mask=5, other=5)
-
-
-def mine(exit_code, arguments):
-    return run(exit_code, arguments, as_technician=True)
 
 
 def below_default_acl():

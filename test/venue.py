@@ -1,6 +1,8 @@
 # A small venue on a real disk, for the scripts that need root to set one up.
+import hashlib
 import itertools
 import os
+import re
 import shutil
 import struct
 import subprocess
@@ -93,6 +95,38 @@ def run(exit_code, arguments, as_technician=False, umask=0o022, failing=None):
     result = attempt(arguments, as_technician, umask, faults)
     assert result.returncode == exit_code, result
     return result
+
+
+def mine(exit_code, arguments):
+    return run(exit_code, arguments, as_technician=True)
+
+
+# No script logs in as anyone else. To make root and the technician two users all the same, the
+# technician's files are given to this user and group for as long as root runs, and root's to user 0.
+# Then the two trade places again, on the disk and in the journals.
+OTHER = 1000
+
+
+def trade_places():
+    def traded(number):
+        return {0: OTHER, OTHER: 0}.get(number, number)
+
+    for path in [Path("net"), Path("next"), *Path("net").rglob("*"), *Path("next").rglob("*")]:
+        stat = path.stat()
+        os.chown(path, traded(stat.st_uid), traded(stat.st_gid))
+        if path.name == "journal":
+            body = re.sub(r'("user": |"group": )(\d+)', lambda it: f"{it[1]}{traded(int(it[2]))}",
+                          path.read_text().partition("\n")[2])
+            path.write_text(f"{hashlib.sha256(body.encode()).hexdigest()}\n{body}")
+
+
+@contextmanager
+def roots_turn():
+    trade_places()
+    try:
+        yield
+    finally:
+        trade_places()
 
 
 def kill_at_move_of(name):
