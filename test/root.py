@@ -1,10 +1,15 @@
 #!/usr/bin/env python3
 # What the technician can do with the built program, $PROGRAM, after root has run it. The simulated
 # disk lets anyone write in root's folders.
+import itertools
+import os
+import subprocess
 from pathlib import Path
 
+from stories import GRANTS, Story, expect_same, live_files, live_paths
 from venue import (
-    SERVER, access, fresh_venue, kill_between_swaps, mine, roots_turn, run, set_access, texts,
+    OTHER, SERVER, access, add, attempt, fresh_venue, kill_between_swaps, mine,
+    roots_turn, run, set_access, texts,
 )
 
 
@@ -51,3 +56,110 @@ with open("net/core.conf", "w") as editor:
     roots(2, "resolve old core.conf")
 mine(0, "resolve old core.conf")
 assert texts() == ["old", "old"] and Path("net/.switchset/swaps/2/core.conf").read_text() == "edit"
+
+
+# In any story, root may run any of the commands. There's no group that only root could give.
+class Alone(Story):
+    grants = [grant for grant in GRANTS if grant[1] != SERVER]
+
+
+class WithRoot(Alone):
+    def run(self, arguments, umask, faults):
+        if self.aside.random() < 0.5:
+            return super().run(arguments, umask, faults)
+        with roots_turn():
+            return attempt(arguments, False, umask, faults)
+
+
+expect_same(Alone, WithRoot, range(15))
+
+
+# Kills root's command before each of its calls that makes, hands over or moves something.
+def each_kill(set_up, arguments, umask):
+    for call in ["/^mkdir", "fchown", "/^rename"]:
+        for n in itertools.count(1):
+            set_up()
+            with roots_turn():
+                result = attempt(arguments, False, umask, [f"--inject={call}:signal=KILL:when={n}"])
+            assert result.returncode in (0, -9), result
+            yield
+            if result.returncode == 0:
+                break
+
+
+def prepare_with_folder():
+    fresh_venue()
+    add("aps/east/z.conf", 0o640)
+    mine(0, "prepare next")
+
+
+def interrupt():
+    prepare_with_folder()
+    attempt("commit", as_technician=True, faults=["--inject=renameat:signal=KILL:when=2"])
+
+
+def commit():
+    prepare_with_folder()
+    mine(0, "commit")
+
+
+def make_another_change():
+    mine(0, "discard")
+    number = int(mine(0, "prepare next").stdout.split()[1].rstrip(":"))
+    assert mine(0, "commit").stderr == ""
+    return number
+
+
+# Wherever root is killed, I can end the change with a whole set, and go on to the next.
+for set_up, arguments in [(prepare_with_folder, "commit"), (commit, "undo 1"),
+                          (interrupt, "resolve old")]:
+    for _ in each_kill(set_up, arguments, 0o777):
+        assert mine(0, "recover").stderr == ""
+        assert [path.read_text() for path in live_files()] in (["old"] * 2, ["new"] * 3)
+        assert {access(path).user for path in live_paths()} == {0}
+        assert {path.name for path in live_paths() if path.is_dir()} <= {"aps", "east"}
+        assert mine(0, f"prune {make_another_change() - 1}").stderr == ""
+
+
+# Root's secrets are closed to me by their own modes, or by their folders'. Two of them are new.
+def keep_secrets():
+    commit()
+    for top, names in [("net", ["key.conf", "vault/a.conf"]),
+                       ("next/roots", ["key.conf", "vault/b.conf", "pin.conf", "safe/c.conf"])]:
+        for name in names:
+            path = Path(top, name)
+            path.parent.mkdir(parents=True, exist_ok=True)
+            path.write_text(f"secret of {top}")
+            os.chown(path, OTHER, OTHER)
+            path.chmod(0o644 if "/" in name else 0o600)
+    for folder in ["net/vault", "next/roots/safe"]:
+        os.chown(folder, OTHER, OTHER)
+        os.chmod(folder, 0o700)
+
+
+def prepare_secrets():
+    keep_secrets()
+    roots(0, "prepare next/roots --remove vault/a.conf")
+
+
+def commit_secrets():
+    prepare_secrets()
+    roots(0, "commit")
+
+
+def expect_secrets_closed():
+    search = ["setpriv", "--bounding-set=-all", "grep", "-rls", "secret", "net"]
+    assert subprocess.run(search, capture_output=True, text=True).stdout == ""
+
+
+# Wherever root is killed, I can read none of them, and their copies don't stop my next change.
+for set_up, arguments in [(keep_secrets, "prepare next/roots --remove vault/a.conf"),
+                          (prepare_secrets, "commit"), (commit_secrets, "undo 2")]:
+    for _ in each_kill(set_up, arguments, 0o022):
+        expect_secrets_closed()
+        if "interrupted" in mine(0, "history").stdout:
+            roots(0, "resolve old")
+        os.rename("next/roots", "roots")
+        make_another_change()
+        os.rename("roots", "next/roots")
+        expect_secrets_closed()
