@@ -36,6 +36,24 @@ pub fn Access.without_group(self) -> Access {
   Access { ..self, mode: (@mode & 0o700) | (common << 3) | common, acl: none }
 }
 
+// Whether a user has these rights whichever groups they're in. An owner can give themselves any.
+pub fn Access.surely_lets(self, user: Id, wanted: Int) -> Bool {
+  if user == @user { return true }
+  var common = (@mode >> 3) & @mode  // With an ACL, the group's bits are the mask.
+  if @acl is some(acl) {
+    for at in header_size..acl.size - 2 by entry_size {
+      granted = Int(acl[at + 2])
+      if acl[at] == user_tag and acl.le32(at + 4) == u32(user) {
+        return (granted & (@mode >> 3) & wanted) == wanted
+      }
+
+      if acl[at] is 0x04 | 0x08 { common &= granted }  // the file's group, or a named one
+    }
+  }
+
+  (common & wanted) == wanted
+}
+
 pub type Umask = Int where 0 <= it <= 0o777
 
 // What a process brings to the files that it creates.
@@ -57,9 +75,11 @@ pub fn Inheritance.new_access(self, creator: Creator, mode: Mode) -> Access {
   Access { mode: mode & allowed & 0o777, user: creator.user, group: @group else creator.group, acl }
 }
 
-// An ACL has a header, and then its entries. Each has a tag in byte 0, and its rights in byte 2.
+// An ACL has a header, and then its entries. Each has a tag in byte 0, its rights in byte 2, and
+// from byte 4 the user or group that it names.
 const header_size = 4
 const entry_size = 8
+const user_tag = 0x02
 
 // Where a mode shows an entry's rights, if it does.
 table shift_in_mode(tag: u8, has_mask: Bool) -> Int? {

@@ -5,9 +5,7 @@ import ./change { Entry, Finding, Step, Version }
 import ./history
 import ./journal { Intent, Journal, Number, Removal, Removals }
 import ./report
-import ./store {
-  Blocked, DamagedCopy, LaterEdits, Midway, NotAFile, Store, creator_of, slot_name, this_creator,
-}
+import ./store { Blocked, DamagedCopy, LaterEdits, Midway, NotAFile, Store, creator_of, slot_name }
 import ./survey { look_at_step, survey, survey_since, was_seen_in_place }
 
 // A request that makes no sense as things stand. Nothing has been changed.
@@ -422,7 +420,7 @@ fn write_intent(store: Store, record: Journal, target: Version, found: [Finding]
 
   // An interrupted change has to be ended, whatever that costs a file.
   guarded = if record.phase is :prepared(_) { moving } else { [] }
-  creator = this_creator()
+  creator = store.creator(found, target)
   dues = store.dues(moving, creator, record.removals)
   lowest = record.swaps_from else 1
   folder = store.fill_slots(entries, target, creator, record.removals, guarded, lowest)

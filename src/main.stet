@@ -36,7 +36,7 @@ claim never uses io.Folder.swap except [
 
 claim never uses Store.refill_slots except [engine.renew_permissions]
 claim never uses Store.reclaim except [engine.reclaim_removed]
-claim never uses io.Folder.rename_new except [Store.swap, Store.fill_slots]
+claim never uses io.Folder.rename_new except [Store.swap, Store.fill_slots, Store.add_folder]
 claim never uses Store.save_record except [Store.save, Store.archive]
 
 // Nor can it get around the check for edits that comes before an intent journal.
@@ -135,6 +135,8 @@ claim never uses io.Folder.rename except [
   Store.save_reversal,
   Store.adopt_copies,
   Store.save_record,
+  Store.make_lasting_folder,
+  Store.clear,
 ]
 
 // A set is only said to be in place if the latest look found every file of the change holding it.
@@ -187,7 +189,9 @@ claim before io.Folder.rename(_, from, to) {
     or (from == ".switchset/pending" and to == ".switchset/saved")
     or (from == ".switchset/saved" and to == ".switchset/draft")
     or (from == ".switchset/saved" and to.starts_with(".switchset/history/"))
-    or (from == store.unfinished(to) and is_journal(to))
+    or (from == store.unfinished(to)
+      and (is_journal(to) or last io.Folder.exists(_, to) returned false))
+    or (is_scratch(from) and to.starts_with(".switchset/closed-"))
 }
 
 spec fn is_journal(name: Str) -> Bool {
@@ -195,14 +199,21 @@ spec fn is_journal(name: Str) -> Bool {
     or (last Store.load(_) returned some(latest) and name == store.past_journal(latest.change))
 }
 
+spec fn is_scratch(name: Str) -> Bool { name == ".switchset/pending" or name == ".switchset/draft" }
+
 claim before io.Folder.remove_tree(_, name) {
-  name == ".switchset/pending" or name == ".switchset/draft" or name.ends_with(".switchset-new")
+  is_scratch(name) or (name.starts_with(".switchset/") and name.ends_with(".switchset-new"))
 }
 
 // A swap only removes a file's second name. Any other removal is a prune's, and stays in its
 // folders.
 claim never uses io.Folder.remove except [Store.swap, Store.delete]
-claim never uses io.Folder.remove_folder_if_empty except [Store.delete_empty_folders]
+
+claim never uses io.Folder.remove_folder_if_empty except [
+  Store.delete_empty_folders,
+  Store.drop_unnamed_folder,
+]
+
 claim never uses Store.delete except [pruning.delete_copies, pruning.delete_slots]
 claim never uses Store.delete_empty_folders except [pruning.delete_copies, pruning.delete_slots]
 claim never uses Store.delete except [pruning.prune]
@@ -213,8 +224,12 @@ spec fn is_prunable(name: Str) -> Bool {
 }
 
 claim before io.Folder.remove(_, name) { is_prunable(name) }
-claim before io.Folder.remove_folder_if_empty(_, name) { is_prunable(name) }
 
+claim before io.Folder.remove_folder_if_empty(_, name) {
+  is_prunable(name) or name.ends_with(".switchset-new")
+}
+
+claim before Store.make_folder_for(_, name, _) { name.starts_with(".switchset/") }
 claim before Store.set_draft_mode(_, name, _) { name.starts_with(".switchset/draft/") }
 
 claim before io.Folder.open_to_write(_, name) {
@@ -223,11 +238,19 @@ claim before io.Folder.open_to_write(_, name) {
 
 // A copy is only given its access through the handle that created it.
 claim never uses Store.pass_on except [Store.write_copy]
-claim never uses FileControl.set_attribute except [Store.pass_on, Store.save_record]
+
+claim never uses FileControl.set_attribute except [
+  Store.pass_on,
+  Store.save_record,
+  Store.hand_over_copy,
+  Store.make_folder_for,
+]
 
 claim never uses file_details.set_metadata except [
   Store.pass_on,
   Store.save_record,
+  Store.hand_over_copy,
+  Store.make_folder_for,
   Store.set_draft_mode,
   Store.add_folder,
   Store.finish_folders,

@@ -136,7 +136,9 @@ fn delete_slots(store: Store, folder: Number, leftovers: Leftovers, edit outcome
   for name in store.files_below(top) {
     slot = path_below(top, name)
     {
-      if leftovers.has_version(name, store.content(slot)) {
+      // One that's closed to this user may be an edit too.
+      found = store.content(slot) catch io.Error { reason: :denied, .. } { Content.other }
+      if leftovers.has_version(name, found) {
         store.delete(top, name)
       } else {
         outcome.kept_edits.push(store.path_of(slot))

@@ -5,10 +5,13 @@
 //     .switchset/saved/new/    its replacements
 //     .switchset/pending/      the next saved/, until the journal says that its change is prepared
 //     .switchset/draft/        a folder that's being filled, which a crash may leave behind
+//     .switchset/closed-N/     one of those two, which root left and the first user couldn't remove
 //     .switchset/swaps/N/      the slots of one commit (see change.Step)
 //     .switchset/history/N/    an earlier change's last journal, and its saved/ or a mark, pruned
 //
 // A slot ends up holding a file that was live, so only one that's still waiting is ever refilled.
+part first_user
+
 import file_changes
 import file_details
 import io
@@ -57,12 +60,18 @@ pub data LostGroup { path: Text, group: Id }
 pub data Lockout { files: List<LostGroup> }
 
 // Other runs wait for as long as a Store is open.
-pub type Store { path: Path, folder: io.Folder, lock: io.Lock }
+pub type Store {
+  path: Path,
+  folder: io.Folder,
+  lock: io.Lock,
+  first_user: Access?,  // that of .switchset, if this is root and that's somebody else's
+}
 
 pub fn Store.open(path: Path) -> Store {
   folder = io.Folder.open_to_edit(path)
   lock = folder.lock()
-  Store { path, folder, lock }
+  first_user = first_user_of(folder)
+  Store { path, folder, lock, first_user }
 }
 
 // Returns a file's path as the technician would write it.
@@ -118,7 +127,7 @@ pub fn Store.archive(self, record: Journal) {
       and Store.save_record(_, past_journal(record.change), bytes) returned _
   }
 
-  @folder.make_folders(past_folder(record.change))
+  @make_lasting_folder(past_folder(record.change))
   @save_record(past_journal(record.change), journal.encode(record))
 }
 
@@ -142,7 +151,7 @@ fn Store.save_record(self, name: Str, bytes: [u8]) {
   }
 
   {
-    due = @access(name)
+    due = @first_user.map(owner => Access { ..owner, mode: owner.mode & 0o666 }) else @access(name)
     @folder.remove_tree(unfinished(name), durable: false)
     mode = due.map(access => access.mode & 0o777)
     file = @folder.create_new(unfinished(name), replacing: none, mode: mode)
@@ -182,7 +191,7 @@ pub fn Store.mark_pruned(self, number: Number) -> Bool {
   }
 
   is_new = not @is_pruned(number)
-  @folder.make_folders(past_folder(number))
+  @make_lasting_folder(past_folder(number))
   if is_new {
     _ = @folder.open_to_write(pruned_mark(number), durable: false)
   }
@@ -210,11 +219,17 @@ pub fn Store.delete(self, top: Str, name: Str) {
 // Deletes the folders below `top` that hold no file, and then that one if it's empty.
 pub fn Store.delete_empty_folders(self, top: Str) {
   if @folder.stat(top)?.kind is some(:folder) {
+    var kept = List<Text>()
     for entry in reverse @folder.walk(top, enter: _ => true) {
-      _ = @folder.remove_folder_if_empty(path_below(top, entry.name), durable: false)
+      name = path_below(top, entry.name)
+      if not @folder.remove_folder_if_empty(name, durable: false) { kept.push(name) }
     }
 
-    if not @folder.remove_folder_if_empty(top, durable: false) { @folder.sync_tree(top) }
+    // A file that stays may be closed to this user.
+    if not @folder.remove_folder_if_empty(top, durable: false) {
+      kept.push(top)
+      file_changes.sync_reachable(@folder, kept)
+    }
   }
 
   @folder.sync(parent_of(top))
@@ -302,6 +317,10 @@ pub fn Store.save_copies(
   // in.
   @folder.make_folders(state_folder, mode: 0o700)
   @start_draft()
+  for version in Version.all {
+    @hand_over_folders(draft_name(version.name), names, source, "")
+  }
+
   entries = names.map(name => {
     if replaced.has(name) { @draft_copies(source, name) } else { @draft_removal(name) }
   })
@@ -325,6 +344,11 @@ pub fn Store.save_reversal(
 
   copies = if is_latest { copy saved_folder } else { past_copies(undone.change) }
   @start_draft()
+  names = found.map(file => file.entry.name)
+  for version in Version.all {
+    @hand_over_folders(draft_name(version.name), names, @folder, "{copies}/old")
+  }
+
   entries = found.map(file => @draft_reversal(undone, copies, file))
   @make_draft_pending()
   entries
@@ -332,7 +356,7 @@ pub fn Store.save_reversal(
 
 fn Store.make_draft_pending(self) {
   @folder.sync_tree(draft_folder)
-  @folder.remove_tree(pending_folder)
+  @clear(pending_folder, durable: true)
   @folder.rename(draft_folder, pending_folder)
 }
 
@@ -341,9 +365,9 @@ fn Store.make_draft_pending(self) {
 // holds just a part of a set.
 pub fn Store.adopt_copies(self, previous: Number?) {
   if not @folder.exists(pending_folder) { return }
-  @folder.remove_tree(draft_folder, durable: false)
+  @clear(draft_folder, durable: false)
   if previous is some(number) {
-    @folder.make_folders(past_folder(number))
+    @make_lasting_folder(past_folder(number))
     if @folder.exists(saved_folder) { @folder.rename(saved_folder, past_copies(number)) }
     @folder.sync(past_folder(number))  // A run that was killed may have moved them.
   } else if @folder.exists(saved_folder) {
@@ -351,7 +375,7 @@ pub fn Store.adopt_copies(self, previous: Number?) {
   }
 
   @folder.rename(pending_folder, saved_folder)
-  @folder.remove_tree(draft_folder, durable: false)
+  @clear(draft_folder, durable: false)
 }
 
 fn Store.draft_copies(self, source: io.Folder, name: Str) -> Entry {
@@ -370,7 +394,9 @@ fn Store.draft_copies(self, source: io.Folder, name: Str) -> Entry {
   if @content(name) is :other { fail NotAFile { path: @folder.name_of(name) } }
 
   original = @read_regular(name) else {
-    @write_draft(new_copy, replacement).close()
+    file = @write_draft(new_copy, replacement)
+    @hand_over_copy(file, source, name)
+    file.close()
     added_mode = (mode_in(source, name) & 0o777) | 0o400
     @set_draft_mode(new_copy, added_mode)
     folder_modes = @copy_folder_modes(source, name)
@@ -464,9 +490,8 @@ fn Store.copy_folder_modes(self, source: io.Folder, name: Str) -> List<Mode> {
   var modes = List<Mode>()
   for folder in folders_above(name) {
     mode = mode_in(source, folder)
-    if not is_shared {
-      @set_draft_mode(copy_name(draft_folder, :new, folder), mode | 0o700)
-    }
+    its_copy = copy_name(draft_folder, :new, folder)
+    if not is_shared and not @is_withheld(its_copy) { @set_draft_mode(its_copy, mode | 0o700) }
 
     modes.push(mode)
   }
@@ -568,7 +593,7 @@ pub fn Store.fill_slots(
   lost = guarded.filter_map(entry => @lost_group(entry, creator, removals))
   if not lost.is_empty() { fail Lockout { files: lost } }
 
-  @folder.make_folders(swaps_folder)
+  @make_lasting_folder(swaps_folder)
   number = max(@next_swap_number(), lowest)
   @folder.rename_new(draft_folder, swap_folder(number))
   number
@@ -713,11 +738,18 @@ fn inheritance_in(folder: io.Folder) -> Inheritance {
 }
 
 // Returns none unless there's a regular file of that name.
-pub fn Store.access(self, name: Str) -> Access? {
-  found =
-    try (file_details.metadata_in(@folder, name) catch io.Error { reason: :link, .. } { none })
+pub fn Store.access(self, name: Str) -> Access? { access_in(@folder, name) }
+
+fn access_in(folder: io.Folder, name: Str) -> Access? {
+  found = try (file_details.metadata_in(folder, name) catch io.Error { reason: :link, .. } { none })
   if found.kind is not :file { return none }
-  Access { mode: found.mode, user: found.user, group: found.group, acl: @acl(name) }
+  acl = if open_regular(folder, name) is some(file) {
+    rights.acl(file.handle, file.name)
+  } else {
+    none
+  }
+
+  Access { mode: found.mode, user: found.user, group: found.group, acl }
 }
 
 // The same for a copy of the live file `name`, which is what a failure names.
@@ -725,14 +757,9 @@ pub fn Store.access_of_copy(self, at: Str, name: Str) -> Access? {
   @access(at) catch e { fail @folder.error(name, e.reason) }
 }
 
-fn Store.acl(self, name: Str) -> List<u8>? {
-  file = try @open_regular(name)
-  rights.acl(file.handle, file.name)
-}
-
 // Returns none if it's no longer a regular file. Its next look names that.
-fn Store.open_regular(self, name: Str) -> io.File? {
-  @folder.open(name) catch e {
+fn open_regular(folder: io.Folder, name: Str) -> io.File? {
+  folder.open(name) catch e {
     if e.reason is :missing | :link | :is_folder | :not_file | :not_folder { return none }
     fail e
   }
@@ -785,6 +812,8 @@ fn Store.draft_slots(
   }
 
   @start_draft()
+  names = entries.map(entry => entry.name)
+  @hand_over_folders(draft_folder, names, @folder, "{saved_folder}/{version.name}")
   for entry in entries { @draft_slot(entry, version, creator, removals) }
   @folder.sync_tree(draft_folder)
 }
@@ -847,27 +876,48 @@ pub fn Store.make_parents(self, intent: Intent) {
 // A folder is created in its place, so the system gives it its group and ACL. Its mode is set by
 // the umask and not by a chmod, which drops the set-group-ID bit unless this user is in that group.
 fn Store.add_folder(self, name: Str, mode: Mode, creator: Creator) {
-  path = @path.inside(name) else fail @folder.error(name, :invalid)
+  claim before io.Folder.rename_new(_, from, to) { from == beside(name) and to == name }
+
+  // One that's for someone else only takes its name once it's theirs.
   own = this_creator()
+  is_handed_over = own.user != creator.user or own.group != creator.group
+  at = if is_handed_over { beside(name) } else { copy name }
+  path = @path.inside(at) else fail @folder.error(name, :invalid)
   _ = ProcessControl.umask(creator.umask & 0o077)
   file_details.make_folder(path, (mode & 0o1777) | 0o700, durable: false) catch e {
     _ = ProcessControl.umask(own.umask)
-    if e.reason is :exists { return }
+    if e.reason is :exists and not is_handed_over { return }
     fail @folder.error(name, e.reason)
   }
 
   _ = ProcessControl.umask(own.umask)
-  @let_owner_in(name, creator)
-  if own.user != creator.user or own.group != creator.group {
-    group = @inheritance(name)?.group else creator.group
-    _ = rights.try_chown(@folder.subfolder(name).handle, user: creator.user, group: group)
-    @folder.sync(name)
+  @let_owner_in(at, creator)
+  if not is_handed_over { return }
+  group = @inheritance(name)?.group else creator.group
+  _ = rights.try_chown(@folder.subfolder(at).handle, user: creator.user, group: group)
+  @folder.sync(at)
+  @folder.rename_new(at, name) catch e {
+    @drop_unnamed_folder(name)
+    if e.reason is not :exists { fail e }
   }
 }
 
-// Finishes any added folder that a crash left as the system made it.
+// Where a folder that's being added for someone else is made.
+pub fn beside(name: Str) -> Text { path_below(parent_of(name), ".switchset-new") }
+
+fn Store.drop_unnamed_folder(self, name: Str) {
+  claim before io.Folder.remove_folder_if_empty(_, removed) { removed == beside(name) }
+
+  found = @folder.stat(beside(name)) catch io.Error { reason: :link, .. } { none }
+  if found?.kind is some(:folder) { _ = @folder.remove_folder_if_empty(beside(name)) }
+}
+
+// Finishes any added folder that a crash left as the system made it, or drops it if it has no name.
 pub fn Store.finish_folders(self, intent: Intent) {
-  for name in intent.missing_folders { @let_owner_in(name, creator_of(intent)) }
+  for name in intent.missing_folders {
+    @drop_unnamed_folder(name)
+    @let_owner_in(name, creator_of(intent))
+  }
 }
 
 // Gives an added folder's owner the rights that its parent's default ACL held back. If it has any
@@ -948,8 +998,9 @@ pub fn Store.sync_swaps(self, intent: Intent) {
 }
 
 fn Store.start_draft(self) {
-  @folder.remove_tree(draft_folder, durable: false)
+  @clear(draft_folder, durable: false)
   @folder.make_folders(draft_folder, durable: false)
+  if @first_user is some(owner) { @make_folder_for(draft_folder, owner) }
 }
 
 // Writes a new file that's private to this user.
@@ -980,7 +1031,12 @@ fn Store.write_copy(self, at: Str, bytes: [u8], name: Str, due: Access?, like: S
 }
 
 fn Store.pass_on(self, file: io.File, due: Access?, like: Str) -> List<Text> {
-  lost = if @open_regular(like) is some(from) { rights.copy_attributes(from, file) } else { [] }
+  lost = if open_regular(@folder, like) is some(from) {
+    rights.copy_attributes(from, file)
+  } else {
+    []
+  }
+
   if due is some(access) and not rights.give(file.handle, file.name, access.plain()) {
     _ = rights.give(file.handle, file.name, access.without_group())
   }
@@ -1023,7 +1079,7 @@ pub fn past_copies(number: Number) -> Text { "{past_folder(number)}/saved" }
 fn pruned_mark(number: Number) -> Text { "{past_folder(number)}/pruned" }
 
 pub fn path_below(top: Str, name: Str) -> Text {
-  if name.is_empty() { top } else { "{top}/{name}" }
+  if top.is_empty() or name.is_empty() { "{top}{name}" } else { "{top}/{name}" }
 }
 
 // Where something is made, before it takes its name.

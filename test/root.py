@@ -4,6 +4,7 @@
 import itertools
 import os
 import subprocess
+import sys
 from pathlib import Path
 
 from stories import GRANTS, Story, expect_same, live_files, live_paths
@@ -11,6 +12,8 @@ from venue import (
     OTHER, SERVER, access, add, attempt, fresh_venue, kill_between_swaps, mine,
     roots_turn, run, set_access, texts,
 )
+
+IS_THOROUGH = sys.argv[1:] == ["all"]  # as slow/root.sh asks
 
 
 def roots(exit_code, arguments, umask=0o022):
@@ -71,13 +74,13 @@ class WithRoot(Alone):
             return attempt(arguments, False, umask, faults)
 
 
-expect_same(Alone, WithRoot, range(15))
+expect_same(Alone, WithRoot, range(100 if IS_THOROUGH else 10))
 
 
 # Kills root's command before each of its calls that makes, hands over or moves something.
-def each_kill(set_up, arguments, umask):
+def each_kill(set_up, arguments, umask, stride=1):
     for call in ["/^mkdir", "fchown", "/^rename"]:
-        for n in itertools.count(1):
+        for n in itertools.count(1, stride):
             set_up()
             with roots_turn():
                 result = attempt(arguments, False, umask, [f"--inject={call}:signal=KILL:when={n}"])
@@ -155,7 +158,7 @@ def expect_secrets_closed():
 # Wherever root is killed, I can read none of them, and their copies don't stop my next change.
 for set_up, arguments in [(keep_secrets, "prepare next/roots --remove vault/a.conf"),
                           (prepare_secrets, "commit"), (commit_secrets, "undo 2")]:
-    for _ in each_kill(set_up, arguments, 0o022):
+    for _ in each_kill(set_up, arguments, 0o022, stride=1 if IS_THOROUGH else 5):
         expect_secrets_closed()
         if "interrupted" in mine(0, "history").stdout:
             roots(0, "resolve old")
@@ -163,3 +166,24 @@ for set_up, arguments in [(keep_secrets, "prepare next/roots --remove vault/a.co
         make_another_change()
         os.rename("roots", "next/roots")
         expect_secrets_closed()
+
+# My prune keeps and names a displaced file that I can't read, since it may be an edit.
+keep_secrets()
+os.remove("next/roots/vault/b.conf")
+os.remove("next/roots/safe/c.conf")
+for arguments in ["prepare next/roots", "commit"]:
+    roots(0, arguments)
+assert access("net/pin.conf") == (0o600, OTHER, OTHER, None, None)
+os.rename("next/roots", "roots")
+make_another_change()
+assert mine(0, "prune 2").stderr.startswith("switchset: net/.switchset/swaps/2/key.conf: kept")
+
+# What root makes in a shared .switchset is shared too, whatever root's umask.
+fresh_venue()
+os.mkdir("net/.switchset")
+set_access("net/.switchset", 0o2770, 60)
+for arguments in ["prepare next", "commit", "undo 1"]:
+    roots(0, arguments, 0o077)
+for path in Path("net/.switchset").rglob("*"):
+    if path.suffix != ".conf":
+        assert access(path)[:3] == (0o2770 if path.is_dir() else 0o660, 0, 60), path
