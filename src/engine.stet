@@ -390,6 +390,11 @@ fn begin(store: Store, record: Journal, target: Version, set_aside: [Text]) -> I
     }
   }
 
+  // The change keeps its files and their digests.
+  claim before Store.save(_, saved) {
+    if record.phase is :prepared(_) | :swapping(_) { saved.entries() == record.entries() }
+  }
+
   claim if succeeds { result.target == target }
 
   found = survey(store, record.phase)
@@ -411,6 +416,13 @@ fn write_intent(store: Store, record: Journal, target: Version, found: [Finding]
       and every i in 0..found.size {
         intent.steps[i].entry == found[i].entry and intent.steps[i].outgoing == found[i].live
       }
+  }
+
+  // It's still the same change, with the same place in history.
+  claim before Store.save(_, saved) {
+    saved.change == record.change
+      and saved.history_from == record.history_from
+      and saved.undoes == record.undoes
   }
 
   moving = found.filter(file => file.live != file.entry.content(target)).map(file => file.entry)

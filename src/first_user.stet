@@ -40,10 +40,10 @@ fn Store.make_folder_for(self, name: Str, due: Access) {
   _ = rights.give(folder.handle, folder.name, due)
 }
 
-// Durably makes a folder in .switchset that's going to stay, and any that are missing above it.
+// Durably makes a folder in .switchset that's going to stay. An empty one of root's would be in the
+// first user's way, so it only takes its name once it's theirs.
 fn Store.make_lasting_folder(self, name: Str) {
   if @first_user is some(owner) and not @folder.exists(name) {
-    if parent_of(name) != state_folder { @make_lasting_folder(parent_of(name)) }
     @folder.remove_tree(unfinished(name), durable: false)
     @make_folder_for(unfinished(name), owner)
     @folder.sync(unfinished(name))
@@ -51,6 +51,11 @@ fn Store.make_lasting_folder(self, name: Str) {
   }
 
   @folder.make_folders(name)
+}
+
+fn Store.make_past_folder(self, number: Number) {
+  if @first_user is not none { @make_lasting_folder(history_folder) }
+  @make_lasting_folder(past_folder(number))
 }
 
 // Makes the folders below `top` that drafts of these files need. Each is as open as its live
@@ -132,4 +137,9 @@ fn Store.clear(self, name: Str, durable: Bool) {
       if not @folder.exists(aside) { return @folder.rename(name, aside) }
     }
   }
+}
+
+pub spec fn sets_aside(from: Str, to: Str) -> Bool {
+  (from == ".switchset/draft" or from == ".switchset/pending")
+    and to.starts_with(".switchset/closed-")
 }

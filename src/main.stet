@@ -189,9 +189,12 @@ claim before io.Folder.rename(_, from, to) {
     or (from == ".switchset/pending" and to == ".switchset/saved")
     or (from == ".switchset/saved" and to == ".switchset/draft")
     or (from == ".switchset/saved" and to.starts_with(".switchset/history/"))
-    or (from == store.unfinished(to)
-      and (is_journal(to) or last io.Folder.exists(_, to) returned false))
-    or (is_scratch(from) and to.starts_with(".switchset/closed-"))
+    or (from == store.unfinished(to) and (is_journal(to) or is_unused(to)))
+    or store.sets_aside(from, to)
+}
+
+spec fn is_unused(name: Str) -> Bool {
+  name.starts_with(".switchset/") and last io.Folder.exists(_, name) returned false
 }
 
 spec fn is_journal(name: Str) -> Bool {
@@ -199,10 +202,10 @@ spec fn is_journal(name: Str) -> Bool {
     or (last Store.load(_) returned some(latest) and name == store.past_journal(latest.change))
 }
 
-spec fn is_scratch(name: Str) -> Bool { name == ".switchset/pending" or name == ".switchset/draft" }
-
 claim before io.Folder.remove_tree(_, name) {
-  is_scratch(name) or (name.starts_with(".switchset/") and name.ends_with(".switchset-new"))
+  name == ".switchset/pending"
+    or name == ".switchset/draft"
+    or (name.starts_with(".switchset/") and name.ends_with(".switchset-new"))
 }
 
 // A swap only removes a file's second name. Any other removal is a prune's, and stays in its

@@ -127,7 +127,7 @@ pub fn Store.archive(self, record: Journal) {
       and Store.save_record(_, past_journal(record.change), bytes) returned _
   }
 
-  @make_lasting_folder(past_folder(record.change))
+  @make_past_folder(record.change)
   @save_record(past_journal(record.change), journal.encode(record))
 }
 
@@ -190,8 +190,8 @@ pub fn Store.mark_pruned(self, number: Number) -> Bool {
     }
   }
 
+  @make_past_folder(number)
   is_new = not @is_pruned(number)
-  @make_lasting_folder(past_folder(number))
   if is_new {
     _ = @folder.open_to_write(pruned_mark(number), durable: false)
   }
@@ -302,7 +302,10 @@ pub fn Store.save_copies(
   names: [Text],
   replaced: Set<Text>,
 ) -> List<Entry> {
-  claim before io.Folder.rename(_, _, to) { to == pending_folder }
+  claim before io.Folder.rename(_, from, to) {
+    (from == draft_folder and to == pending_folder) or sets_aside(from, to)
+  }
+
   claim if succeeds {
     result.map(entry => entry.name) == names and every entry in result {
       if replaced.has(entry.name) {
@@ -337,7 +340,10 @@ pub fn Store.save_reversal(
   is_latest: Bool,
   found: [Finding],
 ) -> List<Entry> {
-  claim before io.Folder.rename(_, _, to) { to == pending_folder }
+  claim before io.Folder.rename(_, from, to) {
+    (from == draft_folder and to == pending_folder) or sets_aside(from, to)
+  }
+
   claim if succeeds {
     result.size == found.size and every i in 0..result.size { reverses(result[i], found[i]) }
   }
@@ -367,7 +373,7 @@ pub fn Store.adopt_copies(self, previous: Number?) {
   if not @folder.exists(pending_folder) { return }
   @clear(draft_folder, durable: false)
   if previous is some(number) {
-    @make_lasting_folder(past_folder(number))
+    @make_past_folder(number)
     if @folder.exists(saved_folder) { @folder.rename(saved_folder, past_copies(number)) }
     @folder.sync(past_folder(number))  // A run that was killed may have moved them.
   } else if @folder.exists(saved_folder) {
@@ -882,6 +888,7 @@ fn Store.add_folder(self, name: Str, mode: Mode, creator: Creator) {
   own = this_creator()
   is_handed_over = own.user != creator.user or own.group != creator.group
   at = if is_handed_over { beside(name) } else { copy name }
+  if is_handed_over { @drop_unnamed_folder(name) }
   path = @path.inside(at) else fail @folder.error(name, :invalid)
   _ = ProcessControl.umask(creator.umask & 0o077)
   file_details.make_folder(path, (mode & 0o1777) | 0o700, durable: false) catch e {
@@ -999,8 +1006,8 @@ pub fn Store.sync_swaps(self, intent: Intent) {
 
 fn Store.start_draft(self) {
   @clear(draft_folder, durable: false)
+  if @first_user is some(owner) { return @make_folder_for(draft_folder, owner) }
   @folder.make_folders(draft_folder, durable: false)
-  if @first_user is some(owner) { @make_folder_for(draft_folder, owner) }
 }
 
 // Writes a new file that's private to this user.
