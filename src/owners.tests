@@ -1,10 +1,11 @@
 // A technician who isn't root can't give a file away, or put it in a group that they aren't in.
+import io
 import sim
-import server/scenarios { CommandResult, write_file }
+import server/scenarios { CommandResult, main_host, power_loss, write_file }
 import ./main
 import ./venue {
   Access, access_at, act_as, failure, files_in, kill_commit_at_intent, kill_commit_halfway, live,
-  max_operations, prepare, set_access, set_live, starting_files, switchset,
+  max_operations, prepare, recover, set_access, set_live, starting_files, switchset,
 }
 
 const technician = 5
@@ -191,5 +192,33 @@ test "a file that's given away at any moment of a commit keeps its owner or is n
     if operation == max_operations { expect was_given is none }
     if was_given is none { return }
     expect commit.exit_code == 0 and names_gate(commit) == has_changed_hands(given)
+  })
+}
+
+// Whatever in net isn't mine, apart from scratch that the next run clears.
+fn left_to_root() -> List<Text> {
+  entries = main_host().run_function(() => io.walk("net", _ => true) catch e { panic("{e}") })
+  entries.map(entry => entry.name).filter(name => {
+    is_scratch = name.starts_with(".switchset/draft") or name.ends_with(".switchset-new")
+    found = access_at(Path.inside("net", name) else panic("it's inside"))
+    not is_scratch and found?.user != technician
+  })
+}
+
+test "whatever fails as root commits my change and undoes it, all that it makes is mine"
+    with scenarios {
+  set_time_limit(120s)
+  as_technician(private, private, () => {
+    set_as_root("net/uplink.conf", private)
+    set_as_root("net/readme", private)
+    write_file("next/aps/east/bar.conf", "bar 2")
+    prepare()
+    act_as(0, 0)
+    _ = simulate(() => switchset("commit"))
+    expect left_to_root() == []
+    if recover() == "old" { expect switchset("commit").exit_code == 0 }
+    _ = simulate(() => switchset("undo 1"))
+    power_loss()
+    expect left_to_root() == []
   })
 }
