@@ -1,12 +1,13 @@
 # Notes
 
 ## Open questions
-- **Should `prune` also delete an edit that's in a swap folder?** Taken as no. The ticket says that
-  swap folders go, but rule 4 says that no edit is destroyed, and that may be its only copy. So that
-  one file stays and is named, the rest goes, and `prune` exits with 0.
-- **Should a removed file rather lose its group than return with set-ID or sticky bits?** Taken as
-  no. It only arises on the way back, for a user who can neither give a copy that group nor chmod
-  the file, which then returns as it left.
+- **Should `recover` use a slot that a `chgrp -R` has already put in the right group?** Taken as no,
+  since the ticket's case 4 has it name `core.conf`, as when only the live files are regrouped. So
+  that file ends up 600 in my group, though its slot was 640 in the server's, and would have kept the
+  server in. To keep such a slot, drop the last `has_changed` in `renew_permissions`.
+- **Whose is a file or a folder that root's commit adds in my folder?** Taken as mine, if I could
+  have added it, since otherwise I may be unable to read it back, undo it or end its change. It's
+  still subject to root's umask, so with 077 the server can't read it.
 
 ## Rules that must always hold
 1. Whenever the process is killed or the power fails, even during a recovery, the next recovery
@@ -30,6 +31,11 @@
 13. Pruning changes no live file, and every later change can be committed or undone as before.
 14. Whenever `prune` is killed or the power fails, each change is either shown as pruned or has all
     the copies that it had, and running it again finishes the job.
+15. Neither a run by root, nor the group or ACL of a file that I own, keeps me from ending an
+    interrupted change with a whole set. But root's runs never open a file that's closed to me, so
+    a change that has one is root's to end.
+16. When a command says that a set is in place, each file that it moved has the access that it's
+    due, or has been named.
 
 ## Other rules
 - "Any file" means the files of the change. Others in the folder are neither read nor touched. To
@@ -47,7 +53,7 @@
   failing disk just stops the run. Either way the live file is named, and so is whatever stops the
   way back: another such file, a damaged copy in `saved/old`, or an edit, which exits with 1.
 - A chmod during a swap is no edit. It stays with the displaced file, so the new one has the earlier
-  permissions. Set-ID bits of files are dropped.
+  permissions, and is named. Set-ID bits of files are dropped.
 - An edit is a difference in a file's bytes. Creating or deleting the file counts, and so does
   putting a link or a folder in its place. A new time or mode doesn't, nor does an edit that's
   undone.
@@ -65,9 +71,10 @@
   file is added, along with any folders that it needs. `resolve old` takes an added one out again,
   and leaves its folders.
 - A removed file goes to the swap folder, like a replaced one. On the way back it's due the access
-  that it had when it was removed. If a fresh copy can't have that, the file itself comes back,
-  unless it was an edit that `resolve` set aside. On the way back or by an undo, it returns without
-  set-ID and sticky bits.
+  that it had when it was removed, or if that run was interrupted, when the run began. If a fresh
+  copy can't have that, the file itself comes back, unless it was an edit that `resolve` set aside,
+  or has been given another owner, group or ACL in its slot. On the way back or by an undo, it
+  returns without set-ID and sticky bits, unless that would cost it its group.
 - A name for `--remove` or `undo` is relative to FOLDER, with no `.`, `..` or extra slash. Where
   `status` prints U+FFFD for a control character or an invalid byte, give the real one.
 - `history` shows a change that was discarded while it was only prepared as `discarded`. It has no
@@ -80,7 +87,8 @@
 - If a file was deleted by anything but change N, `undo N` gives it the access that it had when N
   was prepared. If N took out more than one file of that name, the first one's access counts.
 - If a removed file's folder has since been deleted, it's added again with the mode that it had when
-  the removal was prepared. Any other missing folder of a file that returns counts as 777.
+  the removal was prepared, like any added folder. Any other missing folder of a file that returns
+  counts as 777.
 - `prune` works whatever state the latest change is in, even interrupted.
 - A change is shown as pruned before any of its files is deleted. So a `prune` that finishes an
   earlier one's job may print `nothing to prune`. One that can't delete something goes on with the
@@ -89,8 +97,9 @@
   killed before its journal. They're numbered above all that were there when it was prepared.
 - `prune` only deletes a file in a swap folder if it has bytes that a `prepare` saved under that name,
   for one of the changes that are being pruned. Anything else counts as an edit, and stays until I
-  delete it. So do the edits that an undo displaced, and whatever only a lost record could vouch for.
-  It looks just before it deletes, so it misses a later write by a program that has the file open.
+  delete it. So do the edits that an undo displaced, a file that I can't read, and whatever only a
+  lost record could vouch for. It names each, and still exits with 0. It looks just before it
+  deletes, so it misses a later write by a program that has the file open.
 - Earlier releases only noted a change's last swap folder, so it's also taken to own those since the
   change before it. If they may be from before history begins, they stay.
 - Links and other special files can't be replaced or be replacements, and no name in a change may
@@ -103,24 +112,38 @@
   everyone else. If a file that has to move would lose such a group, `commit`, and `resolve` of a
   prepared change, refuse with 2 and name every such file. The change stays prepared.
 - Ending an interrupted change is never refused over an owner or a group. A file that loses a group
-  that matters is then left to its owner alone, so that no other group gets those rights.
-- A file whose owner or group changes is named on standard error just before its swap, so a run
-  that stops at that swap may have named a file that it didn't change.
+  that matters keeps only the rights that both that group and everyone else had, so 640 becomes 600
+  and 664 becomes 644. If it had an ACL, it's left to its owner alone.
+- A file that won't have its due owner, group, mode or ACL is named on standard error just before its
+  swap, so a run that stops at that swap may have named a file that it didn't change.
+- A replaced or returning file keeps its other extended attributes, apart from capabilities and IMA
+  and EVM signatures. One that I may not give it is named when its slot is filled.
+- If the disk fails as a file's access is read or given to its copy, the run names the file and exits
+  with 3, before that file moves.
+- A chmod inside `.switchset`, between runs, changes no configuration file's access, unless an earlier
+  release prepared its addition or was interrupted after its removal. Only the copy has its mode then.
 - An added file or folder gets the group, mode and ACL that it would get if it were created in its
   place with the mode that its replacement had at preparation. The creator is whoever ran the
   `commit` or `resolve`, with that run's umask, even if `recover` finishes it. An added file that
   can't be given that group is treated like a replaced one. Folders that exist are left as they are.
+- If that's root, the creator is the owner and the group of `.switchset`, and the umask takes nothing
+  from the owner. But it's root, for all of the change, unless that user could read each replacement
+  that's added, and write in the folder that it goes in, whichever groups they're in.
 - An added folder gives its owner full access, and an added file's replacement counts as readable by
   its owner, since the engine has to read it back.
 - A change that an earlier release prepared didn't note its folders' modes, so they count as 777,
   and its added files' modes have already lost the umask of that `prepare`. If that release was
   interrupted, whoever runs `recover` is the creator.
 - If someone else recovers the commit, an added folder is handed to its creator where that's
-  allowed. A kill just after the folder is made leaves it with whoever was recovering.
+  allowed. Until then it's called `.switchset-new`, and the next run removes one that a kill left.
 - Going back swaps in fresh copies of the old files, with the access that the new ones have. So a
   file that changed hands on the way doesn't change back.
-- `.switchset` is made private to its first user, since configurations hold passwords. To share it,
-  create it beforehand with the access that you want.
+- `.switchset` is made private to its first user, since configurations hold passwords. That user is
+  whoever owns it. The folders and journals that root makes there get its owner, group and rights.
+  Otherwise a journal keeps its access, unless whoever saves it can't give it a group that matters.
+- A copy has its file's access. If root copies from a folder that may be closed to the first user,
+  that folder's copy has its access too, and it may take root to prune it. If a killed run leaves one
+  in `draft` or `pending`, the first user's next run renames that to `closed-N`, for root to delete.
 - A commit doesn't begin if a file that has to move is open for writing, in a folder that can't be
   written, or on another disk than `.switchset`. Linux only tells a file's owner and root whether
   it's open. An immutable file, or someone else's in a sticky folder, is only found at its swap.

@@ -44,8 +44,24 @@ time, so have the devices load them only after `commit`, `recover` or `resolve` 
 A replaced file keeps its mode, group and ACL, and an added file or folder gets those that it would
 get if you created it in its place. A removed file returns with the mode, owner, group and ACL that
 it had when it was removed. If you can't give a file a group that matters, `commit` refuses with 2
-and names it: run it again as a member of that group, or as root. Any file whose owner or group does
-change is named on standard error. NOTES.md has the exact rules.
+and names it: run it again as a member of that group, or as root. Any file whose owner, group,
+mode or ACL does change is named on standard error. A folder that an undo brings back is added like
+any other, so it doesn't get its old group, and is subject to the umask. NOTES.md has the exact
+rules.
+
+## More than one user
+
+`.switchset` is private to whoever prepares the folder's first change. Root can run any command for
+that user, whose own commands then work as before. What root's commit adds is theirs too, if they
+could have added it. A file that's closed to them stays closed, and so do its copies. Root acts on
+the journal that it finds, so it should only do this for a user whom it trusts.
+
+If root ran an earlier release and locked you out, have it give the folders and journals back, once:
+
+    find net/.switchset \( -type d -o -name journal \) -user root -exec chown -h YOU {} +
+
+To share `.switchset` among technicians, create it beforehand, as with mode 2770 in their group. That
+takes umask 002 for each of them, or a default ACL that lets the group write.
 
 ## Clearing a conflict
 
@@ -87,7 +103,8 @@ The engine's files are in `FOLDER/.switchset`.
 | `saved/old`, `saved/new` | Both versions of each of the latest change's files. To try a change again, prepare `saved/new`, if it has one, with the same `--remove` options, or run the same `undo`. |
 | `history/N` | An earlier change's last `journal`, and its `saved`. `prune` adds an empty file, `pruned`, and then deletes `saved`. |
 | `swaps/N` | A slot for each file of a commit, a `resolve` or a way back. The incoming file waits there, and trades places with the live one. So a slot shows whether its swap was made, and keeps the file that it displaced. `prune` deletes these folders, and so may you, unless a change is interrupted. |
-| `pending`, `draft` | The copies that a `prepare` or an `undo` is about to make the saved ones, and scratch space. |
+| `pending`, `draft` | The copies that a `prepare` or an `undo` is about to make the saved ones, and scratch space. So is a name that ends in `.switchset-new`. |
+| `closed-N` | Scratch that root left and you couldn't remove. Root may delete it. |
 
 ## What's proved, and what's tested
 
@@ -109,6 +126,9 @@ Proved, for any one run of any command:
   said to be "in place" if the latest look found every file of the change holding it. `recover`
   never succeeds with a commit unfinished, or if its last look found an edit. A run only says that
   it changed no configuration file if it has tried no swap, and hasn't tried to save a journal.
+- **Access.** A file is only swapped in if its slot was just found to have the mode, owner, group
+  and ACL that the engine takes it to be due, or if a warning has named it. Working out what it's
+  due, and giving it that, are only tested.
 - **The journal.** An interrupted change is never discarded or prepared over, and a prepared one is
   never prepared over. A change keeps its files and their digests until it has ended, and every file
   in an intent journal is headed for the same set. Before a prepared or an intent journal is saved,
@@ -132,24 +152,24 @@ Proved, for any one run of any command:
   bytes that a `prepare` saved under that name, for a change up to N. That doesn't keep every edit.
   One that has such bytes is deleted, and so is one that's only in an undo's saved copies.
 - **What's kept.** The only files that are ever overwritten or removed are the journal, the latest
-  change's copy of it, those in `pending` and `draft`, a name that was just found to be a second
-  link to a file, and what `prune` deletes below `history` and `swaps`. Only `saved`, and a slot that
-  was found still waiting, are ever moved to `draft`. `saved` only moves once a journal says that a
-  change is prepared.
+  change's copy of it, those in `pending` and `draft`, scratch in `.switchset` whose name ends in
+  `.switchset-new`, a name that was just found to be a second link to a file, and what `prune`
+  deletes below `history` and `swaps`. Only `saved`, and a slot that was found still waiting, are
+  ever moved to `draft`. `saved` only moves once a journal says that a change is prepared.
 - **Panics.** No sum, index or conversion in the engine's own code can panic.
 
 The proofs stop at the calls to the disk. They say what the engine does with what it has read, and
-a program that refused everything would meet them. None says what mode, owner, group or ACL a file
-ends up with. They also take it on trust that the numbers and names that you type reach the engine
-unchanged, and that the paths of slots and copies, the hash and the journal's encoding are right.
-The journal's checksum is checked at run time.
+a program that refused everything would meet them. None says which mode, owner, group or ACL a file
+is due, or who may use the engine's own. They also take it on trust that the numbers and names that
+you type reach the engine unchanged, and that the paths of slots and copies, the hash and the
+journal's encoding are right. The journal's checksum is checked at run time.
 
 Only tested:
 
 - That recovery ends with a whole set, and that `saved` then has that change's copies. The tests run
   the real command on a simulated disk, with a kill, a power cut or a disk error at each file
   operation, in a first change and in a later one. They also kill the built program as it swaps
-  3,000 real files. REVIEWS.md has a case that they miss, below a default ACL.
+  3,000 real files.
 - That history agrees with `recover` through those faults, and that a change's copies reach
   `history`, so that it can still be undone.
 - That generated changes, edits, undos and prunes leave the files, the swap folders and the history
@@ -165,11 +185,17 @@ Only tested:
 - That an edit at any moment of `commit`, `recover` or `resolve` is kept and named, even if a swap
   catches it and the run then dies.
 - That files keep their modes and owners through those simulated faults, and their ACLs across
-  kills on a real disk. REVIEWS.md has disk errors that these tests miss.
+  kills on a real disk. That a failure of any one call that reads or sets a file's access costs it
+  nothing, and a later run finishes the job.
+- That drawn stories of commands, kills and edits go the same way below a default ACL, or if a
+  chmod, a chgrp or an ACL reaches into `.switchset`, or if root runs some of the commands.
+- That wherever root is killed, you can end its change and make the next, and can read nothing that
+  was closed to you. No test logs in as a second user: the technician is root without its
+  capabilities, and the files' owners trade places for root's turn. slow/root.sh tries more kills.
 - That a commit which would cost a file a group that matters is refused, and that each change of
-  owner or group is named.
+  owner or group is named, even across a kill.
 - That an added file or folder gets what Linux gives one that's created beside it, even across a
-  kill. Those scripts, and the one for immutable files, need root, chattr, setpriv and strace, and
+  kill. The scripts for access and for immutable files need root, chattr, setpriv and strace, and
   are skipped otherwise. slow/twins.sh tries more kills than the gate does.
 - That changes from earlier releases still commit and recover, and can be undone and pruned.
 - That two runs take turns, and that generated histories of commands, edits and kills lose no edit.
