@@ -189,6 +189,7 @@ Only tested:
   nothing, and a later run finishes the job.
 - That drawn stories of commands, kills and edits go the same way below a default ACL, or if a
   chmod, a chgrp or an ACL reaches into `.switchset`, or if root runs some of the commands.
+  slow/groups.sh draws more.
 - That wherever root is killed, you can end its change and make the next, and can read nothing that
   was closed to you. No test logs in as a second user: the technician is root without its
   capabilities, and the files' owners trade places for root's turn. slow/root.sh tries more kills.

@@ -3,6 +3,7 @@
 # group. The simulated disk has no ACLs.
 import os
 import subprocess
+import sys
 from pathlib import Path
 
 from stories import Story, expect_same, grant
@@ -11,6 +12,7 @@ from venue import (
     texts,
 )
 
+STORIES = int(sys.argv[1]) if sys.argv[1:] else 12  # of each kind. slow/groups.sh asks for more.
 BOTH = ["aps/gate.conf", "core.conf"]
 READER = acl(owner=7, reader=5, group=5, mask=5, other=5)
 
@@ -94,7 +96,7 @@ class BelowDefaultAcl(Story):
         os.setxattr("net", DEFAULT_ACL, READER)
 
 
-expect_same(Story, BelowDefaultAcl, range(20))
+expect_same(Story, BelowDefaultAcl, range(STORIES))
 
 
 # Nor does it matter if a new group, mode or ACL reaches the engine's own files too.
@@ -108,7 +110,7 @@ class Thorough(Story):
                 os.chown(path, -1, its_grant[1])
 
 
-expect_same(Story, Thorough, range(20, 50))
+expect_same(Story, Thorough, range(20, 20 + STORIES))
 
 
 # Nor does a chmod of just those, between any two commands.
@@ -118,4 +120,4 @@ class Guarded(Story):
         subprocess.run(["chmod", "-R", change, "net/.switchset"], check=True)
 
 
-expect_same(Story, Guarded, range(50, 80))
+expect_same(Story, Guarded, range(50, 50 + STORIES))
