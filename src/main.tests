@@ -4,6 +4,7 @@ import io
 import server/scenarios {
   CommandResult, main_host, read_file, remove_file, run_command, set_disk_fault, write_file,
 }
+import ./show { printed, succeed }
 import ./venue {
   File, failure, is_new_set, is_old_set, kill_commit_halfway, live, on_host, prepare,
   starting_files, switchset,
@@ -330,5 +331,55 @@ test "a recovery that the disk stops says what to do next" with scenarios {
     expect stopped.exit_code == 3 and stopped.stderr.contains("\nThe set may be mixed.")
     set_disk_fault(:ok)
     expect switchset("recover").exit_code == 0 and is_new_set()
+  })
+}
+
+// The change replaces both files.
+fn with_two_files(scene: fn()) {
+  files: [(Str, [u8])] = [
+    ("net/aps/gate.conf", "old"),
+    ("net/core.conf", "old"),
+    ("next/aps/gate.conf", "new"),
+    ("next/core.conf", "new"),
+  ]
+
+  scenarios.run(main, autostart: false, files: files, scene)
+}
+
+test "a hidden replacement is in the change, and an empty folder isn't" with scenarios {
+  with_two_files(() => {
+    write_file("next/.vlans", "new")
+    on_host(() => io.make_folders("next/spare"))
+    expect switchset("prepare next") == printed([
+      "change 1: prepared",
+      "  add .vlans",
+      "  replace aps/gate.conf",
+      "  replace core.conf",
+    ])
+
+    succeed(["commit"])
+    expect read_file("net/.vlans") == "new"
+    on_host(() => expect not io.exists("net/spare"))
+  })
+}
+
+test "a damaged journal stops a prune before it marks or deletes anything" with scenarios {
+  with_two_files(() => {
+    succeed(["prepare next", "commit", "undo 1"])
+    write_file("net/.switchset/journal", "")
+    expect switchset("prune 1") == failure(3, "net/.switchset/journal: missing or damaged")
+    expect read_file("net/.switchset/history/1/saved/old/core.conf") == "old"
+    expect read_file("net/.switchset/history/1/pruned") is none
+  })
+}
+
+test "resolve only knows a file by the name that status gives it" with scenarios {
+  with_two_files(() => {
+    prepare()
+    write_file("net/core.conf", "edit")
+    expect switchset("resolve new ./core.conf")
+      == failure(2, "./core.conf: the change has no file of that name")
+    expect switchset("status")
+      == printed(["change 1: prepared", "  old aps/gate.conf", "  edited core.conf"])
   })
 }

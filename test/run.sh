@@ -46,3 +46,32 @@ expect_exit 0 commit
 diff -r -x .switchset net next
 expect_mode net/core.conf 440
 expect_mode net/aps/bar.conf 600
+
+fresh_venue() {
+  rm -rf net next
+  mkdir -p net/aps next/aps
+  echo old | tee net/aps/gate.conf > net/core.conf
+  echo new | tee next/aps/gate.conf > next/core.conf
+}
+
+# Another hard link keeps the old bytes, and a write through it is an edit of the displaced file.
+fresh_venue
+ln net/core.conf keep
+expect_exit 0 prepare next
+expect_exit 0 commit
+expect_text keep old
+expect_text net/core.conf new
+echo edit > keep
+expect_exit 1 recover
+expect_text out '  edited core.conf (see .switchset/swaps/1/core.conf)'
+expect_text net/core.conf new
+
+# A commit whose report is lost says so, and has still been made.
+fresh_venue
+expect_exit 0 prepare next
+code=0
+"$PROGRAM" net commit > /dev/full 2> out || code=$?
+[ "$code" = 3 ] && head -n 1 out | grep -q '^switchset: the report was lost' ||
+  { echo "expected a lost report, but got $code: $(cat out)"; exit 1; }
+expect_exit 0 recover
+expect_text out 'change 1: the new set is in place'
