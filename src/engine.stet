@@ -4,8 +4,9 @@ import ./access { Access }
 import ./change { Entry, Finding, Step, Version }
 import ./history
 import ./journal { Intent, Journal, Number, Removal, Removals }
+import ./layout { slot_name, state_folder }
 import ./report
-import ./store { Blocked, DamagedCopy, LaterEdits, Midway, NotAFile, Store, creator_of, slot_name }
+import ./store { Blocked, DamagedCopy, LaterEdits, Midway, NotAFile, Store, creator_of }
 import ./survey { look_at_step, survey, survey_since, was_seen_in_place }
 
 // A request that makes no sense as things stand. Nothing has been changed.
@@ -185,7 +186,7 @@ fn check_removable(store: Store, name: Str, replaced: Set<Text>) {
 }
 
 // Some disks ignore case.
-fn is_reserved(name: Str) -> Bool { name.lower_ascii().split('/').has(store.state_folder) }
+fn is_reserved(name: Str) -> Bool { name.lower_ascii().split('/').has(state_folder) }
 
 // Swaps in the new set, or goes back to the old one if a file won't move.
 pub fn commit(store: Store) -> Ending {

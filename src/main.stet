@@ -10,6 +10,7 @@ import ./change { Version }
 import ./engine
 import ./history
 import ./journal { Intent }
+import ./layout
 import ./pruning
 import ./report
 import ./store { Store }
@@ -189,7 +190,7 @@ claim before io.Folder.rename(_, from, to) {
     or (from == ".switchset/pending" and to == ".switchset/saved")
     or (from == ".switchset/saved" and to == ".switchset/draft")
     or (from == ".switchset/saved" and to.starts_with(".switchset/history/"))
-    or (from == store.unfinished(to) and (is_journal(to) or is_unused(to)))
+    or (from == layout.unfinished(to) and (is_journal(to) or is_unused(to)))
     or store.sets_aside(from, to)
 }
 
@@ -199,7 +200,7 @@ spec fn is_unused(name: Str) -> Bool {
 
 spec fn is_journal(name: Str) -> Bool {
   name == ".switchset/journal"
-    or (last Store.load(_) returned some(latest) and name == store.past_journal(latest.change))
+    or (last Store.load(_) returned some(latest) and name == layout.past_journal(latest.change))
 }
 
 claim before io.Folder.remove_tree(_, name) {

@@ -4,8 +4,9 @@ import io
 import ./change { Content }
 import ./engine { Refusal }
 import ./journal { Journal, Number }
+import ./layout { past_copies, path_below, swap_folder }
 import ./leftovers { Leftovers }
-import ./store { DamagedCopy, Store, past_copies, path_below, swap_folder }
+import ./store { DamagedCopy, Store }
 
 pub data Outcome {
   newly_pruned: List<Number> = [],

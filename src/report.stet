@@ -4,8 +4,9 @@ import ./access { Access }
 import ./change { Entry, Finding }
 import ./engine { Conflict, Ending, Refusal }
 import ./journal { Journal, Number, Phase }
+import ./layout { slot_name, swap_folder }
 import ./pruning
-import ./store { Blocked, LaterEdits, Lockout, slot_name, swap_folder }
+import ./store { Blocked, LaterEdits, Lockout }
 
 pub const no_change = "no change has been prepared\n"
 const resolve_hint = "To set the edits aside, run resolve old or resolve new with these names."

@@ -1,13 +1,4 @@
-// A configuration folder on disk, and the engine's own files inside it:
-//
-//     .switchset/journal       the phase of the latest change (see journal.stet)
-//     .switchset/saved/old/    what each of its files held at preparation
-//     .switchset/saved/new/    its replacements
-//     .switchset/pending/      the next saved/, until the journal says that its change is prepared
-//     .switchset/draft/        a folder that's being filled, which a crash may leave behind
-//     .switchset/closed-N/     one of those two, which root left and the first user couldn't remove
-//     .switchset/swaps/N/      the slots of one commit (see change.Step)
-//     .switchset/history/N/    an earlier change's last journal, and its saved/ or a mark, pruned
+// A configuration folder on disk, and the engine's own files inside it, which layout.stet names.
 //
 // A slot ends up holding a file that was live, so only one that's still waiting is ever refilled.
 part first_user
@@ -19,16 +10,14 @@ import unix { FileInfo, Process, ProcessControl }
 import ./access { Access, Creator, Id, Inheritance, Mode }
 import ./change { Content, Entry, Finding, Step, Version, content_of, digest_of }
 import ./journal { Dues, Intent, Journal, Number, Removal, Removals }
+import ./layout {
+  beside, copy_name, draft_folder, draft_name, folders_above, folders_above_any, history_folder,
+  journal_file, parent_of, past_copies, past_folder, past_journal, path_below, pending_folder,
+  pruned_mark, saved_folder, slot_name, state_folder, swap_folder, swap_number, swaps_folder,
+  unfinished,
+}
 import ./report
 import ./rights
-
-pub const state_folder = ".switchset"
-const journal_file = ".switchset/journal"
-const saved_folder = ".switchset/saved"
-const pending_folder = ".switchset/pending"
-const swaps_folder = ".switchset/swaps"
-const history_folder = ".switchset/history"
-const draft_folder = ".switchset/draft"
 
 // A saved copy, or the journal, is missing or isn't as the engine wrote it.
 pub data DamagedCopy { path: Text }
@@ -637,12 +626,6 @@ fn Store.lost_group(self, entry: Entry, creator: Creator, removals: Removals) ->
   LostGroup { path: @path_of(entry.name), group: due.group }
 }
 
-// Returns none for a name that the engine wouldn't give a swap folder.
-fn swap_number(name: Str) -> Number? {
-  number = try name.to_int()
-  if number == Int.max_value() { none } else { Number.of(number) }
-}
-
 // Returns whether a file's slot holds a regular file without the access that it's due.
 pub fn Store.permissions_differ(self, folder: Number, name: Str, due: Access) -> Bool {
   in_slot = @access_of_copy(slot_name(folder, name), name) else return false
@@ -909,9 +892,6 @@ fn Store.add_folder(self, name: Str, mode: Mode, creator: Creator) {
   }
 }
 
-// Where a folder that's being added for someone else is made.
-pub fn beside(name: Str) -> Text { path_below(parent_of(name), ".switchset-new") }
-
 fn Store.drop_unnamed_folder(self, name: Str) {
   claim before io.Folder.remove_folder_if_empty(_, removed) { removed == beside(name) }
 
@@ -1072,48 +1052,3 @@ pub fn this_creator() -> Creator {
 }
 
 pub fn creator_of(intent: Intent) -> Creator { intent.creator else this_creator() }
-
-pub fn swap_folder(number: Number) -> Text { "{swaps_folder}/{number}" }
-
-pub fn slot_name(folder: Number, name: Str) -> Text { "{swap_folder(folder)}/{name}" }
-
-fn past_folder(number: Number) -> Text { "{history_folder}/{number}" }
-
-pub fn past_journal(number: Number) -> Text { "{past_folder(number)}/journal" }
-
-pub fn past_copies(number: Number) -> Text { "{past_folder(number)}/saved" }
-
-fn pruned_mark(number: Number) -> Text { "{past_folder(number)}/pruned" }
-
-pub fn path_below(top: Str, name: Str) -> Text {
-  if top.is_empty() or name.is_empty() { "{top}{name}" } else { "{top}/{name}" }
-}
-
-// Where something is made, before it takes its name.
-pub fn unfinished(name: Str) -> Text { "{name}.switchset-new" }
-
-fn draft_name(name: Str) -> Text { "{draft_folder}/{name}" }
-
-fn copy_name(folder: Str, version: Version, name: Str) -> Text { "{folder}/{version.name}/{name}" }
-
-// Returns "" for a name at the top of the configuration folder.
-fn parent_of(name: Str) -> Str {
-  (parent, last) = name.cut_last('/')
-  if last is none { "" } else { parent }
-}
-
-// For a/b/c, returns a and a/b.
-fn folders_above(name: Str) -> List<Text> {
-  var folders = List<Text>(), rest = parent_of(name)
-  while not rest.is_empty() {
-    folders.push(rest)
-    rest = parent_of(rest)
-  }
-
-  folders.reversed()
-}
-
-// Returns each folder once.
-fn folders_above_any(names: [Text]) -> List<Text> {
-  Set.of(names.flat_map(name => folders_above(name))).keys()
-}
