@@ -116,30 +116,3 @@ fn Store.could_add(self, user: Id, name: Str, version: Version) -> Bool {
 fn lets(found: Access?, user: Id, wanted: Int) -> Bool {
   found is some(access) and access.surely_lets(user, wanted)
 }
-
-// Removes `draft` or `pending`. If root was killed and left a closed folder in it, the first user
-// can't, and moves it out of the way.
-fn Store.clear(self, name: Str, durable: Bool) {
-  claim before io.Folder.remove_tree(_, removed) { removed == name }
-  claim before io.Folder.rename(_, from, to) {
-    from == name
-      and to.starts_with(".switchset/closed-")
-      and last io.Folder.exists(_, to) returned false
-  }
-
-  @folder.remove_tree(name, durable: durable) catch e {
-    if e.reason is not :denied or folder_access(@folder, state_folder)?.user != Process.user() {
-      fail e
-    }
-
-    for number in 1..Int.max_value() {
-      aside = "{state_folder}/closed-{number}"
-      if not @folder.exists(aside) { return @folder.rename(name, aside) }
-    }
-  }
-}
-
-pub spec fn sets_aside(from: Str, to: Str) -> Bool {
-  (from == ".switchset/draft" or from == ".switchset/pending")
-    and to.starts_with(".switchset/closed-")
-}
