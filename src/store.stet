@@ -9,6 +9,7 @@ import io
 import unix { FileInfo, Process, ProcessControl }
 import ./access { Access, Creator, Id, Inheritance, Mode }
 import ./change { Content, Entry, Finding, Step, Version, content_of, digest_of }
+import ./file_access
 import ./journal { Dues, Intent, Journal, Number, Removal, Removals }
 import ./layout {
   beside, copy_name, draft_folder, draft_name, folders_above, folders_above_any, history_folder,
@@ -16,8 +17,8 @@ import ./layout {
   pruned_mark, saved_folder, slot_name, state_folder, swap_folder, swap_number, swaps_folder,
   unfinished,
 }
+import ./regular_file
 import ./report
-import ./rights
 
 // A saved copy, or the journal, is missing or isn't as the engine wrote it.
 pub data DamagedCopy { path: Text }
@@ -52,6 +53,7 @@ pub fn Store.path_of(self, name: Str) -> Text { @folder.name_of(name) }
 
 // Returns what a name in the configuration folder holds now.
 pub fn Store.content(self, name: Str) -> Content {
+  // This lists the reasons itself, so that a slip in `is_something_else` would break it.
   claim if succeeds {
     match result {
       :file(digest) => last io.Folder.read(_, name) returned bytes and digest == digest_of(bytes)
@@ -64,7 +66,7 @@ pub fn Store.content(self, name: Str) -> Content {
 
   bytes = @folder.read(name) catch e {
     if e.reason is :missing { return :absent }
-    if e.reason is :link | :is_folder | :not_file | :not_folder { return :other }
+    if regular_file.is_something_else(e) { return :other }
     fail e
   }
 
@@ -75,11 +77,6 @@ pub fn Store.content(self, name: Str) -> Content {
 pub fn Store.has_file(self, name: Str) -> Bool {
   found = @folder.stat(name) catch io.Error { reason: :invalid | :link, .. } { none }
   found?.kind is some(:file)
-}
-
-fn mode_in(folder: io.Folder, name: Str) -> Mode {
-  found = file_details.metadata_in(folder, name) else fail folder.error(name, :missing)
-  found.mode
 }
 
 pub fn Store.dues(self, entries: [Entry], creator: Creator, removals: Removals) -> Dues {
@@ -123,31 +120,11 @@ pub fn Store.removals_after(self, intent: Intent, take removals: Removals) -> Re
 }
 
 // Returns none unless there's a regular file of that name.
-pub fn Store.access(self, name: Str) -> Access? { access_in(@folder, name) }
-
-fn access_in(folder: io.Folder, name: Str) -> Access? {
-  found = try (file_details.metadata_in(folder, name) catch io.Error { reason: :link, .. } { none })
-  if found.kind is not :file { return none }
-  acl = if open_regular(folder, name) is some(file) {
-    rights.acl(file.handle, file.name)
-  } else {
-    none
-  }
-
-  Access { mode: found.mode, user: found.user, group: found.group, acl }
-}
+pub fn Store.access(self, name: Str) -> Access? { file_access.of_file(@folder, name) }
 
 // The same for a copy of the live file `name`, which is what a failure names.
 pub fn Store.access_of_copy(self, at: Str, name: Str) -> Access? {
   @access(at) catch e { fail @folder.error(name, e.reason) }
-}
-
-// Returns none if it's no longer a regular file. Its next look names that.
-fn open_regular(folder: io.Folder, name: Str) -> io.File? {
-  folder.open(name) catch e {
-    if e.reason is :missing | :link | :is_folder | :not_file | :not_folder { return none }
-    fail e
-  }
 }
 
 fn Store.read_regular(self, name: Str) -> List<u8>? {
@@ -156,7 +133,7 @@ fn Store.read_regular(self, name: Str) -> List<u8>? {
 
 fn Store.read_copy(self, name: Str) -> List<u8> {
   @folder.read(name) catch e {
-    if e.reason is :missing | :link | :is_folder | :not_file | :not_folder { fail @damaged(name) }
+    if e.reason is :missing or regular_file.is_something_else(e) { fail @damaged(name) }
     fail e
   }
 }

@@ -53,7 +53,7 @@ fn Store.add_folder(self, name: Str, mode: Mode, creator: Creator) {
   @let_owner_in(at, creator)
   if not is_handed_over { return }
   group = @inheritance(name)?.group else creator.group
-  _ = rights.try_chown(@folder.subfolder(at).handle, user: creator.user, group: group)
+  _ = file_access.try_chown(@folder.subfolder(at).handle, user: creator.user, group: group)
   @folder.sync(at)
   @folder.rename_new(at, name) catch e {
     @drop_unnamed_folder(name)
@@ -82,9 +82,9 @@ fn Store.let_owner_in(self, name: Str, creator: Creator) {
   inheritance = @inheritance(name) else return
   given = inheritance.new_access(Creator { ..creator, umask: 0 }, 0o700).mode
   if given == 0o700 { return }
-  found = file_details.metadata_in(@folder, name) else return
-  if found.kind is not :folder or (found.mode & 0o700) != given { return }
-  file_details.set_metadata(@folder, name, mode: found.mode | 0o700)
+  mode = file_access.mode_of_folder(@folder, name) else return
+  if (mode & 0o700) != given { return }
+  file_details.set_metadata(@folder, name, mode: mode | 0o700)
   @folder.sync(name)
 }
 
@@ -92,17 +92,9 @@ fn Store.let_owner_in(self, name: Str, creator: Creator) {
 fn Store.inheritance(self, name: Str) -> Inheritance? {
   parent = try @deepest_folder(name)
   if parent.is_empty() {
-    inheritance_in(@folder)
+    file_access.handed_down_by(@folder)
   } else {
-    inheritance_in(@folder.subfolder(parent))
-  }
-}
-
-fn inheritance_in(folder: io.Folder) -> Inheritance {
-  found = file_details.metadata_of(folder)
-  Inheritance {
-    group: if (found.mode & 0o2000) != 0 { found.group } else { none },
-    default_acl: rights.default_acl(folder),
+    file_access.handed_down_by(@folder.subfolder(parent))
   }
 }
 

@@ -110,7 +110,7 @@ fn Store.draft_copies(self, source: io.Folder, name: Str) -> Entry {
     file = @write_draft(new_copy, replacement)
     @hand_over_copy(file, source, name)
     file.close()
-    added_mode = (mode_in(source, name) & 0o777) | 0o400
+    added_mode = (file_access.mode_of(source, name) & 0o777) | 0o400
     @set_draft_mode(new_copy, added_mode)
     folder_modes = @copy_folder_modes(source, name)
     return Entry {
@@ -143,7 +143,7 @@ fn Store.draft_removal(self, name: Str) -> Entry {
 
 fn Store.removal_entry(self, name: Str, original: Content) -> Entry {
   if original is :absent { return Entry { name, original, replacement: :absent } }
-  folder_modes = folders_above(name).map(folder => mode_in(@folder, folder))
+  folder_modes = folders_above(name).map(folder => file_access.mode_of(@folder, folder))
   Entry { name, original, replacement: :absent, access: @access(name), folder_modes }
 }
 
@@ -193,10 +193,10 @@ fn Store.draft_reversal(self, undone: Journal, copies: Str, file: Finding) -> En
 // change is prepared again from there, unless .switchset is shared and others have to be able to
 // remove them.
 fn Store.copy_folder_modes(self, source: io.Folder, name: Str) -> List<Mode> {
-  is_shared = (mode_in(@folder, state_folder) & 0o022) != 0
+  is_shared = (file_access.mode_of(@folder, state_folder) & 0o022) != 0
   var modes = List<Mode>()
   for folder in folders_above(name) {
-    mode = mode_in(source, folder)
+    mode = file_access.mode_of(source, folder)
     its_copy = copy_name(draft_folder, :new, folder)
     if not is_shared and not @is_withheld(its_copy) { @set_draft_mode(its_copy, mode | 0o700) }
 

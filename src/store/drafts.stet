@@ -18,7 +18,8 @@ fn Store.clear(self, name: Str, durable: Bool) {
   }
 
   @folder.remove_tree(name, durable: durable) catch e {
-    if e.reason is not :denied or folder_access(@folder, state_folder)?.user != Process.user() {
+    if e.reason is not :denied
+        or file_access.of_folder(@folder, state_folder)?.user != Process.user() {
       fail e
     }
 
@@ -69,14 +70,14 @@ fn Store.write_copy(self, at: Str, bytes: [u8], name: Str, due: Access?, like: S
 }
 
 fn Store.pass_on(self, file: io.File, due: Access?, like: Str) -> List<Text> {
-  lost = if open_regular(@folder, like) is some(from) {
-    rights.copy_attributes(from, file)
+  lost = if regular_file.open(@folder, like) is some(from) {
+    file_access.copy_attributes(from, file)
   } else {
     []
   }
 
-  if due is some(access) and not rights.give(file.handle, file.name, access.plain()) {
-    _ = rights.give(file.handle, file.name, access.without_group())
+  if due is some(access) and not file_access.give(file.handle, file.name, access.plain()) {
+    _ = file_access.give(file.handle, file.name, access.without_group())
   }
 
   lost

@@ -12,32 +12,18 @@ const may_add = 3
 // Returns the access of .switchset, if this is root and that's somebody else's.
 fn first_user_of(folder: io.Folder) -> Access? {
   if Process.user() != 0 { return none }
-  found = folder_access(folder, state_folder) catch e { fail folder.error(journal_file, e.reason) }
-  if found is some(access) and access.user != 0 { access } else { none }
-}
-
-// Returns none unless there's a folder of that name.
-fn folder_access(top: io.Folder, name: Str) -> Access? {
-  if name.is_empty() { return own_access(top) }
-  folder = top.subfolder(name) catch e {
-    if e.reason is :missing | :link | :not_folder { return none }
-    fail e
+  found = file_access.of_folder(folder, state_folder) catch e {
+    fail folder.error(journal_file, e.reason)
   }
 
-  own_access(folder)
-}
-
-fn own_access(folder: io.Folder) -> Access {
-  found = file_details.metadata_of(folder)
-  acl = rights.acl(folder.handle, folder.name)
-  Access { mode: found.mode, user: found.user, group: found.group, acl }
+  if found is some(access) and access.user != 0 { access } else { none }
 }
 
 // Makes an empty folder in .switchset with this access.
 fn Store.make_folder_for(self, name: Str, due: Access) {
   @folder.make_folders(name, mode: 0o700, durable: false)
   folder = @folder.subfolder(name)
-  _ = rights.give(folder.handle, folder.name, due)
+  _ = file_access.give(folder.handle, folder.name, due)
 }
 
 // Durably makes a folder in .switchset that's going to stay. An empty one of root's would be in the
@@ -65,7 +51,8 @@ fn Store.hand_over_folders(self, top: Str, names: [Text], source: io.Folder, fro
   owner = @first_user else return
   @make_folder_for(top, owner)
   for name in folders_above_any(names) {
-    model = folder_access(@folder, name) else folder_access(source, path_below(from, name))
+    model = file_access.of_folder(@folder, name)
+      else file_access.of_folder(source, path_below(from, name))
     due = if model is some(its) and not its.surely_lets(owner.user, may_enter) {
       its
     } else {
@@ -78,17 +65,17 @@ fn Store.hand_over_folders(self, top: Str, names: [Text], source: io.Folder, fro
 
 // Whether root has kept this folder in .switchset from its first user.
 fn Store.is_withheld(self, name: Str) -> Bool {
-  @first_user is some(owner) and folder_access(@folder, name)?.user != owner.user
+  @first_user is some(owner) and file_access.of_folder(@folder, name)?.user != owner.user
 }
 
 // The copy of an added file is the first user's if they could have read the replacement.
 fn Store.hand_over_copy(self, file: io.File, source: io.Folder, name: Str) {
   owner = @first_user else return
-  replacement = access_in(source, name) else fail source.error(name, :missing)
+  replacement = file_access.of_file(source, name) else fail source.error(name, :missing)
   if replacement.surely_lets(owner.user, may_read) {
-    _ = rights.try_chown(file.handle, user: owner.user, group: owner.group)
+    _ = file_access.try_chown(file.handle, user: owner.user, group: owner.group)
   } else {
-    _ = rights.give(file.handle, file.name, replacement.plain())
+    _ = file_access.give(file.handle, file.name, replacement.plain())
   }
 }
 
@@ -108,9 +95,10 @@ pub fn Store.creator(self, found: [Finding], target: Version) -> Creator {
 fn Store.could_add(self, user: Id, name: Str, version: Version) -> Bool {
   saved = copy_name(saved_folder, version, name)
   parent = @deepest_folder(name) else return false
-  lets(folder_access(@folder, parent), user, may_add)
+  lets(file_access.of_folder(@folder, parent), user, may_add)
     and lets(@access(saved), user, may_read)
-    and folders_above(saved).all(above => lets(folder_access(@folder, above), user, may_enter))
+    and folders_above(saved)
+      .all(above => lets(file_access.of_folder(@folder, above), user, may_enter))
 }
 
 fn lets(found: Access?, user: Id, wanted: Int) -> Bool {

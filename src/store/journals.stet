@@ -80,7 +80,7 @@ fn Store.save_record(self, name: Str, bytes: [u8]) {
     mode = due.map(access => access.mode & 0o777)
     file = @folder.create_new(unfinished(name), replacing: none, mode: mode)
     file.add(bytes)
-    if due is some(access) { _ = rights.give(file.handle, file.name, access.plain()) }
+    if due is some(access) { _ = file_access.give(file.handle, file.name, access.plain()) }
     file.sync()
     @folder.rename(unfinished(name), name)
   } catch e {

@@ -73,10 +73,7 @@ pub fn Store.swap(self, folder: Number, step: Step) {
     } else if step.incoming is :absent {
       // The library only checks this for a swap. It mustn't stop an added file on the way back.
       if step.entry.replacement is :absent and @folder.is_open_for_writing(name) == true {
-        fail io.Error {
-          path: "{@path_of(name)} (a program has it open for writing)",
-          reason: :busy,
-        }
+        fail @held_open(name)
       }
 
       if @is_second_name(slot, name) { @folder.remove(slot) }
@@ -85,10 +82,14 @@ pub fn Store.swap(self, folder: Number, step: Step) {
       fail @folder.error(name, :unsupported)
     }
   } catch e {
-    // The library may blame the slot, which means nothing to the technician.
-    has_note = e.path.starts_with("{@path_of(name)} (")
-    fail if has_note { e } else { @folder.error(name, e.reason) }
+    // Any other failure may blame the slot, which means nothing to the technician.
+    fail if e == @held_open(name) { e } else { @folder.error(name, e.reason) }
   }
+}
+
+// How the library's swap fails at a live file that's open for writing, and so how a removal does.
+fn Store.held_open(self, name: Str) -> io.Error {
+  io.Error { path: "{@path_of(name)} (a program has it open for writing)", reason: :busy }
 }
 
 // Makes these live files durable as they are now. Whoever wrote one may never have synced it.
