@@ -22,7 +22,7 @@ pub data Entry {
   original: Content,
   replacement: Content,
   // The original's, which its saved copy may not have been able to keep, or what a file that an
-  // undo brings back is due. Older journals lack it.
+  // undo brings back is due. Older journals lack it. dues.stet says when it counts.
   access: Access? = none,
   // The modes of the folders above an added file's replacement, or a removed file, top first.
   folder_modes: List<Mode> = [],

@@ -2,11 +2,12 @@
 import io
 import ./access { Access }
 import ./change { Entry, Finding, Step, Version }
+import ./dues { Basis, after_crash, basis_of, due_access, note_dues, removals_after }
 import ./history
-import ./journal { Intent, Journal, Number, Removal, Removals }
+import ./journal { Intent, Journal, Number, Removals }
 import ./layout { slot_name, state_folder }
 import ./report
-import ./store { Blocked, DamagedCopy, LaterEdits, Midway, NotAFile, Store, creator_of }
+import ./store { Blocked, DamagedCopy, LaterEdits, Midway, NotAFile, Store }
 import ./survey { look_at_step, survey, survey_since, was_seen_in_place }
 
 // A request that makes no sense as things stand. Nothing has been changed.
@@ -226,8 +227,7 @@ pub fn resolve(store: Store, target: Version, set_aside: [Text]) -> Ending {
   found = resume(store) else fail Refusal.nothing_prepared
   record = match found.phase {
     :prepared(_) => found
-    :swapping(abandoned) =>
-      abandon(store, with_earlier_removals(store, found, abandoned), abandoned)
+    :swapping(abandoned) => abandon(store, after_crash(store, found, abandoned), abandoned)
     :finished(_) | :discarded => fail Refusal.nothing_prepared
   }
 
@@ -239,26 +239,11 @@ pub fn resolve(store: Store, target: Version, set_aside: [Text]) -> Ending {
   finish_or_undo(store, record, intent)
 }
 
-// Adds the files that an interrupted run took out, with the access that it had found them to have.
-fn with_earlier_removals(store: Store, record: Journal, intent: Intent) -> Journal {
-  var removals = copy record.removals
-  for step in intent.steps {
-    name = step.entry.name
-    if intent.target is :old or step.incoming is not :absent or removals.has(name) { continue }
-    if record.dues.get(name) is some(access)
-        and store.slot_content(intent.folder, step) is :file(_) {
-      removals[name] = Removal { folder: intent.folder, access }
-    }
-  }
-
-  Journal { ..record, removals }
-}
-
 // Returns the journal for a new intent to follow, with the files that this one has taken out.
 fn abandon(store: Store, record: Journal, intent: Intent) -> Journal {
   // The new journal will describe the files as they are, so a power cut mustn't undo a swap.
   store.sync_swaps(intent)
-  removals = store.removals_after(intent, record.removals)
+  removals = removals_after(store, intent, record.removals)
   Journal { ..record.with_intent(intent), removals }
 }
 
@@ -278,7 +263,7 @@ pub fn recover(store: Store) -> Ending? {
   if record.phase is :swapping(intent) {
     // Even a refusal should leave the files where a power cut will find them.
     store.sync_swaps(intent)
-    renewed = renew_permissions(store, with_earlier_removals(store, record, intent), intent)
+    renewed = renew_permissions(store, after_crash(store, record, intent), intent)
     return finish_or_undo(store, renewed, intent)
   }
 
@@ -336,11 +321,11 @@ fn renew_permissions(store: Store, record: Journal, intent: Intent) -> Journal {
     }
   }
 
-  creator = creator_of(intent)
+  basis = basis_of(record, intent)
   var stale = List<Entry>(), dues = copy record.dues
   for step in intent.steps {
     name = step.entry.name
-    due = store.due_access(step.entry, creator, record.removals) else continue
+    due = due_access(store, step.entry, basis) else continue
     noted = record.dues.get(name)
     has_changed = noted is not none and not due.is_like(noted)
     if not has_changed and not store.permissions_differ(intent.folder, name, due) { continue }
@@ -352,7 +337,7 @@ fn renew_permissions(store: Store, record: Journal, intent: Intent) -> Journal {
   }
 
   if stale.is_empty() and dues == record.dues { return record }
-  store.refill_slots(intent.folder, stale, intent.target, creator, record.removals)
+  store.refill_slots(intent.folder, stale, intent.target, basis)
   store.sync_swaps(intent)
   renewed = Journal { ..record, dues }
   if dues != record.dues { store.save(renewed) }
@@ -433,12 +418,12 @@ fn write_intent(store: Store, record: Journal, target: Version, found: [Finding]
 
   // An interrupted change has to be ended, whatever that costs a file.
   guarded = if record.phase is :prepared(_) { moving } else { [] }
-  creator = store.creator(found, target)
-  dues = store.dues(moving, creator, record.removals)
+  basis = Basis { creator: store.creator(found, target), removals: record.removals }
+  dues = note_dues(store, moving, basis)
   lowest = record.swaps_from else 1
-  folder = store.fill_slots(entries, target, creator, record.removals, guarded, lowest)
+  folder = store.fill_slots(entries, target, basis, guarded, lowest)
   store.sync_files(entries)
-  intent = Intent.new(target, folder, found, creator, store.missing_folders(names))
+  intent = Intent.new(target, folder, found, basis.creator, store.missing_folders(names))
 
   // A save that fails may still have been made.
   store.save(Journal { ..record.with_intent(intent), dues }) catch e {
@@ -481,7 +466,7 @@ fn carry_out(store: Store, earlier: Journal, intent: Intent) -> Journal {
   for step in intent.steps { advance(store, record, intent, step) }
   store.sync_swaps(intent)
   refuse(record, survey(store, record.phase).filter(file => file.progress is not :done))
-  removals = store.removals_after(intent, record.removals)
+  removals = removals_after(store, intent, record.removals)
   finished = Journal { ..record, phase: :finished(intent), removals, dues: Map() }
   store.save(finished)
   finished
@@ -511,7 +496,7 @@ fn advance(store: Store, record: Journal, intent: Intent, step: Step) {
   // has been named.
   claim before Store.swap(_, _, _) {
     Store.swap called
-      or (last Store.due_access(_, step.entry) returned due
+      or (last due_access(_, step.entry) returned due
         and last Store.access_of_copy(
           _,
           slot_name(intent.folder, step.entry.name),
@@ -530,7 +515,7 @@ fn advance(store: Store, record: Journal, intent: Intent, step: Step) {
 
   // The file is named before the swap, or a kill could leave that unsaid.
   slot = slot_name(intent.folder, step.entry.name)
-  due = store.due_access(step.entry, creator_of(intent), record.removals)
+  due = due_access(store, step.entry, basis_of(record, intent))
   incoming = store.access_of_copy(slot, step.entry.name)
   name_other_access(store, step, due, incoming)
   store.swap(intent.folder, step) catch e {

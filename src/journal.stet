@@ -55,10 +55,11 @@ pub type Dues = Map<Text, Access>  // by the file's name
 pub data Journal {
   change: Number,
   phase: Phase,
-  // The files that the change had taken out when this journal was saved.
+  // The files that the change had taken out when this journal was saved. dues.stet says how this
+  // and the next field are used.
   removals: Removals = Map(),
-  // While it's swapping, the access that each file that has to move was last found to be due. A
-  // slot can't be trusted for that, since a chmod or a chgrp may reach it. Older journals lack it.
+  // While it's swapping, the access that each file that has to move was last found to be due.
+  // Older journals lack it.
   dues: Dues = Map(),
   // The phase that it was discarded in. Older journals lack it.
   discarded_in: Phase? = none,

@@ -9,8 +9,9 @@ import io
 import unix { FileInfo, Process, ProcessControl }
 import ./access { Access, Creator, Id, Inheritance, Mode }
 import ./change { Content, Entry, Finding, Step, Version, content_of, digest_of }
+import ./dues { Basis, due_access, due_after_undo }
 import ./file_access
-import ./journal { Dues, Intent, Journal, Number, Removal, Removals }
+import ./journal { Intent, Journal, Number, Removal }
 import ./layout {
   beside, copy_name, draft_folder, draft_name, folders_above, folders_above_any, history_folder,
   journal_file, parent_of, past_copies, past_folder, past_journal, path_below, pending_folder,
@@ -77,46 +78,6 @@ pub fn Store.content(self, name: Str) -> Content {
 pub fn Store.has_file(self, name: Str) -> Bool {
   found = @folder.stat(name) catch io.Error { reason: :invalid | :link, .. } { none }
   found?.kind is some(:file)
-}
-
-pub fn Store.dues(self, entries: [Entry], creator: Creator, removals: Removals) -> Dues {
-  var dues = Dues()
-  for entry in entries {
-    if @due_access(entry, creator, removals) is some(due) { dues[entry.name] = due }
-  }
-
-  dues
-}
-
-// Returns the access that a file should have once it's swapped in. That's the live file's, or what
-// that had if it has gone, or what an added one would get if it were created in its place.
-pub fn Store.due_access(self, entry: Entry, creator: Creator, removals: Removals) -> Access? {
-  if @access(entry.name) is some(live) { return live }
-  if removals.get(entry.name) is some(removal) { return removal.access }
-  if entry.original is not :absent or entry.access is not none { return entry.access }
-  mode = try (entry.added_mode else @access(copy_name(saved_folder, :new, entry.name))?.mode)
-  inheritance = try @inheritance(entry.name)
-  inheritance.new_access(creator, mode)
-}
-
-// Brings the removals from before this intent up to date with the swaps that it has made.
-pub fn Store.removals_after(self, intent: Intent, take removals: Removals) -> Removals {
-  for step in intent.steps {
-    if step.entry.replacement is not :absent { continue }
-    name = step.entry.name
-    has_moved = @slot_content(intent.folder, step) != step.incoming
-    if intent.target is :old and has_moved { _ = removals.swap_remove(name) }
-
-    in_slot = @access(slot_name(intent.folder, name)) else continue
-    if intent.target is :new and has_moved and not removals.has(name) {
-      removals[name] = Removal { folder: intent.folder, access: in_slot }
-    } else if intent.target is :old and edit removals.get(name) is some(removal) {
-      // `reclaim` may have brought it here.
-      if not removal.access.changes_hands(in_slot) { removal.folder = intent.folder }
-    }
-  }
-
-  removals
 }
 
 // Returns none unless there's a regular file of that name.

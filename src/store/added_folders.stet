@@ -89,7 +89,7 @@ fn Store.let_owner_in(self, name: Str, creator: Creator) {
 }
 
 // Returns what's handed down to a new file or folder of that name, or none if there can't be one.
-fn Store.inheritance(self, name: Str) -> Inheritance? {
+pub fn Store.inheritance(self, name: Str) -> Inheritance? {
   parent = try @deepest_folder(name)
   if parent.is_empty() {
     file_access.handed_down_by(@folder)

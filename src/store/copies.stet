@@ -182,7 +182,7 @@ fn Store.draft_reversal(self, undone: Journal, copies: Str, file: Finding) -> En
   }
 
   // An older journal noted no access, so the file is then added with its copy's mode.
-  access = undone.removals.get(name)?.access else file.entry.access
+  access = due_after_undo(undone, file.entry)
   due = copy access else @access(old_copy)
   _ = @write_copy(new_copy, restored, name, due, like: old_copy)
   added_mode = if access is none { due?.mode } else { none }

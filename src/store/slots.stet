@@ -13,8 +13,7 @@ pub fn Store.fill_slots(
   self,
   entries: [Entry],
   version: Version,
-  creator: Creator,
-  removals: Removals,
+  basis: Basis,
   guarded: [Entry],
   lowest: Number,
 ) -> Number {
@@ -26,8 +25,8 @@ pub fn Store.fill_slots(
     io.Folder.rename_new(_, draft_folder, swap_folder(result), durable: true) returned _
   }
 
-  @draft_slots(entries, version, creator, removals)
-  lost = guarded.filter_map(entry => @lost_group(entry, creator, removals))
+  @draft_slots(entries, version, basis)
+  lost = guarded.filter_map(entry => @lost_group(entry, basis))
   if not lost.is_empty() { fail Lockout { files: lost } }
 
   @make_lasting_folder(swaps_folder)
@@ -37,29 +36,22 @@ pub fn Store.fill_slots(
 }
 
 // Only the system knows which groups this user can give a file, so this looks at the draft.
-fn Store.lost_group(self, entry: Entry, creator: Creator, removals: Removals) -> LostGroup? {
+fn Store.lost_group(self, entry: Entry, basis: Basis) -> LostGroup? {
   drafted = try @access_of_copy(draft_name(entry.name), entry.name)
-  due = try @due_access(entry, creator, removals)
+  due = try due_access(self, entry, basis)
   if not due.loses_group(drafted) { return none }
   LostGroup { path: @path_of(entry.name), group: due.group }
 }
 
 // Fills these files' slots again, each in one atomic call. It isn't durable until `sync_swaps`.
-pub fn Store.refill_slots(
-  self,
-  folder: Number,
-  entries: [Entry],
-  version: Version,
-  creator: Creator,
-  removals: Removals,
-) {
+pub fn Store.refill_slots(self, folder: Number, entries: [Entry], version: Version, basis: Basis) {
   claim before io.Folder.swap(_, from, to) {
     last Store.draft_slots(_, entries, version) returned _ and any entry in entries {
       from == draft_name(entry.name) and to == slot_name(folder, entry.name)
     }
   }
 
-  @draft_slots(entries, version, creator, removals)
+  @draft_slots(entries, version, basis)
   for entry in entries {
     slot = slot_name(folder, entry.name)
     if not @folder.swap(draft_name(entry.name), slot, durable: false) {
@@ -68,13 +60,7 @@ pub fn Store.refill_slots(
   }
 }
 
-fn Store.draft_slots(
-  self,
-  entries: [Entry],
-  version: Version,
-  creator: Creator,
-  removals: Removals,
-) {
+fn Store.draft_slots(self, entries: [Entry], version: Version, basis: Basis) {
   // Nothing goes in a slot but bytes with the digest that was prepared for that file and version.
   claim before Store.write_draft(_, at, bytes) {
     any entry in entries {
@@ -93,11 +79,11 @@ fn Store.draft_slots(
   @start_draft()
   names = entries.map(entry => entry.name)
   @hand_over_folders(draft_folder, names, @folder, "{saved_folder}/{version.name}")
-  for entry in entries { @draft_slot(entry, version, creator, removals) }
+  for entry in entries { @draft_slot(entry, version, basis) }
   @folder.sync_tree(draft_folder)
 }
 
-fn Store.draft_slot(self, entry: Entry, version: Version, creator: Creator, removals: Removals) {
+fn Store.draft_slot(self, entry: Entry, version: Version, basis: Basis) {
   slot = draft_name(entry.name)
   if entry.content(version) is :absent {
     return @folder.make_folders(parent_of(slot), durable: false)
@@ -110,7 +96,7 @@ fn Store.draft_slot(self, entry: Entry, version: Version, creator: Creator, remo
   // The live file's attributes may have changed since the copy was saved.
   live = @content(entry.name)
   like = if live is :file(_) { entry.name } else { saved }
-  due = @due_access(entry, creator, removals) else @access(saved)
+  due = due_access(self, entry, basis) else @access(saved)
   lost = @write_copy(slot, bytes, entry.name, due, like)
   if live == entry.content(version) { return }
   for key in lost {
