@@ -1,4 +1,5 @@
-// Who may use a file. Nothing here touches the disk.
+// A file's access, which is who may use it: its mode, owner, group and ACL. Nothing here touches
+// the disk.
 
 pub type Mode = Int where 0 <= it <= 0o7777
 
@@ -27,8 +28,7 @@ pub fn Access.is_like(self, other: Access?) -> Bool {
   @plain() == found.plain()
 }
 
-// What's left for a file that can't keep a group that matters, so that nobody gains a right by
-// that.
+// What's left for a file that can't keep a group that matters, so that nobody gains by that.
 pub fn Access.without_group(self) -> Access {
   claim not result.group_matters()
 
@@ -36,7 +36,8 @@ pub fn Access.without_group(self) -> Access {
   Access { ..self, mode: (@mode & 0o700) | (common << 3) | common, acl: none }
 }
 
-// Whether a user has these rights whichever groups they're in. An owner can give themselves any.
+// Whether a user may do what these mode bits say, whichever groups they're in. An owner can
+// always chmod the file.
 pub fn Access.surely_lets(self, user: Id, wanted: Int) -> Bool {
   if user == @user { return true }
   var common = (@mode >> 3) & @mode  // With an ACL, the group's bits are the mask.
@@ -75,13 +76,13 @@ pub fn Inheritance.new_access(self, creator: Creator, mode: Mode) -> Access {
   Access { mode: mode & allowed & 0o777, user: creator.user, group: @group else creator.group, acl }
 }
 
-// An ACL has a header, and then its entries. Each has a tag in byte 0, its rights in byte 2, and
+// An ACL has a header, and then its entries. Each has a tag in byte 0, its mode bits in byte 2, and
 // from byte 4 the user or group that it names.
 const header_size = 4
 const entry_size = 8
 const user_tag = 0x02
 
-// Where a mode shows an entry's rights, if it does.
+// Where a mode shows an entry's bits, if it does.
 table shift_in_mode(tag: u8, has_mask: Bool) -> Int? {
   0x01 | _     => 6  // the owner
   0x04 | false => 3  // the file's group

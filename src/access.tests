@@ -1,9 +1,9 @@
 const roots = Access { mode: 0o644, user: 0, group: 0 }
 
-// Each entry is a tag, its rights and whom it names.
+// Each entry is a tag, its mode bits and whom it names.
 fn with_acl(mode: Mode, entries: [(u8, u8, u8)]) -> Access {
   var acl: List<u8> = [2, 0, 0, 0]
-  for (tag, rights, id) in entries { acl.extend([tag, 0, rights, 0, id, 0, 0, 0]) }
+  for (tag, bits, id) in entries { acl.extend([tag, 0, bits, 0, id, 0, 0, 0]) }
   Access { ..roots, mode, acl }
 }
 

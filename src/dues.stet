@@ -12,9 +12,10 @@
 // chmod or a chgrp may have reached that.
 import ./access { Access, Creator }
 import ./change { Entry }
-import ./journal { Dues, Intent, Journal, Removal, Removals }
+import ./journal { Dues, Intent, Journal, Number, Removal, Removals }
 import ./layout { copy_name, saved_folder, slot_name }
 import ./store { Store, creator_of }
+import ./survey { look_at_step }
 
 // What a file's due depends on, apart from its entry and the disk.
 pub data Basis { creator: Creator, removals: read Removals }
@@ -95,4 +96,65 @@ fn without_returned(store: Store, intent: Intent, take removals: Removals) -> Re
   }
 
   removals
+}
+
+// Why a waiting slot may not have the access that its file is due.
+type Drift =
+  | due_changed   // The live file, or an added one's folder, has been given other access.
+  | slot_differs  // The due is as noted, but the slot has been changed or never had all of it.
+  | not_noted     // The slot differs, and an older journal can't say why.
+
+// The slots were filled before the crash, which may be long ago. Gives each that's still waiting
+// the access that its file is due now, and returns the journal, with that noted.
+pub fn renew_access(store: Store, record: Journal, intent: Intent) -> Journal {
+  // Only a slot that was found still waiting is refilled, and with the same version.
+  claim before Store.refill_slots(_, folder, entries, version) {
+    folder == intent.folder and version == intent.target and every entry in entries {
+      any look_at_step(_, _, step) returned file {
+        step.entry == entry and intent.steps.has(step) and file.progress is :waiting
+      }
+    }
+  }
+
+  basis = basis_of(record, intent)
+  var stale = List<Entry>(), dues = copy record.dues
+  for step in intent.steps {
+    name = step.entry.name
+    due = due_access(store, step.entry, basis) else continue
+    drift = find_drift(store, intent.folder, name, due, record.dues.get(name)) else continue
+
+    // Any other slot holds a file that was live, or an edit. The look comes last, as it's slow.
+    if look_at_step(store, intent, step).progress is not :waiting { continue }
+    if drift is :due_changed { dues[name] = due }
+    if step.incoming is :absent { continue }  // A removal has nothing in its slot.
+    if not mend_in_place(store, intent.folder, name, due, drift) { stale.push(step.entry) }
+  }
+
+  if stale.is_empty() and dues == record.dues { return record }
+  store.refill_slots(intent.folder, stale, intent.target, basis)
+
+  // Like any slot, a refilled one has to be durable before its swap.
+  store.sync_swaps(intent)
+  renewed = Journal { ..record, dues }
+  if dues != record.dues { store.save(renewed) }
+  renewed
+}
+
+fn find_drift(store: Store, folder: Number, name: Str, due: Access, noted: Access?) -> Drift? {
+  if noted is not none and not due.is_like(noted) { return :due_changed }
+  if not store.slot_differs(folder, name, due) { return none }
+  if noted is none { :not_noted } else { :slot_differs }
+}
+
+// Returns false if the slot needs a fresh copy.
+fn mend_in_place(store: Store, folder: Number, name: Str, due: Access, drift: Drift) -> Bool {
+  match drift {
+    // A file ends up the same whether or not the `chgrp -R` that changed it reached its slot too.
+    :due_changed | :not_noted => false
+    // A fresh copy might lose an owner or a group that the slot still has.
+    :slot_differs => {
+      store.restore_mode(folder, name, due)
+      not store.slot_differs(folder, name, due)
+    }
+  }
 }

@@ -2,7 +2,7 @@
 import io
 import ./access { Access }
 import ./change { Entry, Finding, Step, Version }
-import ./dues { Basis, after_crash, basis_of, due_access, note_dues, removals_after }
+import ./dues { Basis, after_crash, basis_of, due_access, note_dues, removals_after, renew_access }
 import ./history
 import ./journal { Intent, Journal, Number, Removals }
 import ./layout { slot_name, state_folder }
@@ -263,7 +263,7 @@ pub fn recover(store: Store) -> Ending? {
   if record.phase is :swapping(intent) {
     // Even a refusal should leave the files where a power cut will find them.
     store.sync_swaps(intent)
-    renewed = renew_permissions(store, after_crash(store, record, intent), intent)
+    renewed = renew_access(store, after_crash(store, record, intent), intent)
     return finish_or_undo(store, renewed, intent)
   }
 
@@ -307,41 +307,6 @@ fn finish_or_undo(store: Store, record: Journal, intent: Intent) -> Ending {
 fn go_back(store: Store, earlier: Journal, abandoned: Intent) -> Journal {
   record = abandon(store, earlier, abandoned)
   carry_out(store, record, begin(store, record, :old, []))
-}
-
-// A slot has the permissions that its live file had before the crash, which may be long ago, and
-// someone may have changed the slot's own. Returns the journal, with what each file is due now.
-fn renew_permissions(store: Store, record: Journal, intent: Intent) -> Journal {
-  // Only a slot that was found still waiting is refilled, and with the same version.
-  claim before Store.refill_slots(_, folder, entries, version) {
-    folder == intent.folder and version == intent.target and every entry in entries {
-      any look_at_step(_, _, step) returned file {
-        step.entry == entry and intent.steps.has(step) and file.progress is :waiting
-      }
-    }
-  }
-
-  basis = basis_of(record, intent)
-  var stale = List<Entry>(), dues = copy record.dues
-  for step in intent.steps {
-    name = step.entry.name
-    due = due_access(store, step.entry, basis) else continue
-    noted = record.dues.get(name)
-    has_changed = noted is not none and not due.is_like(noted)
-    if not has_changed and not store.permissions_differ(intent.folder, name, due) { continue }
-    if look_at_step(store, intent, step).progress is not :waiting { continue }
-    if has_changed { dues[name] = due }
-    if step.incoming is :absent { continue }
-    if due.is_like(noted) { store.restore_mode(intent.folder, name, due) }
-    if has_changed or store.permissions_differ(intent.folder, name, due) { stale.push(step.entry) }
-  }
-
-  if stale.is_empty() and dues == record.dues { return record }
-  store.refill_slots(intent.folder, stale, intent.target, basis)
-  store.sync_swaps(intent)
-  renewed = Journal { ..record, dues }
-  if dues != record.dues { store.save(renewed) }
-  renewed
 }
 
 // A removal is never refused over a group, so going back mustn't cost the file one.

@@ -7,6 +7,7 @@ import file_details
 import io
 import unix { FileControl, ProcessControl }
 import ./change { Version }
+import ./dues
 import ./engine
 import ./history
 import ./journal { Intent }
@@ -35,7 +36,7 @@ claim never uses io.Folder.swap except [
   Store.reclaim,
 ]
 
-claim never uses Store.refill_slots except [engine.renew_permissions]
+claim never uses Store.refill_slots except [dues.renew_access]
 claim never uses Store.reclaim except [engine.reclaim_removed]
 claim never uses io.Folder.rename_new except [Store.swap, Store.fill_slots, Store.add_folder]
 claim never uses Store.save_record except [Store.save, Store.archive]
@@ -261,7 +262,7 @@ claim never uses file_details.set_metadata except [
   Store.restore_mode,
 ]
 
-claim never uses Store.restore_mode except [engine.renew_permissions, Store.reclaim]
+claim never uses Store.restore_mode except [dues.renew_access, Store.reclaim]
 
 claim never uses ProcessControl.umask except [store.this_creator, Store.add_folder]
 

@@ -90,7 +90,7 @@ fn each_access() -> Access {
 }
 
 // What the server may do with a file, as three bits.
-fn server_rights(file: Access) -> Int {
+fn server_bits(file: Access) -> Int {
   if file.group == server_group { file.mode / 8 % 8 } else { file.mode % 8 }
 }
 
@@ -114,7 +114,7 @@ table Ending  | command: Str                | gate: Str? {
   deleted_old | "resolve old aps/gate.conf" | none
 }
 
-test "however a prepared change ends, the server keeps its rights, and a new owner is named"
+test "however a prepared change ends, the server keeps its access, and a new owner is named"
     with scenarios {
   set_time_limit(120s)
   (before, ending) = (each_access(), each(Ending.all))
@@ -125,7 +125,7 @@ test "however a prepared change ends, the server keeps its rights, and a new own
     files = files_in("net")
     run = switchset(ending.command)
     expect not run.stderr.contains("core.conf")
-    if server_rights(Access { ..before, group: own_group }) == server_rights(before) {
+    if server_bits(Access { ..before, group: own_group }) == server_bits(before) {
       expect run.exit_code == 0 and gate_access().mode == before.mode
       expect names_gate(run) == has_changed_hands(before)
     } else {
@@ -134,7 +134,7 @@ test "however a prepared change ends, the server keeps its rights, and a new own
       expect switchset(ending.command).exit_code == 0 and gate_access() == before
     }
 
-    expect server_rights(gate_access()) == server_rights(before)
+    expect server_bits(gate_access()) == server_bits(before)
   })
 }
 

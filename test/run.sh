@@ -40,7 +40,7 @@ expect_exit 1 commit
 expect_text out 'edited aps/gate.conf'
 echo 'gate 1' > net/aps/gate.conf
 
-# A replaced file keeps the permissions that it has at the commit, and an added one brings its own.
+# A replaced file keeps the mode that it has at the commit, and an added one brings its own.
 chmod 440 net/core.conf
 expect_exit 0 commit
 diff -r -x .switchset net next

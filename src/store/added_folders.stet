@@ -76,8 +76,8 @@ pub fn Store.finish_folders(self, intent: Intent) {
   }
 }
 
-// Gives an added folder's owner the rights that its parent's default ACL held back. If it has any
-// others, then someone chose them.
+// Gives an added folder's owner the mode bits that its parent's default ACL held back. If it has
+// any others, then someone chose them.
 fn Store.let_owner_in(self, name: Str, creator: Creator) {
   inheritance = @inheritance(name) else return
   given = inheritance.new_access(Creator { ..creator, umask: 0 }, 0o700).mode

@@ -137,7 +137,7 @@ fn Store.is_second_name(self, slot: Str, name: Str) -> Bool {
 }
 
 // Returns whether a file's slot holds a regular file without the access that it's due.
-pub fn Store.permissions_differ(self, folder: Number, name: Str, due: Access) -> Bool {
+pub fn Store.slot_differs(self, folder: Number, name: Str, due: Access) -> Bool {
   in_slot = @access_of_copy(slot_name(folder, name), name) else return false
   not due.is_like(in_slot)
 }

@@ -40,7 +40,7 @@ fn expect_usual_access() {
   }
 }
 
-test "whatever fails in a commit and its recovery, each file keeps its permissions" with scenarios {
+test "whatever fails in a commit and its recovery, each file keeps its access" with scenarios {
   set_time_limit(120s)
   with_prepared_venue(() => {
     for command in ["commit", "recover"] {
@@ -74,7 +74,7 @@ test "whatever fails in a commit and its recovery, an added folder gets its mode
   })
 }
 
-test "whatever fails in going back, each file keeps its permissions" with scenarios {
+test "whatever fails in going back, each file keeps its access" with scenarios {
   set_time_limit(120s)
   with_prepared_venue(() => {
     kill_commit_halfway()
@@ -86,7 +86,7 @@ test "whatever fails in going back, each file keeps its permissions" with scenar
   })
 }
 
-test "permissions that are changed between a crash and the recovery are kept" with scenarios {
+test "access that's changed between a crash and the recovery is kept" with scenarios {
   set_time_limit(120s)
   with_prepared_venue(() => {
     operation = each(1..=max_operations)
@@ -99,8 +99,7 @@ test "permissions that are changed between a crash and the recovery are kept" wi
   })
 }
 
-test "whatever fails in the recovery, permissions that were changed before it are kept"
-    with scenarios {
+test "whatever fails in the recovery, access that was changed before it is kept" with scenarios {
   set_time_limit(120s)
   with_prepared_venue(() => {
     kill_commit_halfway()
@@ -136,7 +135,7 @@ test "a file whose mode is changed at any moment of a commit keeps it or is name
   })
 }
 
-test "a deleted file that resolve brings back has the permissions that it had" with scenarios {
+test "a deleted file that resolve brings back has the access that it had" with scenarios {
   with_prepared_venue(() => {
     on_host(() => io.remove("net/aps/gate.conf"))
     expect switchset("resolve {each("old", "new")} aps/gate.conf").exit_code == 0
@@ -144,8 +143,7 @@ test "a deleted file that resolve brings back has the permissions that it had" w
   })
 }
 
-test "a file that was swapped out isn't lost when the live one's permissions change"
-    with scenarios {
+test "a file that was swapped out isn't lost when the live one's access changes" with scenarios {
   with_prepared_venue(() => {
     kill_commit_halfway()
     set_access("net/aps/gate.conf", tightened)
