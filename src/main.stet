@@ -38,7 +38,7 @@ claim never uses io.Folder.swap except [
 
 claim never uses Store.refill_slots except [dues.renew_access]
 claim never uses Store.reclaim except [engine.reclaim_removed]
-claim never uses io.Folder.rename_new except [Store.swap, Store.fill_slots, Store.add_folder]
+claim never uses io.Folder.rename_new except [Store.swap, Store.fill_slots, Store.add_folder_for]
 claim never uses Store.save_record except [Store.save, Store.archive]
 
 // Nor can it get around the check for edits that comes before an intent journal.
@@ -264,7 +264,7 @@ claim never uses file_details.set_metadata except [
 
 claim never uses Store.restore_mode except [dues.renew_access, Store.reclaim]
 
-claim never uses ProcessControl.umask except [store.this_creator, Store.add_folder]
+claim never uses ProcessControl.umask except [store.this_creator, Store.create_folder]
 
 // Replaces a folder's network configuration files as one set.
 data Options {

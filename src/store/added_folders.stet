@@ -31,27 +31,23 @@ pub fn Store.make_parents(self, intent: Intent) {
   }
 }
 
-// A folder is created in its place, so the system gives it its group and ACL. Its mode is set by
-// the umask and not by a chmod, which drops the set-group-ID bit unless this user is in that group.
+// One that someone else has just made is left as it is.
 fn Store.add_folder(self, name: Str, mode: Mode, creator: Creator) {
+  own = this_creator()
+  if own.user == creator.user and own.group == creator.group {
+    @create_folder(name, mode, creator) catch io.Error { reason: :exists, .. } {}
+  } else {
+    @add_folder_for(name, mode, creator)
+  }
+}
+
+// A folder that's for someone else only takes its name once it's theirs.
+fn Store.add_folder_for(self, name: Str, mode: Mode, creator: Creator) {
   claim before io.Folder.rename_new(_, from, to) { from == beside(name) and to == name }
 
-  // One that's for someone else only takes its name once it's theirs.
-  own = this_creator()
-  is_handed_over = own.user != creator.user or own.group != creator.group
-  at = if is_handed_over { beside(name) } else { copy name }
-  if is_handed_over { @drop_unnamed_folder(name) }
-  path = @path.inside(at) else fail @folder.error(name, :invalid)
-  _ = ProcessControl.umask(creator.umask & 0o077)
-  file_details.make_folder(path, (mode & 0o1777) | 0o700, durable: false) catch e {
-    _ = ProcessControl.umask(own.umask)
-    if e.reason is :exists and not is_handed_over { return }
-    fail @folder.error(name, e.reason)
-  }
-
-  _ = ProcessControl.umask(own.umask)
-  @let_owner_in(at, creator)
-  if not is_handed_over { return }
+  at = beside(name)
+  @drop_unnamed_folder(name)
+  @create_folder(at, mode, creator)
   group = @inheritance(name)?.group else creator.group
   _ = file_access.try_chown(@folder.subfolder(at).handle, user: creator.user, group: group)
   @folder.sync(at)
@@ -59,6 +55,20 @@ fn Store.add_folder(self, name: Str, mode: Mode, creator: Creator) {
     @drop_unnamed_folder(name)
     if e.reason is not :exists { fail e }
   }
+}
+
+// A folder is created in its place, so the system gives it its group and ACL. Its mode is set by
+// the umask and not by a chmod, which drops the set-group-ID bit unless this user is in that group.
+fn Store.create_folder(self, name: Str, mode: Mode, creator: Creator) {
+  path = @path.inside(name) else fail @folder.error(name, :invalid)
+  own_umask = ProcessControl.umask(creator.umask & 0o077)
+  file_details.make_folder(path, (mode & 0o1777) | 0o700, durable: false) catch e {
+    _ = ProcessControl.umask(own_umask)
+    fail @folder.error(name, e.reason)
+  }
+
+  _ = ProcessControl.umask(own_umask)
+  @let_owner_in(name, creator)
 }
 
 fn Store.drop_unnamed_folder(self, name: Str) {

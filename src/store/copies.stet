@@ -1,6 +1,8 @@
 // Saves both versions of a change's files as it's prepared, and moves the last change's to history.
 part of store
 
+const both_versions: [Str] = [Version.old.name, Version.new.name]
+
 // Durably saves these live files, and `source`'s version of each that's `replaced`. The others are
 // to be removed. The last change's copies stay where they are until `adopt_copies`.
 pub fn Store.save_copies(
@@ -26,11 +28,7 @@ pub fn Store.save_copies(
   // Configurations hold passwords, and a copy isn't protected by the folder that its original is
   // in.
   @folder.make_folders(state_folder, mode: 0o700)
-  @start_draft()
-  for version in Version.all {
-    @hand_over_folders(draft_name(version.name), names, source, "")
-  }
-
+  @start_draft(DraftPlan { subfolders: both_versions, names, source, from: "" })
   entries = names.map(name => {
     if replaced.has(name) { @draft_copies(source, name) } else { @draft_removal(name) }
   })
@@ -56,11 +54,13 @@ pub fn Store.save_reversal(
   }
 
   copies = if is_latest { copy saved_folder } else { past_copies(undone.change) }
-  @start_draft()
   names = found.map(file => file.entry.name)
-  for version in Version.all {
-    @hand_over_folders(draft_name(version.name), names, @folder, "{copies}/old")
-  }
+  @start_draft(DraftPlan {
+    subfolders: both_versions,
+    names,
+    source: @folder,
+    from: "{copies}/old",
+  })
 
   entries = found.map(file => @draft_reversal(undone, copies, file))
   @make_draft_pending()
@@ -108,11 +108,11 @@ fn Store.draft_copies(self, source: io.Folder, name: Str) -> Entry {
 
   original = @read_regular(name) else {
     file = @write_draft(new_copy, replacement)
-    @hand_over_copy(file, source, name)
+    withheld = @hand_over_copy(file, source, name)
     file.close()
     added_mode = (file_access.mode_of(source, name) & 0o777) | 0o400
     @set_draft_mode(new_copy, added_mode)
-    folder_modes = @copy_folder_modes(source, name)
+    folder_modes = @copy_folder_modes(source, name, withheld)
     return Entry {
       name,
       original: :absent,
@@ -191,14 +191,14 @@ fn Store.draft_reversal(self, undone: Journal, copies: Str, file: Finding) -> En
 
 // Returns the modes of the folders above a replacement. Their copies get them too, for when the
 // change is prepared again from there, unless .switchset is shared and others have to be able to
-// remove them.
-fn Store.copy_folder_modes(self, source: io.Folder, name: Str) -> List<Mode> {
+// remove them. Those that are `withheld` from the first user stay closed.
+fn Store.copy_folder_modes(self, source: io.Folder, name: Str, withheld: [Text]) -> List<Mode> {
   is_shared = (file_access.mode_of(@folder, state_folder) & 0o022) != 0
   var modes = List<Mode>()
   for folder in folders_above(name) {
     mode = file_access.mode_of(source, folder)
     its_copy = copy_name(draft_folder, :new, folder)
-    if not is_shared and not @is_withheld(its_copy) { @set_draft_mode(its_copy, mode | 0o700) }
+    if not is_shared and not withheld.has(folder) { @set_draft_mode(its_copy, mode | 0o700) }
 
     modes.push(mode)
   }

@@ -1,10 +1,13 @@
 // Copies and slots are written in draft/, which only takes their folder's name once it's complete.
 part of store
 
-fn Store.start_draft(self) {
+// The files that a draft is going to hold: these `names`, in each of its `subfolders`, where "" is
+// the draft itself. Their bytes come from the folder `from` in `source`.
+data DraftPlan { subfolders: [Str], names: [Text], source: read io.Folder, from: Str }
+
+fn Store.start_draft(self, plan: DraftPlan? = none) {
   @clear(draft_folder, durable: false)
-  if @first_user is some(owner) { return @make_folder_for(draft_folder, owner) }
-  @folder.make_folders(draft_folder, durable: false)
+  @make_draft_folders(plan)
 }
 
 // Removes `draft` or `pending`. If root was killed and left a closed folder in it, the first user

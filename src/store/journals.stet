@@ -55,6 +55,10 @@ pub fn Store.archive(self, record: Journal) {
   @save_record(past_journal(record.change), journal.encode(record))
 }
 
+fn Store.make_past_folder(self, number: Number) {
+  @make_lasting_folder(past_folder(number), parent: history_folder)
+}
+
 // Durably replaces a journal in one step. It keeps its access, for those who share .switchset, but
 // if this user can't give it its group, it's saved all the same, like any new file.
 fn Store.save_record(self, name: Str, bytes: [u8]) {
@@ -75,7 +79,7 @@ fn Store.save_record(self, name: Str, bytes: [u8]) {
   }
 
   {
-    due = @first_user.map(owner => Access { ..owner, mode: owner.mode & 0o666 }) else @access(name)
+    due = @journal_access(name)
     @folder.remove_tree(unfinished(name), durable: false)
     mode = due.map(access => access.mode & 0o777)
     file = @folder.create_new(unfinished(name), replacing: none, mode: mode)

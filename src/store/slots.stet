@@ -76,9 +76,9 @@ fn Store.draft_slots(self, entries: [Entry], version: Version, basis: Basis) {
     after Store.write_draft returned _ { io.Folder.sync_tree(_, draft_folder) returned _ }
   }
 
-  @start_draft()
   names = entries.map(entry => entry.name)
-  @hand_over_folders(draft_folder, names, @folder, "{saved_folder}/{version.name}")
+  from = "{saved_folder}/{version.name}"
+  @start_draft(DraftPlan { subfolders: [""], names, source: @folder, from })
   for entry in entries { @draft_slot(entry, version, basis) }
   @folder.sync_tree(draft_folder)
 }
