@@ -10,7 +10,7 @@ import ./change { Version }
 import ./dues
 import ./engine
 import ./history
-import ./journal { Intent }
+import ./journal { Intent, Journal }
 import ./layout
 import ./pruning
 import ./report
@@ -243,7 +243,7 @@ claim before Store.save(_, record) {
 }
 
 // A journal only lists the copies that were just made, or the slots that were just filled with the
-// version that it's headed for, or else it has the very swaps of the one that this run found.
+// version that it's headed for, or else it's the one that a recovery found, with its notes renewed.
 claim before Store.save(_, record) {
   match record.phase {
     :prepared(entries) => if record.undoes is none {
@@ -254,9 +254,19 @@ claim before Store.save(_, record) {
     :swapping(intent) => (last Store.fill_slots(_, entries, version) returned intent.folder
         and entries == record.entries()
         and version == intent.target)
-      or (last Store.load(_) returned some(found) and found.phase == record.phase)
+      or renews_loaded(record)
     :finished(_) | :discarded => true
   }
+}
+
+// Only a run's first save may repeat the intent that it loaded, before it has moved a file or
+// filled a new swap folder. All that may differ is what the journal notes of the files' access.
+spec fn renews_loaded(record: Journal) -> Bool {
+  Store.save never called
+    and Store.swap never called
+    and Store.fill_slots never called
+    and last Store.load(_) returned some(found)
+    and record == Journal { ..found, dues: record.dues, removals: record.removals }
 }
 
 // A journal never notes what a file holds unless that has been synced since it was read. Whoever
