@@ -1,13 +1,10 @@
 // An edit that lands just before its file's swap goes to the slot, and has to be swapped back.
 // These tests stop the run in between.
 import sim
-import server/scenarios { CommandResult, power_loss, read_file, start_command, wait }
+import server/scenarios { CommandResult, power_loss, read_file }
 import ./change { Version }
-import ./main
-import ./venue {
-  File, files_in, is_kept, kill_commit_halfway, live, max_operations, prepare, recover, set_live,
-  starting_files, switchset,
-}
+import ./helpers { files_in, is_kept, kill_once, max_operations, switchset }
+import ./venue { File, kill_commit_halfway, live, recover, set_live, with_prepared_venue }
 
 // Each kind of swap that can catch an edit, and the swap folder that it uses.
 table Swap    | command: Str  | file: File | folder: Int {
@@ -20,8 +17,7 @@ table Swap    | command: Str  | file: File | folder: Int {
 fn Swap.slot(self) -> Text { ".switchset/swaps/{@folder}/{@file.path}" }
 
 fn before_command(swap: Swap, scene: fn()) {
-  scenarios.run(main.main, autostart: false, files: starting_files, () => {
-    prepare()
+  with_prepared_venue(() => {
     if swap is not :in_commit { kill_commit_halfway() }
     scene()
   })
@@ -66,16 +62,7 @@ fn catch_and_kill(swap: Swap, operation: Int, edited: Str) {
   _ = sim.pause_at_file_operation(
     operation,
     1m,
-    () => {
-      run = start_command("net {swap.command}")
-      while live(swap.file) == unedited or read_file(slot) != edited {
-        expect run.exit_code() is none
-        wait(1ms)
-      }
-
-      run.signal(:kill)
-      expect run.wait_for_exit(1s) == 137
-    },
+    () => kill_once(swap.command, () => live(swap.file) != unedited and read_file(slot) == edited),
     _ => set_live(swap.file, edited),
   )
 

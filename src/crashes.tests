@@ -3,14 +3,10 @@ import file_details
 import io
 import server/scenarios { power_loss }
 import ./change { Version }
-import ./main
+import ./helpers { files_in, is_kept, kill_at, max_operations, on_host, switchset }
 import ./venue {
-  Edit, File, files_in, is_kept, is_new_set, is_old_set, kill_at, kill_commit_halfway, live,
-  make_edit, max_operations, on_host, prepare, recover, set_live, starting_files, switchset,
-}
-
-fn with_venue(scene: fn()) {
-  scenarios.run(main.main, autostart: false, files: starting_files, scene)
+  Edit, File, is_new_set, is_old_set, kill_commit_halfway, live, make_edit, prepare, recover,
+  set_live, with_venue,
 }
 
 test "whatever fails in a commit and its recovery, the next one leaves a whole set" with scenarios {

@@ -1,11 +1,11 @@
 // Changes from the earlier releases, which kept no history. The first noted no access either.
 import server/scenarios { write_file }
 import ./change { digest_of }
-import ./main
-import ./show { printed, succeed }
+import ./helpers {
+  Access, access_at, failure, kill_commit_at_intent, printed, set_access, succeed, switchset,
+}
 import ./venue {
-  Access, File, access_at, failure, is_new_set, is_old_set, kill_commit_at_intent,
-  kill_commit_halfway, on_host, prepare, recover, set_access, set_live, starting_files, switchset,
+  File, is_new_set, is_old_set, kill_commit_halfway, prepare, recover, set_live, with_venue,
 }
 
 fn content_json(contents: Str?) -> Text {
@@ -35,8 +35,9 @@ fn write_journal(number: Int, phase: Str) {
   write_file("net/.switchset/journal", "{digest_of(body)}\n{body}")
 }
 
-fn with_prepared_venue(scene: fn()) {
-  scenarios.run(main.main, autostart: false, files: starting_files, () => {
+// Checks that the scene takes the prepared change to the new set, with each file's due access.
+fn check_ends_with_new_set(scene: fn()) {
+  with_venue(() => {
     set_access("net/core.conf", Access { mode: 0o640, group: 50 })
     prepare()
     scene()
@@ -47,14 +48,14 @@ fn with_prepared_venue(scene: fn()) {
 }
 
 test "a change that the earlier release prepared still commits" with scenarios {
-  with_prepared_venue(() => {
+  check_ends_with_new_set(() => {
     write_journal(1, prepared_json())
     expect switchset("commit").exit_code == 0
   })
 }
 
 test "a commit that the earlier release was interrupted in still recovers" with scenarios {
-  with_prepared_venue(() => {
+  check_ends_with_new_set(() => {
     if each(true, false) { kill_commit_at_intent() } else { kill_commit_halfway() }
     write_journal(1, intent_json("swapping"))
     expect recover() == "new"
@@ -62,7 +63,7 @@ test "a commit that the earlier release was interrupted in still recovers" with 
 }
 
 test "history begins with the earlier release's latest change, which can be undone" with scenarios {
-  scenarios.run(main.main, autostart: false, files: starting_files, () => {
+  with_venue(() => {
     prepare()
     match each("prepared", "swapping", "finished") {
       "prepared" => {
@@ -92,7 +93,7 @@ test "history begins with the earlier release's latest change, which can be undo
 
 test "a change that the earlier release discarded is in history, but can't be undone"
     with scenarios {
-  scenarios.run(main.main, autostart: false, files: starting_files, () => {
+  with_venue(() => {
     succeed(["prepare next", "commit"])
     write_journal(2, `"discarded"`)
     succeed(["prepare next", "discard"])

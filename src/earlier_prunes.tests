@@ -1,10 +1,9 @@
 // Pruning in folders from the earlier releases, which didn't note where a change's swap folders
 // begin.
 import server/scenarios { read_file_bytes, write_file }
+import ./helpers { failure, files_in, kill_commit_at_intent, succeed, switchset }
 import ./journal { Journal, Number }
 import ./season { after_season, delete_by_hand, derby_set, house_set, pruned, swap_folders }
-import ./show { succeed }
-import ./venue { failure, files_in, kill_commit_at_intent, switchset }
 
 // Rewrites the journals as the last release left them, if its history began with change `first`.
 fn as_last_release(first: Number = 1) {

@@ -1,7 +1,7 @@
+// What the history command says.
 import server/scenarios { CommandResult, read_file, remove_file, write_file }
-import ./main
-import ./show { house_files, printed, show_change, succeed }
-import ./venue { failure, files_in, kill_commit_at_intent, switchset }
+import ./helpers { failure, files_in, kill_commit_at_intent, printed, succeed, switchset }
+import ./show { in_house, show_change }
 
 const show_files: List<Str> = [
   "  keep aps/gate.conf",
@@ -9,10 +9,6 @@ const show_files: List<Str> = [
   "  add aps/stage.conf",
   "  replace core.conf",
 ]
-
-fn in_house(scene: fn()) {
-  scenarios.run(main.main, autostart: false, files: house_files, scene)
-}
 
 fn expect_first_change(standing: Str) {
   (live, kept) = (files_in("net"), files_in("net/.switchset"))

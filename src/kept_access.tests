@@ -2,12 +2,11 @@
 import file_details
 import io
 import sim
-import server/scenarios { power_loss, read_file }
-import ./main
-import ./venue {
-  Access, File, access_at, kill_at, kill_commit_at_intent, kill_commit_halfway, max_operations,
-  on_host, prepare, recover, set_access, starting_files, switchset,
+import server/scenarios { power_loss, read_file, write_file }
+import ./helpers {
+  Access, access_at, kill_at, kill_commit_at_intent, max_operations, on_host, set_access, switchset,
 }
+import ./venue { File, kill_commit_halfway, prepare, recover, with_venue }
 
 // None of these is what a new file would get, and the umask would narrow gate.conf's.
 table usual(file: File) -> Access {
@@ -23,8 +22,8 @@ fn path_in(folder: Path, file: File) -> Path { folder.inside(file.path) else pan
 
 fn access(file: File) -> Access? { access_at(path_in("net", file)) }
 
-fn with_prepared_venue(scene: fn()) {
-  scenarios.run(main.main, autostart: false, files: starting_files, () => {
+fn prepared_with_usual_access(scene: fn()) {
+  with_venue(() => {
     for file in File.all {
       set_access(path_in(if file is :added { "next" } else { "net" }, file), usual(file))
     }
@@ -42,7 +41,7 @@ fn expect_usual_access() {
 
 test "whatever fails in a commit and its recovery, each file keeps its access" with scenarios {
   set_time_limit(120s)
-  with_prepared_venue(() => {
+  prepared_with_usual_access(() => {
     for command in ["commit", "recover"] {
       _ = simulate(() => switchset(command))
       expect_usual_access()
@@ -58,8 +57,8 @@ test "whatever fails in a commit and its recovery, each file keeps its access" w
 test "whatever fails in a commit and its recovery, an added folder gets its mode and group"
     with scenarios {
   set_time_limit(120s)
-  scenarios.run(main.main, autostart: false, files: starting_files, () => {
-    scenarios.write_file("next/aps/west.conf", "west 2")
+  with_venue(() => {
+    write_file("next/aps/west.conf", "west 2")
     set_access("next/aps/west.conf", Access { mode: 0o640 })
     set_access("next/aps/east", Access { mode: 0o750 })
     set_access("net/aps", Access { mode: 0o2750, group: 50 })
@@ -76,7 +75,7 @@ test "whatever fails in a commit and its recovery, an added folder gets its mode
 
 test "whatever fails in going back, each file keeps its access" with scenarios {
   set_time_limit(120s)
-  with_prepared_venue(() => {
+  prepared_with_usual_access(() => {
     kill_commit_halfway()
     _ = simulate(() => switchset("resolve old"))
     expect_usual_access()
@@ -88,7 +87,7 @@ test "whatever fails in going back, each file keeps its access" with scenarios {
 
 test "access that's changed between a crash and the recovery is kept" with scenarios {
   set_time_limit(120s)
-  with_prepared_venue(() => {
+  prepared_with_usual_access(() => {
     operation = each(1..=max_operations)
     was_killed = kill_at(operation, "commit")
     if operation == max_operations { expect not was_killed }
@@ -101,7 +100,7 @@ test "access that's changed between a crash and the recovery is kept" with scena
 
 test "whatever fails in the recovery, access that was changed before it is kept" with scenarios {
   set_time_limit(120s)
-  with_prepared_venue(() => {
+  prepared_with_usual_access(() => {
     kill_commit_halfway()
     set_access("net/core.conf", tightened)
     for _ in 0..2 {
@@ -117,7 +116,7 @@ test "whatever fails in the recovery, access that was changed before it is kept"
 
 test "a file whose mode is changed at any moment of a commit keeps it or is named" with scenarios {
   set_time_limit(120s)
-  with_prepared_venue(() => {
+  prepared_with_usual_access(() => {
     closed = Access { mode: 0o400 }
     operation = each(1..=max_operations)
     (commit, was_closed) = sim.pause_at_file_operation(
@@ -136,7 +135,7 @@ test "a file whose mode is changed at any moment of a commit keeps it or is name
 }
 
 test "a deleted file that resolve brings back has the access that it had" with scenarios {
-  with_prepared_venue(() => {
+  prepared_with_usual_access(() => {
     on_host(() => io.remove("net/aps/gate.conf"))
     expect switchset("resolve {each("old", "new")} aps/gate.conf").exit_code == 0
     expect_usual_access()
@@ -144,7 +143,7 @@ test "a deleted file that resolve brings back has the access that it had" with s
 }
 
 test "a file that was swapped out isn't lost when the live one's access changes" with scenarios {
-  with_prepared_venue(() => {
+  prepared_with_usual_access(() => {
     kill_commit_halfway()
     set_access("net/aps/gate.conf", tightened)
     expect recover() == "new" and access(:gate) == tightened
@@ -153,7 +152,7 @@ test "a file that was swapped out isn't lost when the live one's access changes"
 }
 
 test "a journal that's shared stays shared" with scenarios {
-  with_prepared_venue(() => {
+  prepared_with_usual_access(() => {
     shared_access = Access { mode: 0o660, user: 7, group: 8 }
     set_access("net/.switchset/journal", shared_access)
     expect switchset("commit").exit_code == 0
@@ -173,7 +172,7 @@ fn chmod_engine_files(mode: Int) {
 }
 
 test "a chmod inside .switchset doesn't change the mode of an added file" with scenarios {
-  scenarios.run(main.main, autostart: false, files: starting_files, () => {
+  with_venue(() => {
     (mode, copies_mode) = each((0o644, 0o600), (0o600, 0o660))
     set_access("next/aps/east/bar.conf", Access { mode })
     prepare()

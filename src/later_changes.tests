@@ -1,7 +1,7 @@
 // Crashes in change 2, when change 1 has left a journal, saved copies and a swap folder behind.
 import server/scenarios { power_loss, write_file }
-import ./main
-import ./venue { files_in, kill_at, max_operations, prepare, starting_files, switchset }
+import ./helpers { files_in, kill_at, max_operations, switchset }
+import ./venue { prepare, with_venue }
 
 type Files = Map<Text, Text>
 
@@ -30,7 +30,7 @@ fn overlaid(take files: Files, changed: Files) -> Files {
 }
 
 fn after_first_change(direction: Direction, scene: fn(Plan)) {
-  scenarios.run(main.main, autostart: false, files: starting_files, () => {
+  with_venue(() => {
     prepare()
     expect switchset("commit").exit_code == 0
     write_file("later/aps/east/bar.conf", "bar 3")

@@ -4,15 +4,8 @@ import io
 import server/scenarios {
   CommandResult, main_host, read_file, remove_file, run_command, set_disk_fault, write_file,
 }
-import ./show { printed, succeed }
-import ./venue {
-  File, failure, is_new_set, is_old_set, kill_commit_halfway, live, on_host, prepare,
-  starting_files, switchset,
-}
-
-fn with_venue(scene: fn()) {
-  scenarios.run(main, autostart: false, files: starting_files, scene)
-}
+import ./helpers { failure, on_host, printed, succeed, switchset, with_files }
+import ./venue { File, is_new_set, is_old_set, kill_commit_halfway, live, prepare, with_venue }
 
 fn make_link(target: Path, at: Path) { on_host(() => file_details.make_symlink(target, at)) }
 
@@ -343,7 +336,7 @@ fn with_two_files(scene: fn()) {
     ("next/core.conf", "new"),
   ]
 
-  scenarios.run(main, autostart: false, files: files, scene)
+  with_files(files, scene)
 }
 
 test "a hidden replacement is in the change, and an empty folder isn't" with scenarios {

@@ -2,24 +2,14 @@
 import file_details
 import io
 import sim
-import server/scenarios {
-  CommandResult, HostProcess, power_loss, read_file, start_command, wait, write_file,
-}
-import server/scenarios
-import ./main
+import server/scenarios { CommandResult, HostProcess, power_loss, read_file, write_file }
+import ./helpers { files_in, journal_has, kill_at, max_operations, on_host, start_until, switchset }
 import ./venue {
-  File, files_in, live, set_live, is_new_set, is_old_set, kill_at, kill_commit_halfway,
-  max_operations, on_host, prepare, recover, starting_files, switchset,
+  File, is_new_set, is_old_set, kill_commit_halfway, live, prepare, recover, set_live,
+  with_prepared_venue,
 }
 
 const busy_core = "net/core.conf (a program has it open for writing): it's busy"
-
-fn with_prepared_venue(scene: fn()) {
-  scenarios.run(main.main, autostart: false, files: starting_files, () => {
-    prepare()
-    scene()
-  })
-}
 
 test "a program that only holds a file open doesn't leave the set mixed" with scenarios {
   with_prepared_venue(() => {
@@ -190,12 +180,7 @@ test "whenever a file is pinned during a commit or a resolve, that run leaves a 
 
 // Starts a command, and holds core.conf open from when it has written its intent journal.
 fn with_core_stuck(command: Str, scene: fn(HostProcess)) {
-  run = start_command("net {command}")
-  while not (read_file("net/.switchset/journal") else "").contains("swapping") {
-    expect run.exit_code() is none
-    wait(1ms)
-  }
-
+  run = start_until(command, () => journal_has("swapping"))
   while_pinned(:open_core, () => scene(run))
 }
 

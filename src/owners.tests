@@ -2,18 +2,13 @@
 import io
 import sim
 import server/scenarios { CommandResult, main_host, power_loss, write_file }
-import ./main
-import ./venue {
-  Access, access_at, act_as, failure, files_in, kill_commit_at_intent, kill_commit_halfway, live,
-  max_operations, prepare, recover, set_access, set_live, starting_files, switchset,
+import ./helpers {
+  Access, access_at, act_as, failure, files_in, kill_commit_at_intent, max_operations, own_group,
+  served, server_group, set_access, switchset, technician, with_files,
 }
-
-const technician = 5
-const own_group = 6
-const server_group = 50
+import ./venue { kill_commit_halfway, live, prepare, recover, set_live, starting_files }
 
 const private = Access { mode: 0o640, user: technician, group: own_group }
-const served = Access { mode: 0o640, user: technician, group: server_group }
 
 fn set_as_root(path: Path, access: Access) {
   act_as(0, 0)
@@ -24,7 +19,7 @@ fn set_as_root(path: Path, access: Access) {
 // The change replaces gate.conf and core.conf, and isn't prepared yet.
 fn as_technician(gate: Access, core: Access, scene: fn()) {
   files = starting_files.filter(((path, _)) => not path.ends_with("bar.conf"))
-  scenarios.run(main.main, autostart: false, files: files, () => {
+  with_files(files, () => {
     set_as_root("net", Access { ..private, mode: 0o755 })
     set_as_root("net/aps", Access { ..private, mode: 0o755 })
     set_as_root("net/aps/gate.conf", gate)

@@ -1,8 +1,7 @@
 // Kills, power cuts, failing disks and other runs, during a prune.
 import server/scenarios { check_concurrent, power_loss }
+import ./helpers { files_in, kill_at, max_operations, printed, succeed, switchset }
 import ./season { after_season, derby_set, house_set, is_shown_pruned, names_in, pruned }
-import ./show { printed, succeed }
-import ./venue { files_in, kill_at, max_operations, switchset }
 
 const targets: List<Int> = [1, 2]
 

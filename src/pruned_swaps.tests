@@ -1,11 +1,12 @@
 // Which swap folders a prune deletes, and the edits in them that it doesn't.
 import file_details
 import server/scenarios { CommandResult, read_file, remove_file, write_file }
+import ./helpers {
+  failure, files_in, kill_commit_at_intent, kill_once, on_host, succeed, switchset,
+}
 import ./season {
   after_season, delete_by_hand, derby_set, house_set, names_in, pruned, swap_folders,
 }
-import ./show { succeed }
-import ./venue { failure, files_in, kill_commit_at_intent, kill_once, on_host, switchset }
 
 // Returns the folder, below .switchset, that a commit says the displaced files are in.
 fn commit() -> Text {

@@ -1,12 +1,12 @@
 import file_details
 import io
 import server/scenarios { CommandResult, main_host, read_file }
-import ./main
+import ./helpers {
+  failure, files_in, kill_at, max_operations, on_host, printed, succeed, switchset, with_files,
+}
 import ./season {
   after_season, derby_set, gala_set, house_set, is_shown_pruned, names_in, pruned, swap_folders,
 }
-import ./show { printed, succeed }
-import ./venue { failure, files_in, kill_at, max_operations, on_host, switchset }
 
 test "a pruned change stays in history, and only later ones can be undone" with scenarios {
   after_season(() => {
@@ -43,7 +43,7 @@ test "only a change in history that's earlier than the latest can be pruned" wit
 }
 
 test "there's nothing to prune before the first change" with scenarios {
-  scenarios.run(main.main, autostart: false, files: [("net/core.conf", "house")], () => {
+  with_files([("net/core.conf", "house")], () => {
     expect switchset("prune 1") == failure(2, "history has no change 1")
   })
 }

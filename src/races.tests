@@ -1,15 +1,10 @@
 // Other people and other runs, acting while a command is under way.
 import io
 import sim
-import server/scenarios { check_concurrent, read_file, start_command, wait, write_file }
-import ./main
+import server/scenarios { check_concurrent, read_file, write_file }
+import ./helpers { failure, is_kept, journal_has, kill_once, max_operations, on_host, switchset }
 import ./venue {
-  Edit, File, failure, is_kept, is_new_set, kill_commit_halfway, live, make_edit, max_operations,
-  on_host, prepare, set_live, starting_files, switchset,
-}
-
-fn with_venue(scene: fn()) {
-  scenarios.run(main.main, autostart: false, files: starting_files, scene)
+  Edit, File, is_new_set, kill_commit_halfway, live, make_edit, prepare, set_live, with_venue,
 }
 
 // Edits the file just before one of the command's file operations, and tries each in turn. Once the
@@ -137,10 +132,8 @@ test "a late write to a file that a recovery has taken out is named" with scenar
   with_venue(() => {
     prepare()
     kill_commit_halfway()
-    going_back = start_command("net resolve old")
-    while not (read_file("net/.switchset/journal") else "").contains(`"folder": 2`) { wait(1ms) }
-    going_back.signal(:kill)
-    expect going_back.wait_for_exit(1s) == 137 and live(:added) == File.added.after
+    kill_once("resolve old", () => journal_has(`"folder": 2`))
+    expect live(:added) == File.added.after
 
     on_host(() => {
       editor = io.open_to_write("net/aps/east/bar.conf")

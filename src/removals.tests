@@ -3,20 +3,13 @@ import file_details
 import io
 import sim
 import server/scenarios { power_loss, read_file, write_file }
-import ./main
-import ./show {
-  edited_in, house_files, house_set, printed, recover_show, show_change, show_set, succeed,
+import ./helpers {
+  Access, access_at, act_as, edited_in, failure, files_in, kill_at, kill_commit_at_intent,
+  kill_once, max_operations, on_host, printed, served, set_access, succeed, switchset,
 }
-import ./venue {
-  Access, access_at, act_as, failure, files_in, kill_at, kill_commit_at_intent, kill_once,
-  max_operations, on_host, set_access, switchset,
-}
+import ./show { house_set, in_house, recover_show, show_change, show_set }
 
 const old_conf = "net/aps/old.conf"
-
-fn in_house(scene: fn()) {
-  scenarios.run(main.main, autostart: false, files: house_files, scene)
-}
 
 fn kill_commit_after_removal() { kill_once("commit", () => read_file(old_conf) is none) }
 
@@ -164,8 +157,6 @@ test "an edit at any moment of a removal stays in place, and is named" with scen
     expect edited_in(switchset("recover")) == ["aps/old.conf"] and read_file(old_conf) == "edit"
   })
 }
-
-const served = Access { mode: 0o640, user: 5, group: 50 }
 
 // The technician isn't in the file's group, and its mode changes after the preparation.
 fn remove_served_file() {

@@ -2,9 +2,7 @@
 // aps/old.conf, change 2 undid that, and change 3 replaced core.conf with derby.
 import io
 import server/scenarios { CommandResult, main_host }
-import ./main
-import ./show { printed, succeed }
-import ./venue { on_host, switchset }
+import ./helpers { on_host, printed, succeed, switchset, with_files }
 
 const season_files: [(Str, [u8])] = [
   ("net/aps/old.conf", "house"),
@@ -23,7 +21,7 @@ pub const derby_set: Map<Text, Text> =
 pub const gala_set: Map<Text, Text> = Map.of_pairs([("core.conf", "gala")])
 
 pub fn after_season(scene: fn()) {
-  scenarios.run(main.main, autostart: false, files: season_files, () => {
+  with_files(season_files, () => {
     succeed(["prepare gala --remove aps/old.conf", "commit", "undo 1", "commit"])
     succeed(["prepare derby", "commit"])
     scene()

@@ -1,9 +1,8 @@
 // The venue for the tests of removing, history and undoing. net/ has the house set, and the show
 // change keeps one file, removes one, adds one and replaces one.
-import server/scenarios { CommandResult }
-import ./venue { files_in, switchset }
+import ./helpers { files_in, switchset, with_files }
 
-pub const house_files: [(Str, [u8])] = [
+const house_files: [(Str, [u8])] = [
   ("net/aps/gate.conf", "house"),
   ("net/aps/old.conf", "house"),
   ("net/core.conf", "house"),
@@ -20,20 +19,7 @@ pub const house_set: Map<Text, Text> =
 pub const show_set: Map<Text, Text> =
   Map.of_pairs([("aps/gate.conf", "house"), ("aps/stage.conf", "show"), ("core.conf", "show")])
 
-pub fn succeed(commands: [Str]) {
-  for command in commands {
-    run = switchset(command)
-    expect (command, run.exit_code, run.stderr) == (command, 0, "")
-  }
-}
-
-pub fn printed(lines: [Str]) -> CommandResult { CommandResult { stdout: "{lines.join("\n")}\n" } }
-
-// Returns the files that a refusal lists as edited.
-pub fn edited_in(refusal: CommandResult) -> List<Text> {
-  expect refusal.exit_code == 1 and refusal.stdout == ""
-  refusal.stderr.lines().filter_map(line => line.strip_prefix("  edited ").map(name => copy name))
-}
+pub fn in_house(scene: fn()) { with_files(house_files, scene) }
 
 // Recovers the show change, checks that the set that it names is in place, and returns that name.
 pub fn recover_show() -> Text {

@@ -1,14 +1,13 @@
 // Kills, power cuts, edits and other runs, on the way from the house set to the show's and back.
 import sim
 import server/scenarios { check_concurrent, power_loss, read_file, write_file }
-import ./main
-import ./show { edited_in, house_files, house_set, printed, show_change, show_set, succeed }
-import ./venue { files_in, kill_at, max_operations, switchset }
+import ./helpers { edited_in, files_in, kill_at, max_operations, printed, succeed, switchset }
+import ./show { house_set, in_house, show_change, show_set }
 
 const round_trip: List<Str> = [show_change, "commit", "undo 1", "commit"]
 
 fn after_commands(count: Int, scene: fn()) {
-  scenarios.run(main.main, autostart: false, files: house_files, () => {
+  in_house(() => {
     succeed(round_trip[..count])
     scene()
   })

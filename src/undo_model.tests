@@ -1,10 +1,10 @@
-// Generated changes, edits, undos and prunes, against a plain model of the tickets' rules.
+// Generated changes, edits, undos and prunes, against a plain model of the files, the swap
+// folders and history.
 import io
 import server/scenarios { remove_file, write_file }
-import ./main
+import ./helpers { edited_in, files_in, on_host, succeed, switchset }
 import ./season { delete_by_hand, pruned, swap_folders }
-import ./show { edited_in, house_files, house_set, succeed }
-import ./venue { files_in, on_host, switchset }
+import ./show { house_set, in_house }
 
 table File | path: Str {
   old      | "aps/old.conf"
@@ -187,7 +187,7 @@ test "after any changes, edits, undos and prunes, the files and history are the 
   actions: Actions,
 ) with scenarios {
   set_time_limit(120s)
-  scenarios.run(main.main, autostart: false, files: house_files, () => {
+  in_house(() => {
     var model = Model { files: house_set }
     model.change([:nothing, :show, :show], :commit)
     for action in actions {

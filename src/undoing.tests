@@ -2,16 +2,11 @@
 import file_details
 import io
 import server/scenarios { read_file, remove_file, write_file }
-import ./main
-import ./show { edited_in, house_files, house_set, printed, show_change, show_set, succeed }
-import ./venue {
-  Access, access_at, act_as, failure, files_in, kill_at, kill_commit_at_intent, kill_once,
-  max_operations, on_host, set_access, switchset,
+import ./helpers {
+  Access, access_at, act_as, edited_in, failure, files_in, kill_at, kill_commit_at_intent,
+  kill_once, max_operations, on_host, printed, served, set_access, succeed, switchset,
 }
-
-fn in_house(scene: fn()) {
-  scenarios.run(main.main, autostart: false, files: house_files, scene)
-}
+import ./show { house_set, in_house, show_change, show_set }
 
 fn after_show(scene: fn()) {
   in_house(() => {
@@ -186,8 +181,6 @@ test "an undo needs neither the replacements nor the copy of a kept file" with s
     expect files_in("net") == house_set
   })
 }
-
-const served = Access { mode: 0o640, user: 5, group: 50 }
 
 test "a removed file only returns once I can give it the group that it left with" with scenarios {
   in_house(() => {

@@ -1,11 +1,7 @@
 // The venue that the scenario tests share. Its live files are in net/, and their replacements are
 // in next/. The change adds one file, replaces two and keeps one.
-import file_details
-import io
-import sim
-import server/scenarios {
-  CommandResult, main_host, read_file, remove_file, run_command, start_command, wait, write_file,
-}
+import server/scenarios { read_file, remove_file, write_file }
+import ./helpers { kill_once, switchset, with_files }
 
 pub table File | path: Str           | before: Str? | after: Str {
   added        | "aps/east/bar.conf" | none         | "bar 2"
@@ -25,7 +21,14 @@ pub const starting_files: [(Str, [u8])] = [
   ("next/uplink.conf", "uplink"),
 ]
 
-pub fn switchset(arguments: Str) -> CommandResult { run_command("net {arguments}") }
+pub fn with_venue(scene: fn()) { with_files(starting_files, scene) }
+
+pub fn with_prepared_venue(scene: fn()) {
+  with_venue(() => {
+    prepare()
+    scene()
+  })
+}
 
 pub fn prepare() { expect switchset("prepare next").exit_code == 0 }
 
@@ -40,87 +43,10 @@ pub fn is_old_set() -> Bool { File.all.all(file => live(file) == file.before) }
 
 pub fn is_new_set() -> Bool { File.all.all(file => live(file) == file.after) }
 
-// Returns whether a live file or a slot has these contents.
-pub fn is_kept(contents: Str) -> Bool {
-  ["net", "net/.switchset/swaps"].any(folder => files_in(folder).any((_, text) => text == contents))
-}
-
-pub fn on_host(work: fn() fails io.Error) {
-  main_host().run_function(() => work() catch e { panic("{e}") })
-}
-
-pub data Access { mode: Int, user: Int = 0, group: Int = 0 }
-
-pub fn access_at(path: Path) -> Access? {
-  main_host().run_function(() => {
-    found = file_details.metadata(path, false) catch e { panic("{e}") }
-    found.map(its => Access { mode: its.mode, user: its.user, group: its.group })
-  })
-}
-
-pub fn set_access(path: Path, wanted: Access) {
-  on_host(() => {
-    file_details.chown(path, wanted.user, wanted.group)
-    file_details.chmod(path, wanted.mode)
-    io.sync(path)
-  })
-}
-
-pub fn act_as(user: Int, group: Int) {
-  main_host().edit_disk(disk => {
-    disk.user = user
-    disk.group = group
-  })
-}
-
-pub fn failure(exit_code: Int, message: Str) -> CommandResult {
-  CommandResult { exit_code, stderr: "switchset: {message}\n" }
-}
-
-// Kills the command just before its nth file operation. Returns false if it had ended by then.
-pub fn kill_at(operation: Int, arguments: Str) -> Bool {
-  (_, killed) = sim.pause_at_file_operation(
-    operation,
-    1m,
-    () => switchset(arguments),
-    caller => {
-      sim.kill(caller)
-      true
-    },
-  )
-
-  killed is not none
-}
-
-// Kills the command as soon as it has got that far.
-pub fn kill_once(arguments: Str, is_reached: fn() -> Bool) {
-  run = start_command("net {arguments}")
-  while not is_reached() {
-    expect run.exit_code() is none
-    wait(1ms)
-  }
-
-  run.signal(:kill)
-  expect run.wait_for_exit(1s) == 137
-}
-
 // Leaves the change with gate.conf swapped and core.conf still waiting.
 pub fn kill_commit_halfway() {
-  commit = start_command("net commit")
-  while live(:gate) != File.gate.after {
-    expect commit.exit_code() is none
-    wait(2ms)
-  }
-
-  commit.signal(:kill)
-  expect commit.wait_for_exit(1s) == 137 and live(:core) == File.core.before
-}
-
-// Kills a commit once it has written its intent journal, and before it has touched a live file.
-pub fn kill_commit_at_intent() {
-  files = files_in("net")
-  kill_once("commit", () => (read_file("net/.switchset/journal") else "").contains("swapping"))
-  expect files_in("net") == files
+  kill_once("commit", () => live(:gate) == File.gate.after)
+  expect live(:core) == File.core.before
 }
 
 // Recovers, checks that the set that it names is wholly in place, and returns that name.
@@ -136,9 +62,6 @@ pub fn recover() -> Text {
   "new"
 }
 
-// More than any command of the venue makes. Each test that uses it checks that.
-pub const max_operations = 500
-
 pub type Edit = append | remove | write_other_version
 
 // Returns what the file holds afterward.
@@ -151,17 +74,4 @@ pub fn make_edit(file: File, kind: Edit) -> Text? {
 
   set_live(file, contents)
   contents
-}
-
-// The text of each file below a folder, by its name there. It leaves out the engine's own.
-pub fn files_in(folder: Str) -> Map<Text, Text> {
-  main_host().edit_disk(disk => {
-    var files = Map<Text, Text>()
-    for path, bytes in disk.files {
-      name = path.strip_prefix("{folder}/") else continue
-      if not name.starts_with(".switchset/") { files[name] = bytes.utf8_lossy() }
-    }
-
-    files
-  })
 }

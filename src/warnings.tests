@@ -1,17 +1,10 @@
 // What a commit that fails says about the files has to be true, and mustn't be a false alarm.
 import server/scenarios { CommandResult, main_host, read_file }
-import ./main
-import ./venue { is_new_set, is_old_set, kill_commit_halfway, prepare, starting_files, switchset }
+import ./helpers { switchset }
+import ./venue { is_new_set, is_old_set, kill_commit_halfway, with_prepared_venue }
 
 // More than a commit makes, counting those that only look.
 const max_calls = 2000
-
-fn with_prepared_venue(scene: fn()) {
-  scenarios.run(main.main, autostart: false, files: starting_files, () => {
-    prepare()
-    scene()
-  })
-}
 
 // Tries a failure of each of the commit's calls to the disk.
 fn commit_with_failure() -> CommandResult {

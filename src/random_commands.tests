@@ -1,11 +1,9 @@
-// Generated histories of changes, edits and kills, against what a technician would have noted.
+// Generated runs of commands, edits and kills, against what a technician would have noted.
 import sim
 import server/scenarios { write_file }
 import ./change { Version }
-import ./main
-import ./venue {
-  File, files_in, is_kept, kill_at, live, max_operations, set_live, starting_files, switchset,
-}
+import ./helpers { files_in, is_kept, kill_at, max_operations, switchset }
+import ./venue { File, live, set_live, with_venue }
 
 type Command = prepare | commit | recover | resolve(Version) | resolve_edits(Version) | discard
 type Action = run(Command) | kill(Command) | edit_file(File)
@@ -83,7 +81,7 @@ fn Notebook.run(self, arguments: Str) {
 
 test "in any history, each report is true and no edit is lost" (actions: Actions) with scenarios {
   set_time_limit(120s)
-  scenarios.run(main.main, autostart: false, files: starting_files, () => {
+  with_venue(() => {
     var notes = Notebook {}
     history = [Action.run(:prepare), :kill(:commit)] + actions + [Action.run(:recover)]
     for turn, action in history {
