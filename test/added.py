@@ -4,9 +4,8 @@
 import os
 from pathlib import Path
 
-from venue import (
-    DEFAULT_ACL, SERVER, access, acl, add, each_interruption, fresh_venue, run, set_access,
-)
+from program import DEFAULT_ACL, access, acl, run
+from venue import SERVER, add, each_interruption, fresh_venue, set_access
 
 
 def prepare_in_server_folder(file_mode):

@@ -5,7 +5,8 @@ import shutil
 import struct
 from pathlib import Path
 
-from venue import fresh_venue, run
+from program import run
+from venue import fresh_venue
 
 CORE = Path("net/core.conf")
 

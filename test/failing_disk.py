@@ -4,13 +4,11 @@ import itertools
 import os
 from pathlib import Path
 
+from program import ACL, DEFAULT_ACL, access, attempt, run
 from stories import live_files
 from venue import (
-    ACL, DEFAULT_ACL, SERVER, access, acl, add, attempt, fresh_venue, kill_at_move_of, run,
-    set_access, texts,
+    FILE_ACL, SERVER, add, fresh_venue, is_interrupted, kill_at_move_of, set_access, texts,
 )
-
-READER = acl(owner=6, reader=4, group=4, mask=4, other=0)
 
 
 # Yields a command's result with each one of its uses of a system call failing in turn.
@@ -32,7 +30,7 @@ def prepare_served(its_acl):
 
 # The commit either stops, and a later run finishes the job, or the server can still read the file.
 for its_acl, call, error in [
-    (None, "fchmod", "EIO"), (READER, "fsetxattr", "ENOSPC"), (READER, "fgetxattr", "EIO"),
+    (None, "fchmod", "EIO"), (FILE_ACL, "fsetxattr", "ENOSPC"), (FILE_ACL, "fgetxattr", "EIO"),
 ]:
     for result in each_failure(lambda: prepare_served(its_acl), "commit", call, error):
         assert result.returncode in (0, 3), result
@@ -49,9 +47,9 @@ def prepare_every_kind():
     Path("net/aps/old.conf").write_text("old")
     for name in ["net/aps/old.conf", "net/core.conf"]:
         os.chown(name, 7, SERVER)
-        os.setxattr(name, ACL, READER)
+        os.setxattr(name, ACL, FILE_ACL)
         os.setxattr(name, "user.note", b"kept")
-    os.setxattr("net/aps", DEFAULT_ACL, READER)
+    os.setxattr("net/aps", DEFAULT_ACL, FILE_ACL)
     add("aps/z.conf", 0o640)
     run(0, "prepare next --remove aps/old.conf")
 

@@ -6,20 +6,18 @@ import subprocess
 import sys
 from pathlib import Path
 
+from program import DEFAULT_ACL, access, acl
 from stories import Story, expect_same, grant
-from venue import (
-    DEFAULT_ACL, SERVER, access, acl, fresh_venue, kill_between_swaps, mine, named, set_access,
-    texts,
-)
+from venue import SERVER, fresh_venue, kill_between_swaps, mine, named, set_access, texts
 
 STORIES = int(sys.argv[1]) if sys.argv[1:] else 12  # of each kind. slow/groups.sh asks for more.
 BOTH = ["aps/gate.conf", "core.conf"]
-READER = acl(owner=7, reader=5, group=5, mask=5, other=5)
+FOLDER_ACL = acl(owner=7, reader=5, group=5, mask=5, other=5)  # a default one
 
 
 def below_default_acl():
     fresh_venue()
-    os.setxattr("net", DEFAULT_ACL, READER)
+    os.setxattr("net", DEFAULT_ACL, FOLDER_ACL)
     for name in BOTH:
         os.chmod(f"net/{name}", 0o640)
 
@@ -93,7 +91,7 @@ assert mine(0, "discard").stderr == ""
 # doesn't get it.
 class BelowDefaultAcl(Story):
     def begin(self):
-        os.setxattr("net", DEFAULT_ACL, READER)
+        os.setxattr("net", DEFAULT_ACL, FOLDER_ACL)
 
 
 expect_same(Story, BelowDefaultAcl, range(STORIES))

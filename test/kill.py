@@ -2,13 +2,11 @@
 # Kills the built program, $PROGRAM, as it swaps a large venue's files on a real disk.
 import os
 import shutil
-import struct
-import subprocess
 from pathlib import Path
 
-PROGRAM = os.environ["PROGRAM"]
+from program import ACL, access, acl, kill_once, printed, run
+
 NAMES = [f"hall{i // 100:02}/device{i:04}.conf" for i in range(3000)]
-ACL = "system.posix_acl_access"
 
 
 # A removed file's version and contents are None.
@@ -29,29 +27,11 @@ def is_whole(version):
 
 # Gives a file of mode 644 an ACL that names one further reader. The simulated disk has no ACLs.
 def set_reader(path, user):
-    entries = [(1, 6, -1), (2, 4, user), (4, 4, -1), (16, 4, -1), (32, 4, -1)]
-    encoded = b"".join(struct.pack("<HHi", *entry) for entry in entries)
-    os.setxattr(path, ACL, struct.pack("<I", 2) + encoded)
+    os.setxattr(path, ACL, acl(owner=6, reader=4, group=4, mask=4, other=4, reader_id=user))
 
 
-def access(path):
-    stat = path.stat()
-    acl = os.getxattr(path, ACL) if ACL in os.listxattr(path) else None
-    return stat.st_mode, stat.st_uid, stat.st_gid, acl
-
-
-def run(exit_code, *arguments):
-    result = subprocess.run([PROGRAM, "net", *arguments], capture_output=True, text=True)
-    assert result.returncode == exit_code, result
-    return result.stdout + result.stderr
-
-
-def kill_once_swapped(name, version, *arguments):
-    process = subprocess.Popen([PROGRAM, "net", *arguments], stdout=subprocess.DEVNULL)
-    while process.poll() is None and live(name) != contents(version, name):
-        pass
-    process.kill()
-    process.wait()
+def kill_once_swapped(name, version, arguments):
+    kill_once(arguments, lambda: live(name) == contents(version, name))
     assert live(name) == contents(version, name), arguments
 
 
@@ -83,54 +63,58 @@ for path, (has_acl, _) in last_to_swap:
         set_reader(path, 11)
 
 # A commit and two recoveries are killed. The third recovery finishes, and changes nobody's access.
-run(0, "prepare", "v2")
+run(0, "prepare v2")
 kill_once_swapped(NAMES[0], "v2", "commit")
 kill_once_swapped(NAMES[1000], "v2", "recover")
 kill_once_swapped(NAMES[2000], "v2", "recover")
 for path, (_, change_access) in last_to_swap:
     change_access(path)
 expected = {path: access(path) for path in paths}
-assert run(0, "recover").startswith("change 1: the new set is in place\n")
+assert run(0, "recover").stdout.startswith("change 1: the new set is in place\n")
 assert is_whole("v2")
 wrong = [path.name for path in paths if access(path) != expected[path]]
 assert not wrong, wrong
 
 # After a crash, someone puts a swapped file back as it was. That's an edit too.
-run(0, "prepare", "v3")
+run(0, "prepare v3")
 kill_once_swapped(NAMES[0], "v3", "commit")
 Path("net", NAMES[0]).write_bytes(contents("v2", NAMES[0]))
 files = [live(name) for name in NAMES]
-assert f"  edited {NAMES[0]}\n" in run(1, "recover")
+assert f"  edited {NAMES[0]}\n" in run(1, "recover").stderr
 assert files == [live(name) for name in NAMES]
 
-assert run(0, "resolve", "old", NAMES[0]).startswith("change 2: the old set is in place\n")
+resolution = run(0, f"resolve old {NAMES[0]}")
+assert resolution.stdout.startswith("change 2: the old set is in place\n")
 assert is_whole("v2")
 
 # A preparation is killed once it has begun to replace the saved copies.
 last_saved = Path("net/.switchset/saved/new", NAMES[-1])
 inode = last_saved.stat().st_ino
-going_back = [PROGRAM, "net", "prepare", "net/.switchset/swaps/1"]
-process = subprocess.Popen(going_back, stdout=subprocess.DEVNULL)
-try:
-    while process.poll() is None and last_saved.stat().st_ino == inode:
-        pass
-except FileNotFoundError:
-    pass
-process.kill()
-process.wait()
-assert run(0, "recover").startswith("change 3: the old set is in place\n")
-assert run(0, "commit").startswith("change 3: the new set is in place\n")
+
+
+def is_being_replaced():
+    try:
+        return last_saved.stat().st_ino != inode
+    except FileNotFoundError:
+        return True
+
+
+kill_once("prepare net/.switchset/swaps/1", is_being_replaced)
+assert run(0, "recover").stdout.startswith("change 3: the old set is in place\n")
+assert run(0, "commit").stdout.startswith("change 3: the new set is in place\n")
 assert is_whole("v1")
 
 # Every file is removed, and the commit of that change's undo is killed as they return.
 os.mkdir("none")
 expected = {path: access(path) for path in paths}
-run(0, "prepare", "none", *(f"--remove={name}" for name in NAMES))
+run(0, "prepare none " + " ".join(f"--remove={name}" for name in NAMES))
 kill_once_swapped(NAMES[1000], None, "commit")
-assert run(0, "recover").startswith("change 4: the new set is in place\n") and is_whole(None)
+assert run(0, "recover").stdout.startswith("change 4: the new set is in place\n")
+assert is_whole(None)
 shutil.rmtree("net/.switchset/swaps")
-run(0, "undo", "4")
+run(0, "undo 4")
 kill_once_swapped(NAMES[1000], "v1", "commit")
-assert run(0, "recover").startswith("change 5: the new set is in place\n") and is_whole("v1")
+assert run(0, "recover").stdout.startswith("change 5: the new set is in place\n")
+assert is_whole("v1")
 assert all(access(path) == expected[path] for path in paths)
-assert run(0, "history").endswith("change 5: ended with the new set (undoes change 4)\n")
+assert printed(run(0, "history")).endswith("change 5: ended with the new set (undoes change 4)\n")

@@ -2,11 +2,11 @@
 # Has the built program, $PROGRAM, prune a season of shows on a real disk, and kills it on the way.
 # Its set is 4 MB, and the argument is the number of shows.
 import os
-import subprocess
 import sys
 from pathlib import Path
 
-PROGRAM = os.environ["PROGRAM"]
+from program import kill_once, printed, run
+
 SHOWS = int(sys.argv[1]) if sys.argv[1:] else 4
 LATEST = 2 * SHOWS
 NAMES = [f"hall{i // 20}/device{i:03}.conf" for i in range(200)]
@@ -27,12 +27,6 @@ def holds(folder, version):
     return {name: Path(folder, name).read_bytes() for name in NAMES} == set_of(version)
 
 
-def run(exit_code, arguments):
-    result = subprocess.run([PROGRAM, "net", *arguments.split()], capture_output=True, text=True)
-    assert result.returncode == exit_code, result
-    return (result.stdout + result.stderr).splitlines()
-
-
 # An odd change puts a show's set in place, and the next undoes that.
 def version_after(change):
     return f"show {change}" if change % 2 else "house"
@@ -40,7 +34,7 @@ def version_after(change):
 
 # Returns the changes that history doesn't show as pruned, having checked that they lost nothing.
 def whole_changes():
-    lines = run(0, "history")
+    lines = printed(run(0, "history")).splitlines()
     assert len(lines) == LATEST and holds("net", "house")
     changes = [at + 1 for at, line in enumerate(lines) if not line.endswith(" (pruned)")]
     for change in changes:
@@ -51,15 +45,6 @@ def whole_changes():
     return changes
 
 
-def kill_prune_once_gone(path):
-    process = subprocess.Popen([PROGRAM, "net", "prune", str(LATEST - 1)], stdout=subprocess.DEVNULL)
-    while process.poll() is None and path.exists():
-        pass
-    process.kill()
-    process.wait()
-    assert not path.exists()
-
-
 write_set("net", "house")
 for change in range(1, LATEST, 2):
     write_set("show", version_after(change))
@@ -67,10 +52,11 @@ for change in range(1, LATEST, 2):
         run(0, arguments)
 
 for folder in ["history/2/saved/new", "swaps/2"]:
-    kill_prune_once_gone(STATE / folder / NAMES[0])
-    assert 2 not in whole_changes()
+    path = STATE / folder / NAMES[0]
+    kill_once(f"prune {LATEST - 1}", lambda: not path.exists())
+    assert not path.exists() and 2 not in whole_changes()
 
-assert run(0, f"prune {LATEST - 1}") == ["nothing to prune"]
+assert printed(run(0, f"prune {LATEST - 1}")) == "nothing to prune\n"
 assert whole_changes() == [LATEST]
 assert os.listdir(STATE / "swaps") == [str(LATEST)]
 assert {path.name for path in STATE.glob("history/*/*")} == {"journal", "pruned"}

@@ -6,12 +6,10 @@ import shutil
 from itertools import product
 from pathlib import Path
 
-from venue import (
-    ACL, DEFAULT_ACL, SERVER, access, acl, chattr, each_interruption, fresh_venue, run, set_access,
-)
+from program import ACL, DEFAULT_ACL, access, acl, run
+from venue import FILE_ACL, SERVER, chattr, each_interruption, fresh_venue, set_access
 
 OLD = Path("net/aps/old.conf")
-READER = acl(owner=6, reader=4, group=4, mask=4, other=0)
 
 
 # The file's access changes after the preparation. Returns what it has then.
@@ -38,13 +36,13 @@ def prepare_undo(*arguments):
 
 
 # It returns with its own ACL or none, and not its folder's default, even across a kill.
-for user, its_acl in product([0, 7], [None, READER]):
+for user, its_acl in product([0, 7], [None, FILE_ACL]):
     left_with = prepare_undo(user, its_acl)
     assert run(0, "commit", umask=0o077).stderr == ""
     assert (OLD.read_text(), access(OLD)) == ("old", left_with)
 
-left_with = prepare_undo(7, READER)
-for moment in each_interruption(lambda: prepare_undo(7, READER)):
+left_with = prepare_undo(7, FILE_ACL)
+for moment in each_interruption(lambda: prepare_undo(7, FILE_ACL)):
     run(0, "recover")
     assert access(OLD) == left_with, moment
 
@@ -54,7 +52,7 @@ assert f"{OLD}: it needs group {SERVER}" in run(2, "commit", as_technician=True)
 assert not OLD.exists() and Path("net/core.conf").read_text() == "new"
 
 # But if their commit has to go back, the file loses nothing, and there's nothing to undo.
-left_with = prepare_removal(0, READER)
+left_with = prepare_removal(0, FILE_ACL)
 with chattr("i", "net/core.conf"):
     assert str(OLD) not in run(3, "commit", as_technician=True).stderr
 assert (OLD.read_text(), access(OLD)) == ("old", left_with)

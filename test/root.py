@@ -7,10 +7,10 @@ import subprocess
 import sys
 from pathlib import Path
 
+from program import access, attempt, run
 from stories import GRANTS, Story, expect_same, live_files, live_paths
 from venue import (
-    OTHER, SERVER, access, add, attempt, fresh_venue, kill_between_swaps, mine,
-    roots_turn, run, set_access, texts,
+    OTHER, SERVER, add, fresh_venue, kill_between_swaps, mine, roots_turn, set_access, texts,
 )
 
 IS_THOROUGH = sys.argv[1:] == ["all"]  # as slow/root.sh asks

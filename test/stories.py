@@ -5,9 +5,8 @@ import os
 import random
 from pathlib import Path
 
-from venue import (
-    ACL, SERVER, access, acl, add, attempt, fresh_venue, kill_at_move_of, named, set_access,
-)
+from program import ACL, access, acl, attempt
+from venue import FILE_ACL, SERVER, add, fresh_venue, kill_at_move_of, named, set_access
 
 # A mode, a group and an ACL that root may give the configuration files.
 GRANTS = [
@@ -18,7 +17,7 @@ GRANTS = [
     (0o644, SERVER, None),
     (0o640, SERVER, None),
     (0o664, SERVER, None),
-    (0o640, SERVER, acl(owner=6, reader=4, group=4, mask=4, other=0)),
+    (0o640, SERVER, FILE_ACL),
 ]
 
 

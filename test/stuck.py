@@ -6,7 +6,8 @@ from contextlib import contextmanager
 from itertools import product
 from pathlib import Path
 
-from venue import add, chattr, each_interruption, fresh_venue, run
+from program import run
+from venue import add, chattr, each_interruption, fresh_venue
 
 
 def prepare():

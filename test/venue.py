@@ -4,19 +4,15 @@ import itertools
 import os
 import re
 import shutil
-import struct
 import subprocess
 import sys
-from collections import namedtuple
 from contextlib import contextmanager
 from pathlib import Path
 
-PROGRAM = os.environ["PROGRAM"]
-ACL = "system.posix_acl_access"
-DEFAULT_ACL = "system.posix_acl_default"
-SERVER = 50  # the server's group
+from program import acl, attempt, command, run
 
-Access = namedtuple("Access", "mode user group acl default_acl")
+SERVER = 50  # the server's group
+FILE_ACL = acl(owner=6, reader=4, group=4, mask=4, other=0)  # 640, with one further reader
 
 
 def skip(reason):
@@ -50,12 +46,6 @@ def set_access(path, mode, group):
     os.chmod(path, mode)
 
 
-def access(path):
-    stat, names = os.stat(path), os.listxattr(path)
-    acls = [os.getxattr(path, name) if name in names else None for name in (ACL, DEFAULT_ACL)]
-    return Access(stat.st_mode & 0o7777, stat.st_uid, stat.st_gid, *acls)
-
-
 @contextmanager
 def chattr(flag, path):
     if subprocess.run(["chattr", f"+{flag}", path]).returncode != 0:
@@ -64,37 +54,6 @@ def chattr(flag, path):
         yield
     finally:
         subprocess.run(["chattr", f"-{flag}", path], check=True)
-
-
-# The reader is user 3000.
-def acl(owner, group, other, reader=None, mask=None):
-    entries = [(1, owner, -1), (2, reader, 3000), (4, group, -1), (16, mask, -1), (32, other, -1)]
-    encoded = [struct.pack("<HHi", *entry) for entry in entries if entry[1] is not None]
-    return struct.pack("<I", 2) + b"".join(encoded)
-
-
-# The technician is this same user without root's capabilities, whom Linux treats like anyone else.
-def command(arguments, as_technician):
-    prefix = ["setpriv", "--bounding-set=-all"] if as_technician else []
-    return [*prefix, PROGRAM, "net", *arguments.split()]
-
-
-# `faults` are options for strace.
-def attempt(arguments, as_technician=False, umask=0o022, faults=()):
-    tracer = ["strace", "-f", "--quiet=all", "-o", "trace", *faults] if faults else []
-    words = tracer + command(arguments, as_technician)
-    return subprocess.run(words, capture_output=True, text=True, umask=umask)
-
-
-# `failing` is a system call, a name or a folder that it's given, and the error that it then gets.
-def run(exit_code, arguments, as_technician=False, umask=0o022, failing=None):
-    faults = []
-    if failing:
-        call, path, error = failing
-        faults = ["-P", path, f"--inject={call}:error={error}"]
-    result = attempt(arguments, as_technician, umask, faults)
-    assert result.returncode == exit_code, result
-    return result
 
 
 def mine(exit_code, arguments):
