@@ -1,24 +1,14 @@
 #!/usr/bin/env python3
 # What the built program, $PROGRAM, does when a call that reads or sets a file's access fails.
-import itertools
 import os
 from pathlib import Path
 
 from program import ACL, DEFAULT_ACL, access, attempt, run
 from stories import live_files
 from venue import (
-    FILE_ACL, SERVER, add, fresh_venue, is_interrupted, kill_at_move_of, set_access, texts,
+    FILE_ACL, SERVER, add, each_fault, expect_standing_in, fresh_venue, is_interrupted,
+    kill_at_move_of, set_access, standing, texts,
 )
-
-
-# Yields a command's result with each one of its uses of a system call failing in turn.
-def each_failure(set_up, arguments, call, error):
-    for n in itertools.count(1):
-        set_up()
-        result = attempt(arguments, faults=[f"--inject={call}:error={error}:when={n}"])
-        if "(INJECTED)" not in Path("trace").read_text():
-            return
-        yield result
 
 
 def prepare_served(its_acl):
@@ -32,10 +22,11 @@ def prepare_served(its_acl):
 for its_acl, call, error in [
     (None, "fchmod", "EIO"), (FILE_ACL, "fsetxattr", "ENOSPC"), (FILE_ACL, "fgetxattr", "EIO"),
 ]:
-    for result in each_failure(lambda: prepare_served(its_acl), "commit", call, error):
+    for result in each_fault(lambda: prepare_served(its_acl), "commit", [call], f"error={error}"):
         assert result.returncode in (0, 3), result
         if result.returncode == 3:
-            run(0, "commit" if "change 1: prepared" in run(0, "status").stdout else "recover")
+            expect_standing_in(run(0, "status"))
+            run(0, "commit" if standing() == (1, "prepared") else "recover")
         assert texts() == ["new", "new"]
         assert access("net/aps/gate.conf") == (0o644, 0, 0, None, None), result
         assert access("net/core.conf") == (0o640, 0, SERVER, its_acl, None), result
@@ -83,11 +74,11 @@ for set_up, arguments in [
         ("fchmod", "EIO"), ("fchmodat", "EIO"), ("fchown", "EDQUOT"), ("fchownat", "EDQUOT"),
         ("fsetxattr", "ENOSPC"), ("fgetxattr", "EIO"), ("flistxattr", "EIO"),
     ]:
-        for result in each_failure(set_up, arguments, call, error):
+        for result in each_fault(set_up, arguments, [call], f"error={error}"):
             for path, found in live_state().items():
                 assert found in [before.get(path), after.get(path)], (call, path, result)
             if result.returncode != 0:
                 assert result.returncode == 3 and result.stderr.startswith("switchset: net"), result
-                is_interrupted = "interrupted" in run(0, "status").stdout
-                run(0, "recover" if is_interrupted and arguments == "commit" else arguments)
+                expect_standing_in(run(0, "status"))
+                run(0, "recover" if is_interrupted() and arguments == "commit" else arguments)
             assert live_state() == after, (call, result)

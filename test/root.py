@@ -1,7 +1,6 @@
 #!/usr/bin/env python3
 # What the technician can do with the built program, $PROGRAM, after root has run it. The simulated
 # disk lets anyone write in root's folders.
-import itertools
 import os
 import subprocess
 import sys
@@ -10,10 +9,12 @@ from pathlib import Path
 from program import access, attempt, run
 from stories import GRANTS, Story, expect_same, live_files, live_paths
 from venue import (
-    OTHER, SERVER, add, fresh_venue, kill_between_swaps, mine, roots_turn, set_access, texts,
+    KILL, OTHER, SERVER, add, each_fault, expect_standing_in, fresh_venue, is_interrupted,
+    kill_between_swaps, mine, roots_turn, set_access, texts,
 )
 
 IS_THOROUGH = sys.argv[1:] == ["all"]  # as slow/root.sh asks
+CALLS = ["/^mkdir", "fchown", "/^rename"]  # those that make, hand over or move something
 
 
 def roots(exit_code, arguments, umask=0o022):
@@ -77,19 +78,6 @@ class WithRoot(Alone):
 expect_same(Alone, WithRoot, range(100 if IS_THOROUGH else 10))
 
 
-# Kills root's command before each of its calls that makes, hands over or moves something.
-def each_kill(set_up, arguments, umask, stride=1):
-    for call in ["/^mkdir", "fchown", "/^rename"]:
-        for n in itertools.count(1, stride):
-            set_up()
-            with roots_turn():
-                result = attempt(arguments, False, umask, [f"--inject={call}:signal=KILL:when={n}"])
-            assert result.returncode in (0, -9), result
-            yield
-            if result.returncode == 0:
-                break
-
-
 def prepare_with_folder():
     fresh_venue()
     add("aps/east/z.conf", 0o640)
@@ -116,7 +104,7 @@ def make_another_change():
 # Wherever root is killed, I can end the change with a whole set, and go on to the next.
 for set_up, arguments in [(prepare_with_folder, "commit"), (commit, "undo 1"),
                           (interrupt, "resolve old")]:
-    for _ in each_kill(set_up, arguments, 0o777):
+    for _ in each_fault(set_up, arguments, CALLS, KILL, turn=roots_turn, umask=0o777):
         assert mine(0, "recover").stderr == ""
         assert [path.read_text() for path in live_files()] in (["old"] * 2, ["new"] * 3)
         assert {access(path).user for path in live_paths()} == {0}
@@ -158,9 +146,10 @@ def expect_secrets_closed():
 # Wherever root is killed, I can read none of them, and their copies don't stop my next change.
 for set_up, arguments in [(keep_secrets, "prepare next/roots --remove vault/a.conf"),
                           (prepare_secrets, "commit"), (commit_secrets, "undo 2")]:
-    for _ in each_kill(set_up, arguments, 0o022, stride=1 if IS_THOROUGH else 5):
+    for _ in each_fault(set_up, arguments, CALLS, KILL, 1 if IS_THOROUGH else 5, turn=roots_turn):
         expect_secrets_closed()
-        if "interrupted" in mine(0, "history").stdout:
+        expect_standing_in(mine(0, "history"))
+        if is_interrupted():
             roots(0, "resolve old")
         os.rename("next/roots", "roots")
         make_another_change()

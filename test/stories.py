@@ -1,12 +1,11 @@
 # Draws a story of commands, kills and edits, and plays it twice on a real disk. The second time,
 # something is different that the technician shouldn't be able to notice.
-import json
 import os
 import random
 from pathlib import Path
 
 from program import ACL, access, acl, attempt
-from venue import FILE_ACL, SERVER, add, fresh_venue, kill_at_move_of, named, set_access
+from venue import FILE_ACL, SERVER, add, fresh_venue, kill_at_move_of, named, set_access, standing
 
 # A mode, a group and an ACL that root may give the configuration files.
 GRANTS = [
@@ -32,13 +31,6 @@ def live_paths():
 
 def live_files():
     return [path for path in live_paths() if path.is_file()]
-
-
-# Returns the latest change's number and phase.
-def standing():
-    journal = json.loads(Path("net/.switchset/journal").read_text().partition("\n")[2])
-    phase = journal["phase"]
-    return journal["change"], phase if phase == "discarded" else next(iter(phase))
 
 
 # The plain telling, which a subclass departs from.

@@ -1,18 +1,20 @@
 # A small venue on a real disk, for the scripts that need root to set one up.
 import hashlib
 import itertools
+import json
 import os
 import re
 import shutil
 import subprocess
 import sys
-from contextlib import contextmanager
+from contextlib import contextmanager, nullcontext
 from pathlib import Path
 
-from program import acl, attempt, command, run
+from program import acl, attempt, run
 
 SERVER = 50  # the server's group
 FILE_ACL = acl(owner=6, reader=4, group=4, mask=4, other=0)  # 640, with one further reader
+KILL = "signal=KILL"  # a fault, as strace has it
 
 
 def skip(reason):
@@ -107,25 +109,44 @@ def named(result):
             for line in result.stderr.splitlines()]
 
 
-# Kills a commit just before its nth use of a system call. Returns false if it had ended by then.
-def kill_commit(call, n, as_technician=False, umask=0o022):
-    tracer = ["strace", "-f", f"--trace={call}", f"--inject={call}:signal=KILL:when={n}"]
-    words = tracer + command("commit", as_technician)
-    result = subprocess.run(words, capture_output=True, umask=umask)
-    assert result.returncode in (0, -9), result
-    return result.returncode != 0
+# Returns the latest change's number and phase.
+def standing():
+    journal = json.loads(Path("net/.switchset/journal").read_text().partition("\n")[2])
+    phase = journal["phase"]
+    return journal["change"], phase if phase == "discarded" else next(iter(phase))
 
 
 def is_interrupted():
-    return "swapping" in Path("net/.switchset/journal").read_text()
+    return standing()[1] == "swapping"
+
+
+# Checks that what status or history printed agrees with the journal.
+def expect_standing_in(result):
+    number, phase = standing()
+    word = {"swapping": "interrupted", "finished": "ended"}.get(phase, phase)
+    assert f"change {number}: {word}" in result.stdout, result
+
+
+# Sets up and runs a command over and over, with the fault at each use of each of these system calls
+# in turn, or at every `stride`th. Yields each result. For each call, the last is that of a run that
+# ended before its fault was due. `turn` surrounds the run, and `options` are those of `attempt`.
+def each_fault(set_up, arguments, calls, fault, stride=1, turn=nullcontext, **options):
+    for call in calls:
+        for n in itertools.count(1, stride):
+            set_up()
+            with turn():
+                faults = [f"--trace={call}", f"--inject={call}:{fault}:when={n}"]
+                result = attempt(arguments, faults=faults, **options)
+            if fault == KILL:
+                assert result.returncode in (0, -9), result
+            was_hit = result.returncode == -9 or "(INJECTED)" in Path("trace").read_text()
+            yield result
+            if not was_hit:
+                break
 
 
 # Prepares a change and interrupts its commit, before each change to the disk after its journal.
 def each_interruption(prepare, **options):
-    for call in ["/^mkdir", "/^rename", "/chmod", "/chown", "fsync"]:
-        for n in itertools.count(1):
-            prepare()
-            if not kill_commit(call, n, **options):
-                break
-            if is_interrupted():
-                yield call, n
+    calls = ["/^mkdir", "/^rename", "/chmod", "/chown", "fsync"]
+    return (killed for killed in each_fault(prepare, "commit", calls, KILL, **options)
+            if is_interrupted())
