@@ -129,9 +129,9 @@ A file's access is its mode, owner, group and ACL.
   but otherwise applies, so with 077 the server can't read the file. The creator is root, for all of
   the change, unless I could read each replacement that's added, and write in the folder that it
   goes in, whichever groups I'm in.
-- An added folder is made like an added file, and gives its owner full access. If a removed file's
-  folder has since been deleted, it's added with the mode that it had when the removal was prepared.
-  Any other missing folder of a file that returns counts as 777.
+- Only a missing folder is given any access. It's made like an added file, and gives its owner full
+  access. If a removed file's folder has since been deleted, it's added with the mode that it had
+  when the removal was prepared. Any other missing folder of a file that returns counts as 777.
 - If someone else recovers the commit, an added folder is handed to its creator where that's
   allowed. Until then it's called `.switchset-new`, and the next run removes one that a kill left.
 
@@ -160,9 +160,9 @@ A file's access is its mode, owner, group and ACL.
   killed before its journal. They're numbered above all that were there when it was prepared.
 - `prune` only deletes a file in a swap folder if it has bytes that a `prepare` saved under that name,
   for one of the changes that are being pruned. Anything else counts as an edit, and stays until I
-  delete it. So do the edits that an undo displaced, a file that I can't read, and whatever only a
-  lost record could vouch for. It names each, and still exits with 0. It looks just before it
-  deletes, so it misses a later write by a program that has the file open.
+  delete it. So do the edits that an undo displaced, and a file that I can't read. It names each,
+  and still exits with 0. It looks just before it deletes, so it misses a later write by a program
+  that has the file open.
 
 ### Folders from earlier releases
 - A change that an earlier release prepared didn't note its folders' modes, so they count as 777,

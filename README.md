@@ -1,29 +1,53 @@
 # switchset
 
-Replaces a folder's network configuration files as one set. It recovers from being killed at any
-moment, and refuses to overwrite someone else's edits. It never interprets the files or contacts a
-device.
+Before a show, a venue's switches and access points have to change their configuration together,
+since a mix of old and new can cut off the ticket scanners. `switchset` replaces the configuration
+files in a folder as one set. If it's killed or the power fails, `recover` leaves you with the whole
+old set or the whole new one, and says which. If someone has edited a file since you prepared the
+change, it stops and names that file. It never interprets the files or contacts a device.
 
-Build it with `stet release -o out/switchset`. It needs a disk that can swap two files atomically,
-such as ext4, XFS or Btrfs on Linux. On any other, such as NFS, `commit` refuses to begin.
+It needs a disk that can swap two files atomically, such as ext4, XFS or Btrfs on Linux. On any
+other, such as NFS, `commit` refuses to begin.
 
-## Use
+## Making a change
 
-Put the replacements in a folder of their own, under the same names as the live files.
+Run these from the top of this project. The first line builds the program to try out. To ship it,
+build it with `stet release -o out/switchset`, which also runs the proofs and the tests.
+
+    stet build -o tmp/switchset
+    cd tmp
+
+The live files are in `net`. Put their replacements in a folder of their own, under the same names.
 
     mkdir -p net/aps next/aps
     echo 'vlan 10' | tee net/core.conf > net/aps/gate.conf
     echo 'vlan 20' | tee next/core.conf > next/aps/gate.conf
 
-    out/switchset net prepare next
-    out/switchset net commit
-    out/switchset net recover
+Prepare the change, which saves both versions and touches no live file. Commit it when you're ready,
+even hours later.
 
-After the show, put the earlier set back:
+    ./switchset net prepare next
+    ./switchset net commit
 
-    out/switchset net undo 1
-    out/switchset net commit
-    out/switchset net history
+Those two commands print:
+
+    change 1: prepared
+      replace aps/gate.conf
+      replace core.conf
+    change 1: the new set is in place
+      the files that it displaced are in .switchset/swaps/1
+
+After a crash, or whenever you aren't sure which set is in place, run:
+
+    ./switchset net recover
+
+After the show, put the earlier set back. An undo is a change like any other, so it takes a commit.
+
+    ./switchset net undo 1
+    ./switchset net commit
+    ./switchset net history
+
+## The commands
 
 | `switchset FOLDER …` | What it does |
 |-|-|
@@ -84,7 +108,7 @@ If it's `undo` that refuses, either undo the later change first, or name the fil
 Each change keeps about three copies of its files. Use `prune` for those that you'll never undo,
 rather than deleting folders by hand:
 
-    out/switchset net prune 1
+    ./switchset net prune 1
 
 Pruned changes stay in `history`, marked `(pruned)`, and later ones can be committed or undone as
 before. If `prune` is interrupted, or names something that it can't delete, run it again.
@@ -92,6 +116,16 @@ before. If `prune` is interrupted, or names something that it can't delete, run 
 A swap folder can hold the only copy of someone's edit, such as one that `resolve` set aside.
 `prune` keeps that file and names it, for you to delete, unless it's the same as a version of that
 file that's being pruned. Anything from before history begins stays too.
+
+## Limits
+
+- Anyone who can read the folder can hold up a run by locking the folder. The run waits for as long
+  as that lasts, even if it's a recovery and the set is mixed.
+- A missing copy in `.switchset/saved/old` stops the way back, even if its file never moved.
+- If you delete `.switchset/history/N` by hand, `prune` keeps the files that only that record could
+  vouch for, and names each as a possible edit.
+- A `recover` or a `resolve` that fails can warn that the set may be mixed while the change is only
+  prepared. `status` tells you which it is.
 
 ## On disk
 
@@ -106,98 +140,56 @@ The engine's files are in `FOLDER/.switchset`.
 | `pending`, `draft` | The copies that a `prepare` or an `undo` is about to make the saved ones, and scratch space. So is a name that ends in `.switchset-new`. |
 | `closed-N` | Scratch that root left and you couldn't remove. Root may delete it. |
 
-## What's proved, and what's tested
+## What's proved, and what's only tested
 
-Proved, for any one run of any command:
+The compiler proves these for any one run of any command, whatever is in your files:
 
-- **Noticing edits.** Each look at a prepared or interrupted change reads all of its files, and
-  notices any edit, even one that writes the other version's bytes. A crash just before or after a
-  swap is never taken for an edit. A look at a change that has ended, and isn't discarded, also
-  notices an edit of a displaced file in its latest swap folder.
-- **Swapping.** No file is swapped unless the run has saved or loaded an intent journal for those
-  slots, and has looked at every file of the change and found no edit. Each file and its slot are
-  looked at again just before their swap, and the only other swap puts back what that one caught.
-  `commit` only plans to displace what the files held at preparation, or on its way back their
-  replacements. `resolve` only writes its journal if each file that it found edited has been named.
-- **Going back.** Once a file has been found stuck on the way to the new set, the same run tries to
-  go back, and nothing else makes a run give up the set that it was headed for. Which errors count
-  as stuck, and that the try succeeds, are only tested.
-- **Reporting.** A change is only recorded as finished after a sync of its swaps. A set is only
-  said to be "in place" if the latest look found every file of the change holding it. `recover`
-  never succeeds with a commit unfinished, or if its last look found an edit. A run only says that
-  it changed no configuration file if it has tried no swap, and hasn't tried to save a journal.
-- **Access.** A file is only swapped in if its slot was just found to have the mode, owner, group
-  and ACL that the engine takes it to be due, or if a warning has named it. Working out what it's
-  due, and giving it that, are only tested.
-- **The journal.** An interrupted change is never discarded or prepared over, and a prepared one is
-  never prepared over. A change keeps its files and their digests until it has ended, and every file
-  in an intent journal is headed for the same set. Before a prepared or an intent journal is saved,
-  the disk is asked to sync each live file that it lists.
-- **What's committed.** The journal's digests are those of the bytes that `prepare` or `undo`
-  copied. A slot is only filled with bytes that have that file's digest, for the set that the
-  journal is headed for. That holds because the digest is checked on every call, and a damaged copy
-  stops the commit. `prepare` only plans to remove the files that it's told to.
-- **Undoing.** `undo N` only prepares anything if N's record says that it ended with the new set, and
-  it didn't find N pruned. It lists just N's files, each headed for what it held when N was prepared.
-  It only plans to displace what N left there, or a file that's named. That a copy is sound, and
-  that a file hasn't changed since `undo` looked at it, are checked on every call.
-- **History.** A change's journal is saved in `history` before the next change's replaces it. No
-  journal alters where history begins or which change one undoes, and `discard` keeps how far a
-  change had got, with its files.
-- **Pruning.** `prune N` swaps no file and saves no journal. It only marks changes in history up to
-  N as pruned, and never the latest. It only deletes a change's copies once that change's mark is
-  synced, and only touches a swap folder once all of the marks are. It spares any swap folder that
-  it finds recorded as a later change's. That those records are complete is only tested.
-- **Edits in pruned changes.** A file in a swap folder is only deleted if it was just found to hold
-  bytes that a `prepare` saved under that name, for a change up to N. That doesn't keep every edit.
-  One that has such bytes is deleted, and so is one that's only in an undo's saved copies.
-- **What's kept.** The only files that are ever overwritten or removed are the journal, the latest
-  change's copy of it, those in `pending` and `draft`, scratch in `.switchset` whose name ends in
-  `.switchset-new`, a name that was just found to be a second link to a file, and what `prune`
-  deletes below `history` and `swaps`. Only `saved`, and a slot that was found still waiting, are
-  ever moved to `draft`. `saved` only moves once a journal says that a change is prepared.
-- **Panics.** No sum, index or conversion in the engine's own code can panic.
+- **Edits are noticed.** Before a run swaps anything, it reads every file of the change, and stops
+  if one has been edited, unless you named that file to `resolve`. It looks at each file again just
+  before its swap. A crash just before or after a swap is never mistaken for an edit.
+- **No file moves without a record.** A run only swaps a file once it has saved or read a journal
+  that says what's about to happen.
+- **A set is only said to be in place if it was just seen there,** in every file of the change.
+  `recover` never succeeds with a commit unfinished, or when it has just found an edit. A commit
+  only says that it changed no configuration file if it tried no swap.
+- **You commit what you prepared.** Each saved copy is checked against its checksum on every use,
+  and a damaged one stops the run. `prepare` only plans to remove the files that you name.
+- **A run tries to go back** to the old set if it finds a file stuck on the way to the new one.
+  Nothing else makes it give up the set that it was headed for.
+- **A file's access doesn't change in silence.** It's only swapped in with the mode, owner, group
+  and ACL that the program has worked out for it, or after a warning has named it.
+- **No change is dropped halfway.** An interrupted one is never discarded or prepared over, and each
+  change's record is saved in history before the next change replaces it.
+- **`undo` only takes back a change that ended with the new set** and isn't pruned. It plans to give
+  just that change's files their earlier contents, and to displace no later edit unless you name it.
+- **`prune N` swaps no file, and keeps the saved copies of later changes.** It marks a change as
+  pruned before it deletes that change's copies, and never marks the latest. It only deletes a
+  displaced file if it has just found it to match a version of that file which `prepare` saved, for
+  a change up to N. So an edit that matches one is deleted, as is one that's only in an undo's copies.
+- **Nothing else of yours is deleted or overwritten.** Apart from pruning, the program only does
+  that to its own journals, its scratch, copies that it's replacing, and a spare link to a file.
 
-The proofs stop at the calls to the disk. They say what the engine does with what it has read, and
-a program that refused everything would meet them. None says which mode, owner, group or ACL a file
-is due, or who may use the engine's own. They also take it on trust that the numbers and names that
-you type reach the engine unchanged, and that the paths of slots and copies, the hash and the
-journal's encoding are right. The journal's checksum is checked at run time.
+The proofs are about what the program does with what it has read. They trust the disk, the
+checksums, the journal's format and the names of the program's own files, and that what you type
+reaches it unchanged. A program that refused everything would meet them too. So these are only
+tested:
 
-Only tested:
+- **Recovery ends with a whole set.** The tests run the real command on a simulated disk, with a
+  kill, a power cut or a disk error at each step. They also kill the built program as it swaps 3,000
+  real files. Through those faults, history agrees with `recover`, and changes can still be undone.
+- **An edit made during a run is kept and named,** even if the run then dies.
+- **A file counts as stuck, and going back succeeds,** when it's held open, immutable, or in a
+  read-only or sticky folder.
+- **Each file gets the right access,** whether it's replaced, added or brought back, even across a
+  kill or a disk error. A commit that would lock the server's group out is refused.
+- **You can carry on after root has run a command,** wherever root was killed, and you can read
+  nothing that was closed to you. No test logs in as a second user. Root without its privileges
+  stands in for you.
+- **`prune` deletes all that it should** and tells whose each swap folder is. If it's interrupted, a
+  second run finishes the job.
+- **Two runs at once take turns,** and folders from earlier releases still work.
+- **The messages and exit codes** are right, and so is the list of files that `prepare` finds.
 
-- That recovery ends with a whole set, and that `saved` then has that change's copies. The tests run
-  the real command on a simulated disk, with a kill, a power cut or a disk error at each file
-  operation, in a first change and in a later one. They also kill the built program as it swaps
-  3,000 real files.
-- That history agrees with `recover` through those faults, and that a change's copies reach
-  `history`, so that it can still be undone.
-- That generated changes, edits, undos and prunes leave the files, the swap folders and the history
-  that a plain model has.
-- That `prune` does delete all that it should, tells whose each swap folder is, and leaves those from
-  before history. That after those faults each change is pruned or whole, and a second run finishes
-  the job. slow/prune.sh prunes fifty shows of a 4 MB set.
-- That a removed file returns with the access that it left with, by an undo or on the way back.
-- That `commit`, `resolve new` and `recover` get back to the old set, and name the live file, when
-  it's held open, immutable, or in a read-only or sticky folder.
-- That a commit which fails before its journal does say that it changed nothing, whichever call
-  fails.
-- That an edit at any moment of `commit`, `recover` or `resolve` is kept and named, even if a swap
-  catches it and the run then dies.
-- That files keep their modes and owners through those simulated faults, and their ACLs across
-  kills on a real disk. That a failure of any one call that reads or sets a file's access costs it
-  nothing, and a later run finishes the job.
-- That drawn stories of commands, kills and edits go the same way below a default ACL, or if a
-  chmod, a chgrp or an ACL reaches into `.switchset`, or if root runs some of the commands.
-  slow/groups.sh draws more.
-- That wherever root is killed, you can end its change and make the next, and can read nothing that
-  was closed to you. No test logs in as a second user: the technician is root without its
-  capabilities, and the files' owners trade places for root's turn. slow/root.sh tries more kills.
-- That a commit which would cost a file a group that matters is refused, and that each change of
-  owner or group is named, even across a kill.
-- That an added file or folder gets what Linux gives one that's created beside it, even across a
-  kill. The scripts for access and for immutable files need root, chattr, setpriv and strace, and
-  are skipped otherwise. slow/twins.sh tries more kills than the gate does.
-- That changes from earlier releases still commit and recover, and can be undone and pruned.
-- That two runs take turns, and that generated histories of commands, edits and kills lose no edit.
-- Which files `prepare` lists, which folders a sync covers, and the wording and exit codes.
+To check all this yourself, run `stet prove --thorough` and `stet test --thorough --scripts`. Most of
+the scripts in test/ need root, chattr, setpriv and strace, and are skipped otherwise. Those in slow/
+try more cases. The rules for a whole run are at the end of src/main.stet, grouped by subject.
